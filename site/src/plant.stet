@@ -1,0 +1,72 @@
+// One seedling in its pot, and how hard it leans.
+import ./grid { Cell }
+import ./sun { Sun }
+import ./tiles { Kind, Piece }
+
+// A pot topples if its plant leans harder than this, either way.
+pub const strain_limit = 24
+
+pub type Side = you | computer
+
+pub fn Side.other(self) -> Side {
+  if self == :you { :computer } else { :you }
+}
+
+// The pots, from left to right.
+pub table Pot | label: Str | side: Side | column: Int {
+  pip         | "Pip"      | :you       | 2
+  spike       | "Spike"    | :computer  | 5
+  dot         | "Dot"      | :you       | 8
+  vera        | "Vera"     | :computer  | 11
+  bea         | "Bea"      | :you       | 14
+  lurch       | "Lurch"    | :computer  | 17
+}
+
+claim every side: Side { Pot.all.count(pot => pot.side == side) == 3 }
+
+pub data Plant { key pot: Pot, pieces: List<Piece>, sugar: Int = 0 }
+
+pub fn seedling(pot: Pot) -> Plant {
+  soil = Cell { column: pot.column, row: -1 }
+  base = Cell { ..soil, row: 0 }
+  tip = Cell { ..soil, row: 1 }
+  Plant {
+    pot,
+    pieces: [
+      Piece { part: :stalk, build: :sturdy, from: soil, at: base },
+      Piece { part: :stalk, build: :sturdy, from: base, at: tip },
+      Piece { part: :leaf, build: :sturdy, from: tip, at: Cell { ..tip, column: pot.column - 1 } },
+      Piece { part: :leaf, build: :sturdy, from: tip, at: Cell { ..tip, column: pot.column + 1 } },
+    ],
+  }
+}
+
+pub fn Plant.leaves(self) -> List<Cell> { tiles.leaf_cells(@pieces) }
+
+// The top of the stalk, where the bud is.
+pub fn Plant.tip(self) -> Cell {
+  @pieces.last_where(piece => piece.part == :stalk)?.at else panic("a seedling starts with a stalk")
+}
+
+// Where a tile of this kind can grow from.
+pub fn Plant.joints(self, kind: Kind) -> List<Cell> {
+  match kind {
+    :stem => [@tip()]
+    :leaf => @pieces.filter(piece => piece.part == :stalk).map(piece => piece.at)
+  }
+}
+
+// How hard the plant pulls its pot to the right, or to the left if it's negative.
+pub fn Plant.lean(self, sun: Sun) -> Int { @pieces.sum(piece => pull(piece, @pot, sun)) }
+
+// A piece pulls by its distance from the pot, and a spindly stem also bends toward the sun.
+fn pull(piece: Piece, pot: Pot, sun: Sun) -> Int {
+  bends = piece.build == :spindly and piece.part != :leaf
+  piece.at.column - pot.column + (if bends { sun.slant } else { 0 })
+}
+
+pub fn Plant.can_stand(self, sun: Sun) -> Bool { -strain_limit <= @lean(sun) <= strain_limit }
+
+pub fn Plant.with_pieces(self, added: [Piece]) -> Plant {
+  Plant { ..self, pieces: @pieces + added }
+}

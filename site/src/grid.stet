@@ -6,8 +6,11 @@ pub const rows = 12
 // A square's side, in the units of the drawing.
 pub const cell_size = 48
 
+// A tile that's being tried may stick out of the window, but only by its own length.
+pub type Coordinate = Int where -100 <= it <= 100
+
 // Column 0 is on the left, and row 0 is just above the pots.
-pub data Cell { column: Int, row: Int }
+pub data Cell { column: Coordinate, row: Coordinate }
 
 pub fn Cell.is_in_window(self) -> Bool { 0 <= @column < columns and 0 <= @row < rows }
 

@@ -10,6 +10,28 @@ pub const leaf_reach = 22
 
 // A leaf is lit unless both of its halves are hidden from the sun by higher leaves.
 pub fn is_lit(leaf: Cell, canopy: [Cell], sun: Sun) -> Bool {
+  require leaf.is_in_window()
+  claim result == is_touched_by_sunlight(leaf, shadows(canopy, sun))
+
+  proof rays_match_shadows(leaf, canopy, sun)
+  has_open_ray(leaf, canopy, sun)
+}
+
+pub fn count_lit(leaves: [Cell], canopy: [Cell], sun: Sun) -> Int {
+  spec drawn = shadows(canopy, sun)
+  claim result == count_touched(leaves, drawn)
+
+  var count = 0
+  for i, leaf in leaves {
+    invariant count == count_touched(leaves[..i], drawn)
+
+    if is_lit(leaf, canopy, sun) { count += 1 }
+  }
+
+  count
+}
+
+fn has_open_ray(leaf: Cell, canopy: [Cell], sun: Sun) -> Bool {
   ray = left_ray(leaf, sun)
   not (is_blocked(ray, leaf.row, canopy, sun) and is_blocked(ray + 1, leaf.row, canopy, sun))
 }
@@ -18,7 +40,7 @@ pub fn is_lit(leaf: Cell, canopy: [Cell], sun: Sun) -> Bool {
 fn left_ray(leaf: Cell, sun: Sun) -> Int { 2 * leaf.column - sun.slant * leaf.row }
 
 fn is_blocked(ray: Int, row: Int, canopy: [Cell], sun: Sun) -> Bool {
-  canopy.any(leaf => leaf.row > row and 0 <= ray - left_ray(leaf, sun) <= 1)
+  canopy.any(leaf => leaf.row > row and left_ray(leaf, sun) <= ray <= left_ray(leaf, sun) + 1)
 }
 
 // A parallelogram in the drawing. Its top edge runs from `left` to `right`, and its bottom edge
@@ -38,47 +60,70 @@ fn shadow(leaf: Cell, sun: Sun) -> Shadow {
 }
 
 // Whether a point is in the parallelogram. This is plain geometry, which knows nothing of rays.
-pub spec fn covers(shade: Shadow, x: Int, y: Int) -> Bool {
+spec fn covers(shade: Shadow, x: Int, y: Int) -> Bool {
+  opaque
   height = sill_y - shade.top
   shift = shade.drift * (y - shade.top)
   shade.top < y <= sill_y and (x - shade.right) * height <= shift <= (x - shade.left) * height
 }
 
+spec fn is_in_shadow(x: Int, y: Int, drawn: [Shadow]) -> Bool {
+  opaque
+  any shade in drawn { covers(shade, x, y) }
+}
+
 // Whether some point of the leaf, from tip to tip, is outside every shadow.
 pub spec fn is_touched_by_sunlight(leaf: Cell, drawn: [Shadow]) -> Bool {
   any x in (leaf.x() - leaf_reach)..=(leaf.x() + leaf_reach) {
-    every shade in drawn { not covers(shade, x, leaf.y()) }
+    not is_in_shadow(x, leaf.y(), drawn)
   }
 }
 
-pub proof fn light_matches_drawing(leaf: Cell, canopy: [Cell], sun: Sun) {
-  require leaf.is_in_window() and canopy.all(other => other.is_in_window())
-  claim is_lit(leaf, canopy, sun) == is_touched_by_sunlight(leaf, shadows(canopy, sun))
+pub spec fn count_touched(leaves: [Cell], drawn: [Shadow]) -> Int {
+  leaves.count(leaf => is_touched_by_sunlight(leaf, drawn))
+}
 
-  prove every other in canopy { hides_its_rays(other, leaf, sun) } by {
-    shadow_hides_its_rays(other, leaf, sun)
+proof fn rays_match_shadows(leaf: Cell, canopy: [Cell], sun: Sun) {
+  require leaf.is_in_window()
+
+  spec drawn = shadows(canopy, sun)
+  claim has_open_ray(leaf, canopy, sun) == is_touched_by_sunlight(leaf, drawn)
+
+  prove every x in (leaf.x() - leaf_reach)..=(leaf.x() + leaf_reach) {
+    is_in_shadow(x, leaf.y(), drawn) == (any other in canopy { blocks_point(other, leaf, x, sun) })
+  } by {
+    point_matches_shadows(leaf, x, canopy, sun)
   }
 
   // A half that's lit is lit at its tip.
   spec ray = left_ray(leaf, sun)
-  spec drawn = shadows(canopy, sun)
   prove is_blocked(ray, leaf.row, canopy, sun)
-    or every shade in drawn { not covers(shade, leaf.x() - leaf_reach, leaf.y()) }
+    == is_in_shadow(leaf.x() - leaf_reach, leaf.y(), drawn)
   prove is_blocked(ray + 1, leaf.row, canopy, sun)
-    or every shade in drawn { not covers(shade, leaf.x() + leaf_reach, leaf.y()) }
+    == is_in_shadow(leaf.x() + leaf_reach, leaf.y(), drawn)
+  prove is_blocked(ray, leaf.row, canopy, sun) or is_touched_by_sunlight(leaf, drawn)
+  prove is_blocked(ray + 1, leaf.row, canopy, sun) or is_touched_by_sunlight(leaf, drawn)
 }
 
-// The shadow of `other` covers just those halves of `leaf` whose rays it blocks.
-spec fn hides_its_rays(other: Cell, leaf: Cell, sun: Sun) -> Bool {
+// Whether `other` blocks the ray that would reach `leaf` at x. Its very middle is in both rays.
+spec fn blocks_point(other: Cell, leaf: Cell, x: Int, sun: Sun) -> Bool {
   gap = left_ray(leaf, sun) - left_ray(other, sun)
-  every x in (leaf.x() - leaf_reach)..=(leaf.x() + leaf_reach) {
-    covers(shadow(other, sun), x, leaf.y())
-      == (other.row > leaf.row
-        and ((x <= leaf.x() and 0 <= gap <= 1) or (x >= leaf.x() and 0 <= gap + 1 <= 1)))
+  other.row > leaf.row and ((x <= leaf.x() and 0 <= gap <= 1) or (x >= leaf.x() and -1 <= gap <= 0))
+}
+
+proof fn point_matches_shadows(leaf: Cell, x: Int, canopy: [Cell], sun: Sun) {
+  require leaf.is_in_window() and leaf.x() - leaf_reach <= x <= leaf.x() + leaf_reach
+  claim is_in_shadow(x, leaf.y(), shadows(canopy, sun))
+    == (any other in canopy { blocks_point(other, leaf, x, sun) })
+
+  prove every other in canopy {
+    covers(shadow(other, sun), x, leaf.y()) == blocks_point(other, leaf, x, sun)
+  } by {
+    point_matches_shadow(leaf, x, other, sun)
   }
 }
 
-proof fn shadow_hides_its_rays(other: Cell, leaf: Cell, sun: Sun) {
-  require other.is_in_window() and leaf.is_in_window()
-  claim hides_its_rays(other, leaf, sun)
+proof fn point_matches_shadow(leaf: Cell, x: Int, other: Cell, sun: Sun) {
+  require leaf.is_in_window() and leaf.x() - leaf_reach <= x <= leaf.x() + leaf_reach
+  claim covers(shadow(other, sun), x, leaf.y()) == blocks_point(other, leaf, x, sun)
 }

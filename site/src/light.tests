@@ -1,4 +1,4 @@
-fn at(column: Int, row: Int) -> Cell { Cell { column, row } }
+import ./fixtures { at }
 
 test "a leaf shades the one under it at noon, and at no other time" {
   canopy = [at(5, 1), at(5, 3)]

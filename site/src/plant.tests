@@ -1,31 +1,26 @@
-import ./tiles { Facing, Tile }
-
-fn grown(facing: Facing, stems: [Tile]) -> Plant {
-  var plant = seedling(:dot)
-  for tile in stems { plant = plant.with_pieces(tile.pieces(plant.tip(), facing)) }
-  plant
-}
+import ./fixtures { plant_with }
+import ./tiles { Facing }
 
 test "a seedling stands straight" (pot: Pot, sun: Sun) { expect seedling(pot).lean(sun) == 0 }
 
 test "sturdy pieces pull by their distance, whatever the sun does" (sun: Sun) {
-  expect grown(:right, [:knee]).lean(sun) == 1 + 2
-  expect grown(:left, [:knee, :knee]).lean(sun) == -(1 + 2 + 2 + 3)
+  expect plant_with(:dot, :right, [:knee]).lean(sun) == 1 + 2
+  expect plant_with(:dot, :left, [:knee, :knee]).lean(sun) == -(1 + 2 + 2 + 3)
 }
 
 test "a spindly stem also bends toward the sun" {
-  expect Sun.all.map(sun => grown(:right, [:swoon]).lean(sun)) == [0, 3, 6, 9, 12]
+  expect Sun.all.map(sun => plant_with(:dot, :right, [:swoon]).lean(sun)) == [0, 3, 6, 9, 12]
 }
 
 test "a pot bears a strain of 24, and not 25" (facing: Facing) {
-  at_limit = grown(facing, [:knee, :knee, :knee, :knee])
+  at_limit = plant_with(:dot, facing, [:knee, :knee, :knee, :knee])
   expect at_limit.lean(:noon).abs() == 24 and at_limit.can_stand(:noon)
-  beyond = grown(facing, [:stub, :knee, :knee, :knee, :knee])
+  beyond = plant_with(:dot, facing, [:stub, :knee, :knee, :knee, :knee])
   expect beyond.lean(:noon).abs() == 25 and not beyond.can_stand(:noon)
 }
 
 test "stem tiles grow from the tip, and leaf tiles from the stalk but not from a shoot" {
-  plant = grown(:right, [:knee, :lunge])
+  plant = plant_with(:dot, :right, [:knee, :lunge])
   expect plant.joints(:stem) == [Cell { column: 9, row: 2 }]
   expect plant.joints(:leaf).map(joint => (joint.column, joint.row)) == [(8, 0), (8, 1), (9, 2)]
 }

@@ -1,0 +1,14 @@
+// Plants for tests to start from.
+import ./grid { Cell }
+import ./plant { Plant, Pot, seedling }
+import ./tiles { Facing, Tile }
+
+pub fn at(column: Int, row: Int) -> Cell { Cell { column, row } }
+
+// A seedling with each of these tiles added at its tip in turn.
+pub fn plant_with(pot: Pot, facing: Facing, added: [Tile], sugar: Int = 0) -> Plant {
+  var grown = Plant { ..seedling(pot), sugar }
+  for tile in added { grown = grown.with_pieces(tile.pieces(grown.tip(), facing)) }
+
+  grown
+}

@@ -1,0 +1,97 @@
+// All that both players can see: the plants that are still standing, and the sun.
+import ./grid { Cell }
+import ./light
+import ./plant { Plant, Pot }
+import ./sun { Sun }
+import ./tiles { Build, Facing, Piece, Tile }
+
+pub data Move { pot: Pot, tile: Tile, joint: Cell, facing: Facing }
+
+pub fn Move.pieces(self) -> List<Piece> { @tile.pieces(@joint, @facing) }
+
+pub type Sill { pub readonly plants: List<Plant>, pub readonly sun: Sun }
+  // No pot is ever left standing with more strain than it can bear.
+  claim every plant in @plants { plant.can_stand(@sun) }
+  claim every plant in @plants { is_in_window(plant) }
+
+fn is_in_window(plant: Plant) -> Bool { plant.pieces.all(piece => piece.at.is_in_window()) }
+
+// Puts plants on the sill. Those that can't stand under this sun fall off it.
+pub fn Sill.new(plants: [Plant], sun: Sun) -> Sill {
+  require plants.all(is_in_window)
+  claim result.plants == plants.filter(plant => plant.can_stand(sun)) and result.sun == sun
+
+  Sill { plants: plants.filter(plant => plant.can_stand(sun)), sun }
+}
+
+pub fn Sill.plant(self, pot: Pot) -> Plant? { @plants.first_where(plant => plant.pot == pot) }
+
+pub fn Sill.has(self, pot: Pot) -> Bool { @plants.any(plant => plant.pot == pot) }
+
+pub fn Sill.canopy(self) -> List<Cell> { @plants.flat_map(plant => plant.leaves()) }
+
+pub fn Sill.shadows(self) -> List<light.Shadow> { light.shadows(@canopy(), @sun) }
+
+pub fn Sill.lit_count(self, plant: Plant) -> Int {
+  light.count_lit(plant.leaves(), @canopy(), @sun)
+}
+
+// A plant is sunny if more than half of its leaves are lit, and otherwise it's shaded.
+pub fn Sill.earned_build(self, plant: Plant) -> Build {
+  if 2 * @lit_count(plant) > plant.leaves().size { :sturdy } else { :spindly }
+}
+
+// A stem can slip behind a leaf, but a leaf needs an empty square.
+fn Sill.has_room_for(self, piece: Piece) -> Bool {
+  piece.at.is_in_window() and @plants.all(plant => plant.pieces.all(other => {
+    other.at != piece.at or (other.part == :leaf and piece.part != :leaf)
+  }))
+}
+
+pub fn Sill.allows(self, move: Move) -> Bool {
+  plant = @plant(move.pot) else return false
+  plant.joints(move.tile.kind).has(move.joint) and move.pieces().all(piece => @has_room_for(piece))
+}
+
+// Every way to add this tile to this plant, including those that would topple it.
+pub fn Sill.moves(self, pot: Pot, tile: Tile) -> List<Move> {
+  claim every move in result { @allows(move) and move.pot == pot and move.tile == tile }
+
+  plant = @plant(pot) else return []
+  var moves = List<Move>()
+  for facing in Facing.all {
+    for joint in plant.joints(tile.kind) {
+      move = Move { pot, tile, joint, facing }
+      if @allows(move) { moves.push(move) }
+    }
+  }
+
+  moves
+}
+
+pub fn Sill.after_move(self, move: Move) -> Sill {
+  require @allows(move)
+
+  Sill(@plants.map(plant => grown(plant, move)), @sun)
+}
+
+fn grown(plant: Plant, move: Move) -> Plant {
+  if plant.pot == move.pot { plant.with_pieces(move.pieces()) } else { plant }
+}
+
+pub fn Sill.after_harvest(self) -> Sill {
+  // Each plant stores one sugar for each of its leaves that the drawn sunlight touches.
+  spec drawn = @shadows()
+  claim result.plants.size == @plants.size and result.sun == @sun
+  claim every i, plant in @plants {
+    touched = light.count_touched(plant.leaves(), drawn)
+    result.plants[i].sugar == plant.sugar + touched
+      and result.plants[i].pot == plant.pot
+      and result.plants[i].pieces == plant.pieces
+  }
+
+  fed = @plants.map(plant => Plant { ..plant, sugar: plant.sugar + @lit_count(plant) })
+  Sill { plants: fed, sun: @sun }
+}
+
+pub fn Sill.under_next_sun(self) -> Sill { Sill(@plants, @sun.next()) }

@@ -1,7 +1,8 @@
-// Plants for tests to start from.
+// Plants and draws for tests to start from.
 import ./grid { Cell }
+import ./hand { Luck }
 import ./plant { Plant, Pot, seedling }
-import ./tiles { Facing, Tile }
+import ./tiles { Facing, Roll, Tile }
 
 pub fn at(column: Int, row: Int) -> Cell { Cell { column, row } }
 
@@ -12,3 +13,5 @@ pub fn plant_with(pot: Pot, facing: Facing, added: [Tile], sugar: Int = 0) -> Pl
 
   grown
 }
+
+pub fn same_luck(stem: Roll, leaf: Roll) -> Luck { Luck { stems: [stem; 6], leaves: [leaf; 6] } }

@@ -38,6 +38,9 @@ pub fn Sill.lit_count(self, plant: Plant) -> Int {
 
 // A plant is sunny if more than half of its leaves are lit, and otherwise it's shaded.
 pub fn Sill.earned_build(self, plant: Plant) -> Build {
+  spec touched = light.count_touched(plant.leaves(), @shadows())
+  claim (result == :sturdy) == (touched > plant.leaves().size - touched)
+
   if 2 * @lit_count(plant) > plant.leaves().size { :sturdy } else { :spindly }
 }
 

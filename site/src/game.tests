@@ -1,0 +1,77 @@
+import random
+import ./fixtures { at, plant_with, same_luck }
+import ./plant { seedling }
+
+// Plays the first move on offer until the round's turns are over, and returns who moved.
+fn play_turns(edit game: Game) -> List<Side> {
+  var order = List<Side>()
+  while game.stage() is :turn(side) {
+    expect game.play(side, game.seat(side).moves()[0])
+    order.push(side)
+  }
+
+  order
+}
+
+test "each player grows two plants a round, and they take it in turns to go first" {
+  var game = Game(opening(), same_luck(0, 0))
+  expect play_turns(edit game) == [:you, :computer, :you, :computer]
+  expect game.sill.plants.map(grown => grown.pieces.size) == [6, 6, 6, 6, 4, 4]
+  game.harvest()
+  game.step_sun(same_luck(0, 0))
+  expect game.round == 2 and game.sill.sun == :morning
+  expect play_turns(edit game) == [:computer, :you, :computer, :you]
+}
+
+test "a move is refused out of turn, on a rival's plant, or with a tile that isn't held" {
+  var game = Game(opening(), same_luck(0, 0))
+  on_spike = Move { pot: :spike, tile: :stub, joint: at(5, 1), facing: :left }
+  expect not game.play(:computer, on_spike)
+  expect not game.play(:you, on_spike)
+  expect not game.play(:you, Move { pot: :dot, tile: :bolt, joint: at(8, 1), facing: :left })
+  expect game.play(:you, Move { pot: :dot, tile: :stub, joint: at(8, 1), facing: :left })
+  expect game.play(:computer, on_spike)
+}
+
+test "a smothered plant draws spindly tiles, whoever owns it" {
+  plants = [
+    plant_with(:spike, :right, [:knee]),
+    seedling(:dot),
+    plant_with(:bea, :right, [:knee]),
+    seedling(:lurch),
+  ]
+
+  var game = Game { ..Game(Sill(plants, :noon), same_luck(0, 0)), turns_taken: 4 }
+  game.harvest()
+  game.step_sun(same_luck(1, 2))
+  expect game.your_hand == [
+    Draw { pot: :dot, stem: :swoon, leaf: :lunge },
+    Draw { pot: :bea, stem: :post, leaf: :mitten },
+  ]
+  expect game.computer_hand == [
+    Draw { pot: :spike, stem: :post, leaf: :mitten },
+    Draw { pot: :lurch, stem: :swoon, leaf: :lunge },
+  ]
+}
+
+test "a player with one pot left misses their second turn" {
+  var game = Game(Sill([seedling(:pip), seedling(:vera), seedling(:lurch)], :noon), same_luck(0, 0))
+  expect play_turns(edit game) == [:you, :computer, :computer]
+}
+
+test "a game of random moves ends, and never puts two leaves or two stems in a square" {
+  var rng = random.new(each(0..40))
+  var game = Game(opening(), hand.roll_luck(edit rng))
+  loop {
+    expect game.round < 40
+    match game.stage() {
+      :turn(side) => expect game.play(side, rng.choice(game.seat(side).moves()) else panic("stuck"))
+      :harvest => game.harvest()
+      :sun_step => game.step_sun(hand.roll_luck(edit rng))
+      :over(_) => return
+    }
+
+    pieces = game.sill.plants.flat_map(grown => grown.pieces)
+    expect Set.of(pieces.map(piece => (piece.at, piece.part == :leaf))).size == pieces.size
+  }
+}

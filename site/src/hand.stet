@@ -1,0 +1,60 @@
+// The draw. Both players' hands come from the one function here.
+import random
+import ./plant { Plant, Pot, Side }
+import ./sill { Move, Sill }
+import ./tiles { Roll, Tile }
+
+// The two tiles that a plant has earned for this round, of which it can grow one.
+pub data Draw { key pot: Pot, stem: Tile, leaf: Tile }
+
+// Which tile each pot takes from the bag of stems and from the bag of leaves.
+pub data Luck { stems: [Roll; 6], leaves: [Roll; 6] }
+
+pub fn roll_luck(edit rng: random.Rng) -> Luck {
+  var luck = Luck { stems: [0; 6], leaves: [0; 6] }
+  for edit roll in luck.stems { roll = rng.below(tiles.bag_size) }
+  for edit roll in luck.leaves { roll = rng.below(tiles.bag_size) }
+
+  luck
+}
+
+pub fn deal(sill: Sill, side: Side, luck: Luck) -> List<Draw> {
+  claim every drawn in result { drawn.pot.side == side and was_earned(drawn, sill) }
+
+  var hand = List<Draw>()
+  for plant in sill.plants {
+    if plant.pot.side == side { hand.push(draw_for(plant, sill, luck)) }
+  }
+
+  hand
+}
+
+// Whether both tiles have the build that their plant's light earns.
+pub spec fn was_earned(drawn: Draw, sill: Sill) -> Bool {
+  any plant in sill.plants {
+    plant.pot == drawn.pot
+      and drawn.stem.build == sill.earned_build(plant)
+      and drawn.leaf.build == sill.earned_build(plant)
+  }
+}
+
+fn draw_for(plant: Plant, sill: Sill, luck: Luck) -> Draw {
+  build = sill.earned_build(plant)
+  Draw {
+    pot: plant.pot,
+    stem: tiles.from_bag(build, :stem, luck.stems[Int(plant.pot)]),
+    leaf: tiles.from_bag(build, :leaf, luck.leaves[Int(plant.pot)]),
+  }
+}
+
+// All that one player knows: the sill, and their own hand.
+pub data Seat { sill: Sill, hand: List<Draw> }
+
+pub fn Seat.allows(self, move: Move) -> Bool {
+  @hand.any(drawn => drawn.pot == move.pot and (drawn.stem == move.tile or drawn.leaf == move.tile))
+    and @sill.allows(move)
+}
+
+pub fn Seat.moves(self) -> List<Move> {
+  @hand.flat_map(drawn => @sill.moves(drawn.pot, drawn.stem) + @sill.moves(drawn.pot, drawn.leaf))
+}

@@ -56,5 +56,7 @@ pub fn Seat.allows(self, move: Move) -> Bool {
 }
 
 pub fn Seat.moves(self) -> List<Move> {
+  claim every move in result { @allows(move) }
+
   @hand.flat_map(drawn => @sill.moves(drawn.pot, drawn.stem) + @sill.moves(drawn.pot, drawn.leaf))
 }

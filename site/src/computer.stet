@@ -1,0 +1,51 @@
+// The computer player. It's handed a Seat, which holds neither your hand nor any draw to come.
+import ./hand { Seat }
+import ./outcome
+import ./plant { Plant, Side }
+import ./sill { Move, Sill }
+
+// The levels differ only in how many positions of the sun they think about.
+pub table Level | label: Str | foresight: Int {
+  hasty         | "Hasty"    | 1
+  wary          | "Wary"     | 2
+  wily          | "Wily"     | 3
+}
+
+// What a standing pot is worth, in sugar.
+const pot_worth = 10
+
+// A win outweighs anything else.
+const win_worth = 100_000
+
+pub fn choose(seat: Seat, level: Level) -> Move? {
+  claim (result is none) == seat.moves().is_empty()
+  claim if result is some(move) { seat.allows(move) }
+
+  seat.moves().max_by(move => outlook(seat.sill.after_move(move), move.pot.side, level))
+}
+
+// Adds up the sill's worth after each of the next few harvests, as if nobody added another tile.
+// Each of them counts, so a loss that's put off is better than a loss now.
+fn outlook(sill: Sill, side: Side, level: Level) -> Int {
+  var future = sill.after_harvest()
+  var total = worth(future, side)
+  for _ in 1..level.foresight {
+    if outcome.judge(future) is none { future = future.under_next_sun().after_harvest() }
+    total += worth(future, side)
+  }
+
+  total
+}
+
+fn worth(sill: Sill, side: Side) -> Int {
+  lead = sill.plants.sum(plant => sign(plant.pot.side, side) * promise(plant))
+  winner = outcome.judge(sill)?.winner else return lead
+  lead + sign(winner, side) * win_worth
+}
+
+fn sign(owner: Side, side: Side) -> Int {
+  if owner == side { 1 } else { -1 }
+}
+
+// Only one plant has to flower, so this is squared to make one strong plant beat two fair ones.
+fn promise(plant: Plant) -> Int { (pot_worth + plant.sugar + plant.tip().row).pow(2) }

@@ -35,8 +35,8 @@ pub fn seedling(pot: Pot) -> Plant {
     pieces: [
       Piece { part: :stalk, build: :sturdy, from: soil, at: base },
       Piece { part: :stalk, build: :sturdy, from: base, at: tip },
-      Piece { part: :leaf, build: :sturdy, from: tip, at: Cell { ..tip, column: pot.column - 1 } },
-      Piece { part: :leaf, build: :sturdy, from: tip, at: Cell { ..tip, column: pot.column + 1 } },
+      Piece { part: :leaf, build: :sturdy, from: base, at: Cell { ..tip, column: pot.column - 1 } },
+      Piece { part: :leaf, build: :sturdy, from: base, at: Cell { ..tip, column: pot.column + 1 } },
     ],
   }
 }

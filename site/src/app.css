@@ -1,0 +1,1 @@
+.window { max-width: 56rem }

@@ -1,0 +1,49 @@
+// Draws the parts of a plant.
+import ./outcome { flower_price }
+import ./outlines
+import ./plant { Plant }
+import ./tiles { Piece }
+
+pub view Stems(pieces: [Piece]) {
+  for i, piece in pieces key i {
+    <path
+      class="stem to-{piece.part.name} {piece.build.name}"
+      d={outlines.stem(piece)}
+      pathLength="1"
+    />
+  }
+}
+
+pub view Leaves(pieces: [Piece]) {
+  for i, piece in pieces key i {
+    if piece.part != :leaf { continue }
+    <g
+      class="leaf"
+      transform="translate({piece.at.x()} {piece.at.y()}) scale({outlines.pointing(piece)} 1)"
+    >
+      <path class="blade" d={outlines.leaf}/>
+      <path class="veins" d="M -18 0 H 15 M -4 -7 L -11 0 L -4 7 M 6 -5 L 0 0 L 6 5"/>
+    </g>
+  }
+}
+
+// The bud swells, and shows more of its petals, as the plant stores sugar.
+pub view Bud(plant: Plant) {
+  ripeness = F64(min(plant.sugar, flower_price)) / F64(flower_price)
+
+  <g transform="translate({plant.tip().x()} {plant.tip().y()})">
+    <g class="bud" style.scale="{0.7 + 0.7 * ripeness}">
+      for angle in 0..360 by 36 {
+        <ellipse
+          class="petal"
+          cy={-3.0 - 9.0 * ripeness}
+          rx="3.5"
+          ry="6"
+          transform="rotate({angle})"
+        />
+      }
+      <circle class="sepals" r="10"/>
+      <circle class="eye" r="4"/>
+    </g>
+  </g>
+}

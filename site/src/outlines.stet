@@ -1,0 +1,51 @@
+// The SVG paths that depend on the rules.
+import ./light { Shadow, sill_y }
+import ./tiles { Piece }
+
+// The part of the drawing that's on the screen.
+pub const view_left = -20
+pub const view_top = -672
+pub const view_width = 1000
+pub const view_height = 792
+
+// A leaf that points right. It stays inside the diamond that joins the midpoints of its square's
+// sides, so sunlight at 45 degrees or steeper can't touch it without being bound for its midrib.
+pub const leaf =
+  "M -22 0 C -16 -7 -9 -14 -2 -14 C 7 -14 13 -7 22 0 C 13 7 7 14 -2 14 C -9 14 -16 7 -22 0 Z"
+
+// `lag` is how much more slant the drawn sun has than the true one. It's 0 unless the sun is
+// gliding to a new position.
+pub fn shadows(all: [Shadow], lag: F64) -> Text { all.map(shade => shadow(shade, lag)).join(" ") }
+
+fn shadow(shade: Shadow, lag: F64) -> Text {
+  drift = F64(shade.drift) - lag * F64(sill_y - shade.top) / 2.0
+  foot_left = (F64(shade.left) + drift).to_fixed(1)
+  foot_right = (F64(shade.right) + drift).to_fixed(1)
+  "M {shade.left} {shade.top} H {shade.right} L {foot_right} {sill_y} H {foot_left} Z"
+}
+
+// 1 if this leaf points right, and -1 if it points left.
+pub fn pointing(piece: Piece) -> Int {
+  if piece.at.column < piece.from.column { -1 } else { 1 }
+}
+
+// A length of stem, or for a leaf, the stalk that it hangs on.
+pub fn stem(piece: Piece) -> Text {
+  (from_x, from_y, x, y) = (piece.from.x(), piece.from.y(), piece.at.x(), piece.at.y())
+  if piece.part == :leaf {
+    return "M {from_x} {from_y} Q {x - 38 * pointing(piece)} {y} {x - 18 * pointing(piece)} {y}"
+  }
+
+  // A spindly stem wavers from side to side.
+  bow = if piece.build == :sturdy {
+    0
+  } else if (piece.at.row + piece.at.column) % 2 == 0 {
+    6
+  } else {
+    -6
+  }
+
+  bend_x = (from_x + x) / 2 + bow * (piece.at.row - piece.from.row)
+  bend_y = (from_y + y) / 2 + bow * (piece.at.column - piece.from.column)
+  "M {from_x} {from_y} Q {bend_x} {bend_y} {x} {y}"
+}

@@ -1,0 +1,2 @@
+.clay { fill: var(--clay) }
+.rim { fill: var(--rim) }

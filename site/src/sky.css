@@ -1,0 +1,35 @@
+.glass { fill: var(--glass) }
+.rooftops { fill: var(--rooftops) }
+.ledge { fill: var(--ledge) }
+.rays { fill: rgb(255 255 255 / 0.17) }
+.stop { fill: #c97a08 }
+
+.track {
+  fill: none;
+  stroke: #c97a08;
+  stroke-width: 2.5;
+  stroke-dasharray: 0 10;
+  stroke-linecap: round;
+}
+
+.sun path { fill: #f77f0e }
+
+.sun circle {
+  fill: var(--paper);
+  stroke: #f77f0e;
+  stroke-width: 5;
+}
+
+.next-sun circle {
+  fill: #ffe680;
+  stroke: #9a5200;
+  stroke-width: 2.5;
+  stroke-dasharray: 6 5;
+}
+
+.next-sun text {
+  fill: #7d4200;
+  font-size: 18px;
+  font-weight: 700;
+  text-anchor: middle;
+}

@@ -1,8 +1,18 @@
-import ./game
+import ./aiming
 import ./scene { Scene }
+import ./session
+import ./tray { Tray }
 
 view Page() {
   <main class="light">
-    <div class="window"><Scene sill={game.opening()}/></div>
+    <header><h1>"Leggy " <span>"on the Windowsill"</span></h1></header>
+    <div class="window"><Scene sill={session.board}/></div>
+    <div class="controls">
+      <p class="round">"Round {session.round} · {session.board.sun.label}"</p>
+      <Tray/>
+      <button class="primary" disabled={aiming.aim is none} on.click={aiming.commit()}>
+        "Grow"
+      </button>
+    </div>
   </main>
 }

@@ -1,4 +1,4 @@
-import test_tabs { css, open_tab }
+import test_tabs { css, open_tab, wait }
 
 with test_tabs
 
@@ -7,4 +7,17 @@ test "the page opens on six sunlit seedlings at dawn, and shows where the sun go
   expect tab.count(css(".in-sun .pot")) == 6 and tab.count(css(".sparkle")) == 12
   expect tab.attribute(css(".sun"), "transform") == "translate(80.0 -586.0)"
   expect tab.attribute(css(".next-sun"), "transform") == "translate(280.0 -598.0)"
+}
+
+test "you and the computer each grow two plants, and then the sun moves" {
+  tab = open_tab("/")
+  tab.click("Dot's stem tile")
+  tab.click("Grow")
+  expect tab.texts(css("[data-hand=dot]")) == ["Dot Grown this round"]
+  expect tab.is_disabled("Pip's stem tile") and tab.count(css(".in-sun .leaf")) == 13
+  wait(2s)
+  tab.click("Pip's stem tile")
+  tab.click("Grow")
+  wait(5s)
+  expect tab.is_visible("Round 2 · Morning") and tab.is_enabled("Dot's stem tile")
 }

@@ -18,3 +18,13 @@
   stroke: #b86a00;
   stroke-width: 1;
 }
+
+.aiming { cursor: pointer }
+
+.spot {
+  fill: var(--paper);
+  stroke: #c4410f;
+  stroke-width: 3.5;
+}
+
+.spot.chosen { fill: #c4410f }

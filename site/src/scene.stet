@@ -1,4 +1,5 @@
 // Draws the window, and all that stands in it.
+import ./aiming
 import ./foliage { Bud, Leaves, Stems }
 import ./light
 import ./outlines { view_height, view_left, view_top, view_width }
@@ -6,14 +7,26 @@ import ./pottery { Flowerpot }
 import ./sill { Sill }
 import ./sky
 
+fn aim_with(event: PointerEvent) {
+  scale = F64(view_width) / event.width
+  aiming.point_at(F64(view_left) + event.x * scale, F64(view_top) + event.y * scale)
+}
+
 // Everything is painted in sunlit colors, and then again in blues, clipped to the shadows. So what
 // looks lit depends on the shadows' outline alone.
 pub view Scene(sill: Sill) {
+  // A finger can't hover, so its tap only aims, or it would commit to a tile with no preview.
+  var can_hover = true
+
   <svg
     class="scene"
     viewBox="{view_left} {view_top} {view_width} {view_height}"
     role="img"
     aria-label="The windowsill"
+    class.aiming={aiming.aim is not none}
+    on.pointerdown={@can_hover = not (event.touch or event.pen)}
+    on.pointermove={if not event.touch { aim_with(event) }}
+    on.click={if @can_hover { aiming.commit() } else { aim_with(event) }}
   >
     <clipPath id="pane"><rect y="-656" width="960" height="752"/></clipPath>
     <clipPath id="shadows"><path d={outlines.shadows(sill.shadows(), 0.0)}/></clipPath>
@@ -33,6 +46,9 @@ pub view Scene(sill: Sill) {
     <rect class="pane-edge" y="-656" width="960" height="752"/>
     <rect class="frame" x="-18" y="96" width="996" height="20" rx="5"/>
     <Sparkles sill={sill}/>
+    for i, spot in aiming.options key i {
+      <circle class="spot" class.chosen={spot.move == aiming.aim} cx={spot.x} cy={spot.y} r="7"/>
+    }
   </svg>
 }
 

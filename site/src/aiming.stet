@@ -1,0 +1,40 @@
+// The tile that you've picked up and not yet committed to.
+import ./plant { Pot }
+import ./session
+import ./sill { Move }
+import ./spots { Spot }
+import ./tiles { Tile }
+
+pub var aim: Move? = none
+
+pub live options: List<Spot> = match @aim {
+  some(move) => spots.for_tile(session.board, move.pot, move.tile)
+  none => []
+}
+
+pub fn is_holding(pot: Pot, tile: Tile) -> Bool { @aim?.pot == pot and @aim?.tile == tile }
+
+// Picks a tile up and tries it in its highest spot, or puts it back if it's held already.
+pub fn toggle(pot: Pot, tile: Tile) {
+  if not session.is_your_turn { return }
+  if is_holding(pot, tile) { return put_back() }
+  @aim = spots.for_tile(session.board, pot, tile).min_by(spot => spot.y)?.move
+}
+
+pub fn put_back() { @aim = none }
+
+pub fn point_at(x: F64, y: F64) {
+  nearest = spots.nearest(@options, x, y)
+  if nearest != @aim { @aim = nearest }
+}
+
+pub fn step(by: Int) {
+  at = @options.find_where(spot => spot.move == @aim) else return
+  @aim = @options[(at + by).floor_mod(@options.size)].move
+}
+
+pub fn commit() {
+  move = @aim else return
+  session.play(move)
+  put_back()
+}

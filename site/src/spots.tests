@@ -1,0 +1,13 @@
+import ./fixtures { plant_with }
+import ./plant { seedling }
+
+test "spots run clockwise round the plant" {
+  found = for_tile(Sill([plant_with(:dot, :left, [:post])], :noon), :dot, :reach)
+  expect found.map(spot => (spot.x, spot.y))
+    == [(216, -48), (216, -96), (216, -144), (600, -144), (600, -96), (600, -48)]
+  expect nearest(found, 700.0, -130.0) == found[3].move
+}
+
+test "a pair of leaves has one spot on a joint, and not two" {
+  expect for_tile(Sill([seedling(:dot)], :noon), :dot, :pair).size == 1
+}

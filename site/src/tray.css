@@ -1,0 +1,98 @@
+.tray {
+  display: grid;
+  grid-template-columns: repeat(3, minmax(0, 1fr));
+  gap: 0.6rem;
+  --tile-height: clamp(4.4rem, 13dvh, 7.5rem);
+}
+
+.column {
+  display: grid;
+  grid-template: 1.4rem var(--tile-height) var(--tile-height) / minmax(0, 1fr);
+  gap: 0.55rem;
+}
+
+h3 {
+  display: flex;
+  align-items: baseline;
+  justify-content: space-between;
+  margin: 0 0.15rem;
+  color: var(--accent);
+  font-size: 1.1rem;
+}
+
+h3 small {
+  color: #7d5200;
+  font: 600 0.78rem var(--font-sans);
+}
+
+h3 small.spindly { color: var(--shadow) }
+
+.tile {
+  display: grid;
+  grid-template: minmax(0, 1fr) auto / minmax(0, 1fr);
+  gap: 0;
+  padding: 0.2rem;
+  border: 2px solid var(--ink);
+  border-radius: var(--radius);
+  background: #ffe680;
+  box-shadow: 3px 3px 0 var(--shadow);
+  color: var(--ink);
+  font-size: 0.75rem;
+  text-align: center;
+  transition: translate 0.12s, box-shadow 0.12s, opacity 0.2s;
+}
+
+.tile.spindly { background: #d9e3ff }
+
+.tile:enabled:hover,
+.tile[aria-pressed="true"] {
+  translate: -2px -2px;
+  box-shadow: 5px 5px 0 var(--shadow);
+}
+
+.tile[aria-pressed="true"] {
+  border-color: var(--accent);
+  outline: 2px solid var(--accent);
+  background: white;
+}
+
+.tile:disabled {
+  box-shadow: none;
+  opacity: 0.5;
+}
+
+svg {
+  width: 100%;
+  height: 100%;
+}
+
+.joint {
+  fill: var(--paper);
+  stroke: var(--stem);
+  stroke-width: 4;
+}
+
+.gap {
+  display: grid;
+  grid-row: span 2;
+  place-items: center;
+  margin: 0;
+  padding: 0.5rem;
+  border: 2px dashed #cfc3a0;
+  border-radius: var(--radius);
+  color: var(--soft-ink);
+  font-size: 0.85rem;
+  text-align: center;
+}
+
+@media (max-width: 52rem) {
+  .column {
+    grid-template: 1.4rem 4.4rem / repeat(2, minmax(0, 1fr));
+    gap: 0.3rem;
+  }
+
+  h3,
+  .gap { grid-area: auto / span 2 }
+
+  .tile { padding: 0.1rem 0 }
+}

@@ -10,7 +10,7 @@ view Page() {
     <div class="controls">
       <p class="round">"Round {session.round} · {session.board.sun.label}"</p>
       <Tray/>
-      <button class="primary" disabled={aiming.aim is none} on.click={aiming.commit()}>
+      <button id="grow" class="primary" disabled={aiming.aim is none} on.click={aiming.commit()}>
         "Grow"
       </button>
     </div>

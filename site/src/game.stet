@@ -1,4 +1,5 @@
 // The order of play. A round is four turns, then the harvest, and then the sun's step.
+import json { Json }
 import ./hand { Draw, Luck, Seat }
 import ./outcome { Outcome }
 import ./plant { Pot, Side }
@@ -17,6 +18,8 @@ pub type Game {
   your_hand: List<Draw>,
   computer_hand: List<Draw>,
 }
+
+pub Game is Json
 
 pub fn opening() -> Sill { Sill(Pot.all.map(plant.seedling), :dawn) }
 

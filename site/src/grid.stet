@@ -1,5 +1,7 @@
 // The window is a grid of squares, each of which can hold a stem and a leaf.
 
+import json { Json }
+
 pub const columns = 20
 pub const rows = 12
 
@@ -11,6 +13,8 @@ pub type Coordinate = Int where -100 <= it <= 100
 
 // Column 0 is on the left, and row 0 is just above the pots.
 pub data Cell { column: Coordinate, row: Coordinate }
+
+Cell is Json
 
 pub fn Cell.is_in_window(self) -> Bool { 0 <= @column < columns and 0 <= @row < rows }
 

@@ -1,4 +1,5 @@
 // The draw. Both players' hands come from the one function here.
+import json { Json }
 import random
 import ./plant { Plant, Pot, Side }
 import ./sill { Move, Sill }
@@ -6,6 +7,8 @@ import ./tiles { Roll, Tile }
 
 // The two tiles that a plant has earned for this round, of which it can grow one.
 pub data Draw { key pot: Pot, stem: Tile, leaf: Tile }
+
+Draw is Json
 
 // Which tile each pot takes from the bag of stems and from the bag of leaves.
 pub data Luck { stems: [Roll; 6], leaves: [Roll; 6] }

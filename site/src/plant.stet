@@ -1,4 +1,5 @@
 // One seedling in its pot, and how hard it leans.
+import json { Json }
 import ./grid { Cell }
 import ./sun { Sun }
 import ./tiles { Kind, Piece }
@@ -22,12 +23,18 @@ pub table Pot | label: Str | side: Side | column: Int {
   lurch       | "Lurch"    | :computer  | 17
 }
 
+Pot is Json
+
 claim every side: Side { Pot.all.count(pot => pot.side == side) == 3 }
+
+pub fn Pot.soil(self) -> Cell { Cell { column: @column, row: -1 } }
 
 pub data Plant { key pot: Pot, pieces: List<Piece>, sugar: Int = 0 }
 
+Plant is Json
+
 pub fn seedling(pot: Pot) -> Plant {
-  soil = Cell { column: pot.column, row: -1 }
+  soil = pot.soil()
   base = Cell { ..soil, row: 0 }
   tip = Cell { ..soil, row: 1 }
   Plant {
@@ -45,7 +52,7 @@ pub fn Plant.leaves(self) -> List<Cell> { tiles.leaf_cells(@pieces) }
 
 // The top of the stalk, where the bud is.
 pub fn Plant.tip(self) -> Cell {
-  @pieces.last_where(piece => piece.part == :stalk)?.at else panic("a seedling starts with a stalk")
+  @pieces.last_where(piece => piece.part == :stalk)?.at else @pot.soil()
 }
 
 // Where a tile of this kind can grow from.

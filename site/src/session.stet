@@ -1,5 +1,6 @@
 // The game that's being played, and the pace at which it moves on by itself.
 import random
+import storage
 import ./computer
 import ./game { Game }
 import ./hand { Luck }
@@ -9,7 +10,10 @@ const thinking_time = 1100ms
 const settling_time = 900ms
 const harvest_time = 1500ms
 
-var current = Game(game.opening(), fresh_luck())
+// Each tab keeps a game of its own, so two tabs never both move for the computer.
+live saved = storage.slot<Game?>("game", none, area: :tab)
+
+var current = @saved.value else Game(game.opening(), fresh_luck())
 
 pub live your_seat = @current.seat(:you)
 pub live board = @current.sill
@@ -23,6 +27,12 @@ fn fresh_luck() -> Luck {
 }
 
 pub fn play(move: Move) { _ = @current.play(:you, move) }
+
+task save {
+  restart on @current
+
+  @saved.set(@current)
+}
 
 task move_on {
   run while @stage is :turn(:computer) | :harvest | :sun_step

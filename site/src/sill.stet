@@ -1,4 +1,5 @@
 // All that both players can see: the plants that are still standing, and the sun.
+import json { Json }
 import ./grid { Cell }
 import ./light
 import ./plant { Plant, Pot }
@@ -13,6 +14,8 @@ pub type Sill { pub readonly plants: List<Plant>, pub readonly sun: Sun }
   // No pot is ever left standing with more strain than it can bear.
   claim every plant in @plants { plant.can_stand(@sun) }
   claim every plant in @plants { is_in_window(plant) }
+
+pub Sill is Json
 
 fn is_in_window(plant: Plant) -> Bool { plant.pieces.all(piece => piece.at.is_in_window()) }
 

@@ -1,3 +1,5 @@
+import json { Json }
+
 pub type Slant = Int where -2 <= it <= 2
 
 // The sun's five positions, from left to right. Followed back toward the sun, a ray goes `slant`
@@ -9,6 +11,8 @@ pub table Sun | slant: Slant | label: Str {
   afternoon   | 1            | "Afternoon"
   evening     | 2            | "Evening"
 }
+
+Sun is Json
 
 pub fn Sun.next(self) -> Sun { Sun.all[(Int(self) + 1) % Sun.all.size] }
 

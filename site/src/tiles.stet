@@ -1,7 +1,10 @@
 // The tiles, and the pieces that each one puts on the grid.
+import json { Json }
 import ./grid { Cell }
 
 pub type Build = sturdy | spindly
+
+Build is Json
 
 // A stem tile lengthens the stalk from its tip. A leaf tile branches off any joint of the stalk.
 pub type Kind = stem | leaf
@@ -25,6 +28,8 @@ pub table Tile | build: Build | kind: Kind | path: [Offset]                   | 
   lunge        | :spindly     | :leaf      | [(1, 1), (2, 2), (3, 2)]         | [(4, 2)]
 }
 
+Tile is Json
+
 // Every sturdy tile is shorter than every spindly one.
 claim every short: Tile {
   every long: Tile {
@@ -46,8 +51,12 @@ pub fn from_bag(build: Build, kind: Kind, roll: Roll) -> Tile {
 // A shoot is a stem that branches off the stalk.
 pub type Part = stalk | shoot | leaf
 
+Part is Json
+
 // A piece fills the square `at`, and is joined to the stem in the square `from`.
 pub data Piece { part: Part, build: Build, from: Cell, at: Cell }
+
+Piece is Json
 
 pub table Facing | sign: Int {
   left           | -1

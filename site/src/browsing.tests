@@ -1,0 +1,22 @@
+// Helpers for the page tests.
+import json
+import test_tabs { BrowserTab, css, open_blank_tab }
+import ./fixtures { same_luck }
+import ./game { Game }
+import ./plant { Plant }
+import ./sill { Sill }
+import ./sun { Sun }
+import ./tiles { Roll }
+
+// Opens the page on your first turn, with these plants. The rolls choose everybody's tiles.
+pub fn open_with(plants: [Plant], sun: Sun, stem: Roll = 0, leaf: Roll = 0) -> BrowserTab {
+  tab = open_blank_tab()
+  tab.store(:tab, "game", json.encode(Game(Sill(plants, sun), same_luck(stem, leaf))))
+  tab.visit("/")
+  tab
+}
+
+pub fn grow(tab: BrowserTab, tile: Str) {
+  tab.click(tile)
+  tab.click(css("#grow"))
+}

@@ -1,0 +1,34 @@
+// How close a pot is to toppling, for the gauges and the pots' faces.
+import ./plant { Plant, strain_limit }
+import ./sun { Sun }
+
+// From this strain on, a pot trembles.
+const trembling_strain = 16
+
+// A doomed pot is standing now, and will topple when the sun moves unless it's balanced first.
+pub type Danger = steady | trembling | doomed | toppling
+
+// The plant's lean under this sun, and under the next.
+pub data Strain { now: Int, next: Int }
+
+pub fn Strain.new(plant: Plant, sun: Sun) -> Strain {
+  // The warnings agree with the rule that topples pots.
+  claim (result.danger() == :toppling) == not plant.can_stand(sun)
+  claim (result.danger() == :doomed) == (plant.can_stand(sun) and not plant.can_stand(sun.next()))
+
+  Strain { now: plant.lean(sun), next: plant.lean(sun.next()) }
+}
+
+pub fn Strain.danger(self) -> Danger {
+  if @now.abs() > strain_limit { return :toppling }
+  if @next.abs() > strain_limit { return :doomed }
+  if @now.abs() >= trembling_strain { :trembling } else { :steady }
+}
+
+// A lean with an arrow for its direction, such as "←7".
+pub fn with_arrow(lean: Int) -> Text {
+  if lean < 0 { "←{-lean}" } else if lean > 0 { "{lean}→" } else { "0" }
+}
+
+expect [15, -16, 24, -25].map(now => Strain { now, next: 0 }.danger())
+  == [:steady, :trembling, :trembling, :toppling]

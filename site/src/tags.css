@@ -1,0 +1,131 @@
+/* The padding puts each tag under its pot. */
+.tags {
+  display: grid;
+  grid-template-columns: repeat(6, minmax(0, 1fr));
+  margin: 0.2rem 0 0;
+  padding: 0 6.8%;
+  list-style: none;
+}
+
+.tag {
+  container-type: inline-size;
+  display: flex;
+  flex-direction: column;
+  justify-content: space-between;
+  height: 8.1rem;
+  margin: 0 2px;
+  padding: 0.25rem 0.4rem 0.3rem;
+  border-top: 4px solid var(--accent);
+  border-radius: 0 0 8px 8px;
+  background: var(--paper);
+  box-shadow: 0 1px 0 1px #e4d8b4;
+  font-size: 0.75rem;
+  font-variant-numeric: tabular-nums;
+  line-height: 1.25;
+  white-space: nowrap;
+}
+
+.tag.fallen {
+  justify-content: start;
+  border-color: #cfc3a0;
+  background: none;
+  color: var(--soft-ink);
+}
+
+h3,
+p {
+  display: flex;
+  flex-wrap: wrap;
+  align-items: baseline;
+  justify-content: space-between;
+  margin: 0;
+}
+
+h3 {
+  color: var(--accent);
+  font-size: 0.95rem;
+}
+
+h3 small { font: 0.7rem var(--font-sans) }
+.sugar b { font-size: 0.95rem }
+.coming, .exposure { color: #8a5600 }
+.exposure.shaded { color: var(--shadow) }
+
+.jar,
+.level {
+  position: relative;
+  height: 0.55rem;
+  border-radius: 1rem;
+}
+
+.jar {
+  overflow: hidden;
+  background: #eee6cc;
+}
+
+.jar div {
+  position: absolute;
+  height: 100%;
+  transition: width 0.4s;
+}
+
+.stored { background: #f79a0e }
+.to-come { background: var(--sunlight) }
+
+.level {
+  background: linear-gradient(
+    to right,
+    #f0626f 10%,
+    #ffd0a0 0 24%,
+    #d5ecc0 0 49.3%,
+    #7fa862 0 50.7%,
+    #d5ecc0 0 76%,
+    #ffd0a0 0 90%,
+    #f0626f 0
+  );
+}
+
+.bubble {
+  position: absolute;
+  top: 50%;
+  width: 0.7rem;
+  height: 0.7rem;
+  border: 1.5px solid var(--ink);
+  border-radius: 50%;
+  translate: -50% -50%;
+  transition: left 0.3s;
+}
+
+.bubble.now { background: var(--ink) }
+.strain.trembling b { color: #b04a00 }
+
+.strain.doomed,
+.strain.toppling {
+  color: var(--alarm);
+  font-weight: 700;
+}
+
+@container (max-width: 6.1rem) {
+  .detail,
+  p { font-size: 0.66rem }
+  .sugar b { font-size: 0.8rem }
+}
+
+@container (max-width: 5rem) {
+  .detail,
+  h3 small {
+    position: absolute;
+    width: 1px;
+    overflow: hidden;
+    clip-path: inset(50%);
+  }
+}
+
+@media (max-width: 52rem) {
+  .tags { padding: 0 }
+
+  .tag {
+    height: 7.8rem;
+    padding-inline: 0.25rem;
+  }
+}

@@ -1,0 +1,73 @@
+// The tag under each pot, with its sugar, its light and its strain.
+import icons { Icon }
+import ./outcome { flower_price }
+import ./plant { Plant, Pot, strain_limit }
+import ./session
+import ./sill { Sill }
+import ./strain { Strain, with_arrow }
+
+pub view Tags(sill: Sill) {
+  <ul class="tags" aria-label="The pots">
+    for pot in Pot.all {
+      <li
+        class="tag side-{pot.side.name}"
+        class.fallen={not session.board.has(pot)}
+        id="tag-{pot.name}"
+      >
+        <h3>
+          "{pot.label} "
+          <small>
+            if pot.side == :you { "yours" } else { "rival" }
+          </small>
+        </h3>
+        if sill.plant(pot) is some(standing) {
+          <Sugar plant={standing} sill={sill}/>
+          <Gauge pull={Strain(standing, session.board.sun)}/>
+        } else {
+          <p>"Toppled"</p>
+        }
+      </li>
+    }
+  </ul>
+}
+
+fn percent_of_flower(sugar: Int) -> Int { min(100, sugar * 100 / flower_price) }
+
+view Sugar(plant: Plant, sill: Sill) {
+  // Once the round's sugar is stored, there's no more to come from this sun.
+  coming = if session.stage is :turn(_) | :harvest { sill.lit_count(plant) } else { 0 }
+  is_sunny = sill.earned_build(plant) == :sturdy
+
+  <p class="sugar">
+    <span><b>{plant.sugar}</b><span class="detail">"/{flower_price} sugar"</span></span>
+    if coming > 0 { <b class="coming">" +{coming}"</b> }
+  </p>
+  <div class="jar" aria-hidden="true">
+    <div class="to-come" style.width="{percent_of_flower(plant.sugar + coming)}%"></div>
+    <div class="stored" style.width="{percent_of_flower(plant.sugar)}%"></div>
+  </div>
+  <p class="exposure" class.shaded={not is_sunny}>
+    <span>
+      <Icon name={if is_sunny { icons.sun } else { icons.cloud }}/>
+      <span class="detail">
+        if is_sunny { " Sunny " } else { " Shaded " }
+      </span>
+    </span>
+    <span>"{sill.lit_count(plant)}/{plant.leaves().size}"</span>
+  </p>
+}
+
+// The gauge runs a little past the limit at each end.
+fn gauge_percent(lean: Int) -> Int { (50 + lean * 40 / strain_limit).clamp(3, 97) }
+
+// It reads like a spirit level, with a ring where the bubble will be under the next sun.
+view Gauge(pull: Strain) {
+  <div class="level" aria-hidden="true">
+    <div class="bubble next" style.left="{gauge_percent(pull.next)}%"></div>
+    <div class="bubble now" style.left="{gauge_percent(pull.now)}%"></div>
+  </div>
+  <p class="strain {pull.danger().name}">
+    <b><span class="sr-only">"Strain "</span>"{with_arrow(pull.now)} "</b>
+    <span>"next {with_arrow(pull.next)}"</span>
+  </p>
+}

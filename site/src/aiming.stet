@@ -1,11 +1,15 @@
 // The tile that you've picked up and not yet committed to.
 import ./plant { Pot }
+import ./preview { Preview }
 import ./session
 import ./sill { Move }
 import ./spots { Spot }
 import ./tiles { Tile }
 
 pub var aim: Move? = none
+pub var is_peeking = false
+
+pub live shown = Preview(session.board, @aim, @is_peeking)
 
 pub live options: List<Spot> = match @aim {
   some(move) => spots.for_tile(session.board, move.pot, move.tile)
@@ -17,11 +21,16 @@ pub fn is_holding(pot: Pot, tile: Tile) -> Bool { @aim?.pot == pot and @aim?.til
 // Picks a tile up and tries it in its highest spot, or puts it back if it's held already.
 pub fn toggle(pot: Pot, tile: Tile) {
   if not session.is_your_turn { return }
-  if is_holding(pot, tile) { return put_back() }
-  @aim = spots.for_tile(session.board, pot, tile).min_by(spot => spot.y)?.move
+  highest = spots.for_tile(session.board, pot, tile).min_by(spot => spot.y)
+  @aim = if is_holding(pot, tile) { none } else { highest?.move }
 }
 
-pub fn put_back() { @aim = none }
+pub fn toggle_peek() { @is_peeking = session.is_your_turn and not @is_peeking }
+
+pub fn cancel() {
+  @aim = none
+  @is_peeking = false
+}
 
 pub fn point_at(x: F64, y: F64) {
   nearest = spots.nearest(@options, x, y)
@@ -35,6 +44,6 @@ pub fn step(by: Int) {
 
 pub fn commit() {
   move = @aim else return
+  cancel()
   session.play(move)
-  put_back()
 }

@@ -1,4 +1,5 @@
-import ./aiming
+import ./forecast { PlacingButtons }
+import ./prompt { Prompt }
 import ./scene { Scene }
 import ./session
 import ./tags { Tags }
@@ -7,13 +8,12 @@ import ./tray { Tray }
 view Page() {
   <main class="light">
     <header><h1>"Leggy " <span>"on the Windowsill"</span></h1></header>
-    <div class="window"><Scene sill={session.board}/><Tags sill={session.board}/></div>
+    <div class="window"><Scene/><Tags/></div>
     <div class="controls">
       <p class="round">"Round {session.round} · {session.board.sun.label}"</p>
+      <Prompt/>
       <Tray/>
-      <button id="grow" class="primary" disabled={aiming.aim is none} on.click={aiming.commit()}>
-        "Grow"
-      </button>
+      <PlacingButtons/>
     </div>
   </main>
 }

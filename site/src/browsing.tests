@@ -10,8 +10,12 @@ import ./tiles { Roll }
 
 // Opens the page on your first turn, with these plants. The rolls choose everybody's tiles.
 pub fn open_with(plants: [Plant], sun: Sun, stem: Roll = 0, leaf: Roll = 0) -> BrowserTab {
+  open_game(Game(Sill(plants, sun), same_luck(stem, leaf)))
+}
+
+pub fn open_game(saved: Game) -> BrowserTab {
   tab = open_blank_tab()
-  tab.store(:tab, "game", json.encode(Game(Sill(plants, sun), same_luck(stem, leaf))))
+  tab.store(:tab, "game", json.encode(saved))
   tab.visit("/")
   tab
 }

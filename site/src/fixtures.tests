@@ -1,4 +1,7 @@
-// Plants and draws for tests to start from.
+// Plants, draws and games for tests to start from.
+import random
+import ./computer
+import ./game { Game }
 import ./grid { Cell }
 import ./hand { Luck }
 import ./plant { Plant, Pot, seedling }
@@ -15,3 +18,21 @@ pub fn plant_with(pot: Pot, facing: Facing, added: [Tile], sugar: Int = 0) -> Pl
 }
 
 pub fn same_luck(stem: Roll, leaf: Roll) -> Luck { Luck { stems: [stem; 6], leaves: [leaf; 6] } }
+
+// The computer plays both sides until your first turn in this round, or the end if that's sooner.
+pub fn played_until(round: Int, seed: Int) -> Game {
+  var rng = random.new(seed)
+  var played = Game(game.opening(), hand.roll_luck(edit rng))
+  loop {
+    match played.stage() {
+      :turn(:you) if played.round >= round => return played
+      :turn(side) => {
+        move = computer.choose(played.seat(side), :wary) else panic("no move")
+        _ = played.play(side, move)
+      }
+      :harvest => played.harvest()
+      :sun_step => played.step_sun(hand.roll_luck(edit rng))
+      :over(_) => return played
+    }
+  }
+}

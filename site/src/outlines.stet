@@ -24,8 +24,12 @@ fn shadow(shade: Shadow, lag: F64) -> Text {
   "M {shade.left} {shade.top} H {shade.right} L {foot_right} {sill_y} H {foot_left} Z"
 }
 
+pub fn leaf_position(piece: Piece) -> Text {
+  "translate({piece.at.x()} {piece.at.y()}) scale({pointing(piece)} 1)"
+}
+
 // 1 if this leaf points right, and -1 if it points left.
-pub fn pointing(piece: Piece) -> Int {
+fn pointing(piece: Piece) -> Int {
   if piece.at.column < piece.from.column { -1 } else { 1 }
 }
 

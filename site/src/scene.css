@@ -12,19 +12,4 @@
 }
 
 .pane-edge { fill: none }
-
-.sparkle {
-  fill: white;
-  stroke: #b86a00;
-  stroke-width: 1;
-}
-
 .aiming { cursor: pointer }
-
-.spot {
-  fill: var(--paper);
-  stroke: #c4410f;
-  stroke-width: 3.5;
-}
-
-.spot.chosen { fill: #c4410f }

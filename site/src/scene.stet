@@ -1,11 +1,33 @@
 // Draws the window, and all that stands in it.
 import ./aiming
 import ./foliage { Bud, Leaves, Stems }
-import ./light
+import ./marks
 import ./outlines { view_height, view_left, view_top, view_width }
 import ./pottery { Flowerpot }
+import ./session
 import ./sill { Sill }
 import ./sky
+
+const glide_ms = 700.0
+
+// The slant of the drawn sun, which glides to each new position and swings the shadows with it.
+var slant = F64(session.board.sun.slant)
+
+task glide {
+  restart on aiming.shown.sill.sun
+
+  (from, to) = (@slant, F64(aiming.shown.sill.sun.slant))
+  if from != to and not Window.matches_media("(prefers-reduced-motion: reduce)") {
+    start = await Window.next_frame()
+    loop {
+      done = (await Window.next_frame() - start) / glide_ms
+      if done >= 1.0 { break }
+      @slant = from + (to - from) * done * done * (3.0 - 2.0 * done)
+    }
+  }
+
+  @slant = to
+}
 
 fn aim_with(event: PointerEvent) {
   scale = F64(view_width) / event.width
@@ -14,9 +36,12 @@ fn aim_with(event: PointerEvent) {
 
 // Everything is painted in sunlit colors, and then again in blues, clipped to the shadows. So what
 // looks lit depends on the shadows' outline alone.
-pub view Scene(sill: Sill) {
+pub view Scene() {
   // A finger can't hover, so its tap only aims, or it would commit to a tile with no preview.
   var can_hover = true
+
+  sill = aiming.shown.sill
+  lag = @slant - F64(sill.sun.slant)
 
   <svg
     class="scene"
@@ -29,26 +54,29 @@ pub view Scene(sill: Sill) {
     on.click={if @can_hover { aiming.commit() } else { aim_with(event) }}
   >
     <clipPath id="pane"><rect y="-656" width="960" height="752"/></clipPath>
-    <clipPath id="shadows"><path d={outlines.shadows(sill.shadows(), 0.0)}/></clipPath>
+    <clipPath id="shadows"><path d={outlines.shadows(sill.shadows(), lag)}/></clipPath>
     <rect class="frame" x="-13" y="-669" width="986" height="772" rx="8"/>
     <g clip-path="url(#pane)">
       <g class="in-sun">
         <sky.Backdrop/>
-        <sky.Rays slant={F64(sill.sun.slant)}/>
-        <sky.SunTrack slant={F64(sill.sun.slant)} next={sill.sun.next()}/>
+        <sky.Rays slant={@slant}/>
+        <sky.SunTrack slant={@slant} next={session.board.sun.next()}/>
+        <marks.Halo pieces={aiming.shown.added}/>
         <Plants sill={sill}/>
       </g>
       <g class="in-shade" clip-path="url(#shadows)">
         <sky.Backdrop/>
+        <marks.TrialShadows pieces={aiming.shown.added} sun={sill.sun} lag={lag}/>
+        <marks.Halo pieces={aiming.shown.added}/>
         <Plants sill={sill}/>
       </g>
     </g>
     <rect class="pane-edge" y="-656" width="960" height="752"/>
     <rect class="frame" x="-18" y="96" width="996" height="20" rx="5"/>
-    <Sparkles sill={sill}/>
-    for i, spot in aiming.options key i {
-      <circle class="spot" class.chosen={spot.move == aiming.aim} cx={spot.x} cy={spot.y} r="7"/>
-    }
+    <marks.Sparkles leaves={sill.lit_leaves()}/>
+    for plant in aiming.shown.toppling { <marks.Doom plant={plant}/> }
+    <marks.Losses leaves={aiming.shown.darkened}/>
+    <marks.Spots/>
   </svg>
 }
 
@@ -65,19 +93,5 @@ view Plants(sill: Sill) {
     <g class="side-{plant.pot.side.name}" data-leaves={plant.pot.name}>
       <Leaves pieces={plant.pieces}/>
     </g>
-  }
-}
-
-// A grain of sugar on each leaf that would score now.
-view Sparkles(sill: Sill) {
-  canopy = sill.canopy()
-
-  for leaf in canopy key "{leaf.column} {leaf.row}" {
-    if not light.is_lit(leaf, canopy, sill.sun) { continue }
-    <path
-      class="sparkle"
-      d="M 0 -9 Q 2 -2 9 0 Q 2 2 0 9 Q -2 2 -9 0 Q -2 -2 0 -9 Z"
-      transform="translate({leaf.x()} {leaf.y() - 16})"
-    />
   }
 }

@@ -10,6 +10,10 @@ pub data Move { pot: Pot, tile: Tile, joint: Cell, facing: Facing }
 
 pub fn Move.pieces(self) -> List<Piece> { @tile.pieces(@joint, @facing) }
 
+pub fn Move.applied_to(self, plant: Plant) -> Plant {
+  if plant.pot == @pot { plant.with_pieces(@pieces()) } else { plant }
+}
+
 pub type Sill { pub readonly plants: List<Plant>, pub readonly sun: Sun }
   // No pot is ever left standing with more strain than it can bear.
   claim every plant in @plants { plant.can_stand(@sun) }
@@ -31,9 +35,19 @@ pub fn Sill.plant(self, pot: Pot) -> Plant? { @plants.first_where(plant => plant
 
 pub fn Sill.has(self, pot: Pot) -> Bool { @plants.any(plant => plant.pot == pot) }
 
+// Those of these plants whose pots aren't on the sill.
+pub fn Sill.missing(self, plants: [Plant]) -> List<Plant> {
+  plants.filter(plant => not @has(plant.pot))
+}
+
 pub fn Sill.canopy(self) -> List<Cell> { @plants.flat_map(plant => plant.leaves()) }
 
 pub fn Sill.shadows(self) -> List<light.Shadow> { light.shadows(@canopy(), @sun) }
+
+pub fn Sill.lit_leaves(self) -> List<Cell> {
+  canopy = @canopy()
+  canopy.filter(leaf => light.is_lit(leaf, canopy, @sun))
+}
 
 pub fn Sill.lit_count(self, plant: Plant) -> Int {
   light.count_lit(plant.leaves(), @canopy(), @sun)
@@ -78,11 +92,7 @@ pub fn Sill.moves(self, pot: Pot, tile: Tile) -> List<Move> {
 pub fn Sill.after_move(self, move: Move) -> Sill {
   require @allows(move)
 
-  Sill(@plants.map(plant => grown(plant, move)), @sun)
-}
-
-fn grown(plant: Plant, move: Move) -> Plant {
-  if plant.pot == move.pot { plant.with_pieces(move.pieces()) } else { plant }
+  Sill(@plants.map(plant => move.applied_to(plant)), @sun)
 }
 
 pub fn Sill.after_harvest(self) -> Sill {

@@ -1,12 +1,15 @@
 // The tag under each pot, with its sugar, its light and its strain.
 import icons { Icon }
+import ./aiming
 import ./outcome { flower_price }
 import ./plant { Plant, Pot, strain_limit }
 import ./session
 import ./sill { Sill }
 import ./strain { Strain, with_arrow }
 
-pub view Tags(sill: Sill) {
+pub view Tags() {
+  sill = aiming.shown.sill
+
   <ul class="tags" aria-label="The pots">
     for pot in Pot.all {
       <li
@@ -23,6 +26,9 @@ pub view Tags(sill: Sill) {
         if sill.plant(pot) is some(standing) {
           <Sugar plant={standing} sill={sill}/>
           <Gauge pull={Strain(standing, session.board.sun)}/>
+        } else if aiming.shown.toppling.first_where(other => other.pot == pot) is some(toppling) {
+          <p class="strain toppling">"Topples!"</p>
+          <Gauge pull={Strain(toppling, session.board.sun)}/>
         } else {
           <p>"Toppled"</p>
         }

@@ -1,0 +1,26 @@
+p { margin: 0 }
+.leggy { color: var(--shadow) }
+
+.peril {
+  color: var(--alarm);
+  font-weight: 700;
+}
+
+.placing {
+  display: flex;
+  gap: 0.4rem;
+}
+
+button {
+  min-width: 2.6rem;
+  min-height: 2.6rem;
+  border: 2px solid var(--ink);
+  font-weight: 700;
+}
+
+button[aria-pressed="true"] {
+  background: var(--sunlight);
+  color: var(--ink);
+}
+
+#grow { flex: 1 }

@@ -1,0 +1,71 @@
+// Draws the marks that explain the light, and those that belong to a preview.
+import ./aiming
+import ./grid { Cell }
+import ./light
+import ./outlines
+import ./plant { Plant }
+import ./sun { Sun }
+import ./tiles { Piece }
+
+// A grain of sugar on each leaf that would score now.
+pub view Sparkles(leaves: [Cell]) {
+  for i, leaf in leaves key i {
+    <g class="sparkle" transform="translate({leaf.x()} {leaf.y()})">
+      <path d="M 0 -25 q 2 7 9 9 q -7 2 -9 9 q -2 -7 -9 -9 q 7 -2 9 -9 Z"/>
+    </g>
+  }
+}
+
+// Stripes over the shadows of the tile that's being tried.
+pub view TrialShadows(pieces: [Piece], sun: Sun, lag: F64) {
+  <pattern id="stripes" width="8" height="8" patternUnits="userSpaceOnUse">
+    <rect class="stripe" width="8" height="2.5"/>
+  </pattern>
+  <path
+    class="trial-shadow"
+    fill="url(#stripes)"
+    d={outlines.shadows(light.shadows(tiles.leaf_cells(pieces), sun), lag)}
+  />
+}
+
+// A rim around some pieces, which goes behind them.
+pub view Halo(pieces: [Piece]) {
+  <g class="halo"><Silhouette pieces={pieces}/></g>
+}
+
+// A plant that would fall throws no shadow and stores no sugar, so it's only an outline.
+pub view Doom(plant: Plant) {
+  <g class="doom">
+    <g class="doom-rim"><Silhouette pieces={plant.pieces}/></g>
+    <g class="doom-line"><Silhouette pieces={plant.pieces}/></g>
+    <g transform="translate({plant.pot.soil().x()} 60) rotate(-8)">
+      <rect x="-62" y="-20" width="124" height="40" rx="8"/>
+      <text y="8">"Topples!"</text>
+    </g>
+  </g>
+}
+
+view Silhouette(pieces: [Piece]) {
+  for i, piece in pieces key i {
+    <path d={outlines.stem(piece)}/>
+    if piece.part == :leaf {
+      <path class="blade" d={outlines.leaf} transform={outlines.leaf_position(piece)}/>
+    }
+  }
+}
+
+pub view Losses(leaves: [Cell]) {
+  for i, leaf in leaves key i {
+    <g class="loss" transform="translate({leaf.x()} {leaf.y()})">
+      <circle cy="-22" r="13"/>
+      <text y="-17">"−1"</text>
+    </g>
+  }
+}
+
+// The other places where the tile could go.
+pub view Spots() {
+  for i, spot in aiming.options key i {
+    if spot.move != aiming.aim { <circle class="spot" cx={spot.x} cy={spot.y} r="7"/> }
+  }
+}

@@ -28,7 +28,7 @@ body {
 
 .side-you {
   --accent: #c4410f;
-  --leaf: #43a825;
+  --leaf: #4cb81e;
   --vein: #c9f07a;
   --stem: #2f8f22;
   --clay: #f0703a;
@@ -37,7 +37,7 @@ body {
 
 .side-computer {
   --accent: #7c2470;
-  --leaf: #0e5a3a;
+  --leaf: #14753a;
   --vein: #58b07c;
   --stem: #7c2470;
   --clay: #fffdf5;
@@ -51,9 +51,9 @@ body {
 }
 
 .in-shade .side-you {
-  --leaf: #5cc9b4;
-  --vein: #b5f2e2;
-  --stem: #7fdcc0;
+  --leaf: #43aeb0;
+  --vein: #8ad8dc;
+  --stem: #5cc0bb;
   --clay: #d06a6c;
   --rim: #b04d5e;
 }

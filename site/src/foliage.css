@@ -3,7 +3,7 @@
   stroke: var(--stem);
   stroke-width: 11;
   stroke-linecap: round;
-  animation: lengthen 0.3s ease-out;
+  animation: lengthen var(--growing-time, 0.35s) ease-out;
 }
 
 .stem.to-shoot { stroke-width: 8 }
@@ -13,7 +13,7 @@
 
 .blade {
   fill: var(--leaf);
-  animation: unfurl 0.4s ease-out;
+  animation: unfurl var(--growing-time, 0.35s) ease-out;
 }
 
 .veins {
@@ -21,7 +21,7 @@
   stroke: var(--vein);
   stroke-width: 1.3;
   stroke-linecap: round;
-  animation: unfurl 0.4s ease-out;
+  animation: unfurl var(--growing-time, 0.35s) ease-out;
 }
 
 .bud { transition: scale 0.6s }

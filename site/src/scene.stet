@@ -3,10 +3,12 @@ import ./aiming
 import ./foliage { Bud, Leaves, Stems }
 import ./marks
 import ./outlines { view_height, view_left, view_top, view_width }
-import ./pottery { Flowerpot }
+import ./plant { Pot }
+import ./pottery { Fall, Flowerpot, Shards }
 import ./session
 import ./sill { Sill }
 import ./sky
+import ./strain { Strain }
 
 const glide_ms = 700.0
 
@@ -77,16 +79,24 @@ pub view Scene() {
     for plant in aiming.shown.toppling { <marks.Doom plant={plant}/> }
     <marks.Losses leaves={aiming.shown.darkened}/>
     <marks.Spots/>
+    for fall in session.falls key fall.plant.pot { <Fall plant={fall.plant} sun={fall.sun}/> }
   </svg>
 }
 
-// The leaves go on top, so that no stem or bud hides the light on one.
+// The leaves go on top, so that no stem or bud hides the light on one. They also keep still
+// while their stems tremble, so that none strays into the light.
 view Plants(sill: Sill) {
+  for pot in Pot.all {
+    if not session.board.has(pot) { <Shards pot={pot}/> }
+  }
   for plant in sill.plants {
     <g class="side-{plant.pot.side.name}" data-pot={plant.pot.name}>
-      <Stems pieces={plant.pieces}/>
-      <Flowerpot pot={plant.pot}/>
-      <Bud plant={plant}/>
+      pull = Strain(plant, sill.sun)
+      <g class={pull.danger().name}>
+        <Stems pieces={plant.pieces}/>
+        <Bud plant={plant}/>
+      </g>
+      <Flowerpot pot={plant.pot} pull={pull}/>
     </g>
   }
   for plant in sill.plants {

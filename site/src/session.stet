@@ -4,16 +4,24 @@ import storage
 import ./computer
 import ./game { Game }
 import ./hand { Luck }
+import ./plant { Plant, Side }
 import ./sill { Move }
+import ./sun { Sun }
 
 const thinking_time = 1100ms
 const settling_time = 900ms
 const harvest_time = 1500ms
+const falling_time = 2600ms
+
+pub data Fall { plant: Plant, sun: Sun }
 
 // Each tab keeps a game of its own, so two tabs never both move for the computer.
 live saved = storage.slot<Game?>("game", none, area: :tab)
 
 var current = @saved.value else Game(game.opening(), fresh_luck())
+
+// The plants that have just left the sill, and are still on their way down.
+pub var falls = List<Fall>()
 
 pub live your_seat = @current.seat(:you)
 pub live board = @current.sill
@@ -26,7 +34,31 @@ fn fresh_luck() -> Luck {
   hand.roll_luck(edit rng)
 }
 
-pub fn play(move: Move) { _ = @current.play(:you, move) }
+pub fn play(move: Move) { play_as(:you, move) }
+
+fn play_as(side: Side, move: Move) {
+  grown = @board.plants.map(plant => move.applied_to(plant))
+  if not @current.play(side, move) { panic("only legal moves are offered") }
+  drop_missing(grown)
+}
+
+fn step_sun() {
+  before = @board
+  @current.step_sun(fresh_luck())
+  drop_missing(before.plants)
+}
+
+fn drop_missing(plants: [Plant]) {
+  for plant in @board.missing(plants) { show_fall(plant) }
+}
+
+action show_fall(plant: Plant) {
+  overlap if running
+
+  @falls.push(Fall { plant, sun: @board.sun })
+  await sleep(falling_time)
+  @falls.retain(fall => fall.plant != plant)
+}
 
 task save {
   restart on @current
@@ -49,7 +81,7 @@ task move_on {
       }
       :sun_step => {
         await sleep(harvest_time)
-        @current.step_sun(fresh_luck())
+        step_sun()
       }
       :turn(:you) | :over(_) => return
     }
@@ -58,5 +90,5 @@ task move_on {
 
 fn play_for_computer() {
   move = computer.choose(@current.seat(:computer), :hasty) else panic("a blocked turn is skipped")
-  if not @current.play(:computer, move) { panic("the computer only chooses legal moves") }
+  play_as(:computer, move)
 }

@@ -1,7 +1,6 @@
 import ./forecast { PlacingButtons }
-import ./prompt { Prompt }
+import ./prompt { Prompt, RoundLine }
 import ./scene { Scene }
-import ./session
 import ./tags { Tags }
 import ./tray { Tray }
 
@@ -10,7 +9,7 @@ view Page() {
     <header><h1>"Leggy " <span>"on the Windowsill"</span></h1></header>
     <div class="window"><Scene/><Tags/></div>
     <div class="controls">
-      <p class="round">"Round {session.round} · {session.board.sun.label}"</p>
+      <RoundLine/>
       <Prompt/>
       <Tray/>
       <PlacingButtons/>

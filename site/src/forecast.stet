@@ -1,6 +1,7 @@
 // Says in words what the tile that you're holding would do, and has the buttons to place it.
 import icons { Icon }
 import ./aiming
+import ./news
 import ./plant { strain_limit }
 import ./preview { Effect }
 import ./session
@@ -21,7 +22,7 @@ pub view Forecast(move: Move) {
   grower = session.board.plant(move.pot) else return
   pull = Strain(move.applied_to(grower), session.board.sun)
   effects = preview.effects(session.board, move)
-  smothered = effects.filter(effect => effect.is_smothered).map(effect => effect.pot.label)
+  smothered = effects.filter(effect => effect.is_smothered).map(effect => effect.pot)
 
   <p><b>"Sugar: "</b>{sugar_changes(effects)}</p>
   <p>
@@ -32,7 +33,7 @@ pub view Forecast(move: Move) {
     :toppling => <p class="peril">"{move.pot.label} would topple at once!"</p>
     :doomed => <p class="peril">"{move.pot.label} would topple when the sun moves!"</p>
     :steady | :trembling => if not smothered.is_empty() {
-      <p class="leggy">"{smothered.join(" and ")} would be shaded, and go leggy."</p>
+      <p class="leggy">"{news.names(smothered)} would be shaded, and go leggy."</p>
     }
   }
 }

@@ -46,3 +46,27 @@ text {
   stroke: #c4410f;
   stroke-width: 3.5;
 }
+
+.last-move {
+  opacity: 0;
+  animation: linger 3s;
+}
+
+.gain {
+  stroke: #8a5600;
+  stroke-width: 4;
+  paint-order: stroke;
+  font-size: 22px;
+  animation: float-up 1.2s ease-out both;
+}
+
+@keyframes linger {
+  0% { opacity: 0 }
+  10%, 70% { opacity: 1 }
+}
+
+@keyframes float-up {
+  0% { opacity: 0 }
+  20%, 75% { opacity: 1 }
+  100% { opacity: 0; translate: 0 -26px }
+}

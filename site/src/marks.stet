@@ -4,6 +4,7 @@ import ./grid { Cell }
 import ./light
 import ./outlines
 import ./plant { Plant }
+import ./session
 import ./sun { Sun }
 import ./tiles { Piece }
 
@@ -31,6 +32,24 @@ pub view TrialShadows(pieces: [Piece], sun: Sun, lag: F64) {
 // A rim around some pieces, which goes behind them.
 pub view Halo(pieces: [Piece]) {
   <g class="halo"><Silhouette pieces={pieces}/></g>
+}
+
+// The computer's tile glows for a moment, so that you can find it.
+pub view LastMove() {
+  move = session.last_move else return
+
+  if move.pot.side == :computer {
+    <g class="last-move" key={move.pot.name}><Halo pieces={move.pieces()}/></g>
+  }
+}
+
+// The sugar that each lit leaf has just stored floats up from it.
+pub view Gains(leaves: [Cell]) {
+  for i, leaf in leaves key i {
+    <text class="gain" x={leaf.x()} y={leaf.y() - 18} style.animation-delay="{leaf.column * 15}ms">
+      "+1"
+    </text>
+  }
 }
 
 // A plant that would fall throws no shadow and stores no sugar, so it's only an outline.

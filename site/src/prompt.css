@@ -16,3 +16,37 @@ h2 {
 }
 
 p { margin: 0 }
+
+.with-finger { display: none }
+
+@media (pointer: coarse) {
+  .with-mouse { display: none }
+  .with-finger { display: inline }
+}
+
+.round {
+  display: flex;
+  align-items: baseline;
+  gap: 0.5rem;
+  white-space: nowrap;
+}
+
+.round span {
+  color: var(--soft-ink);
+  font-size: 0.8rem;
+}
+
+.turns {
+  display: flex;
+  gap: 3px;
+  margin-left: auto;
+}
+
+.turns i {
+  width: 0.7rem;
+  height: 0.7rem;
+  border: 2px solid var(--rim);
+  border-radius: 50%;
+}
+
+.turns .taken { background: var(--rim) }

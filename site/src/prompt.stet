@@ -1,15 +1,47 @@
 // Says what's happening, and what to do next.
 import ./aiming
 import ./forecast { Forecast }
+import ./game { Stage }
+import ./outcome { flower_price }
 import ./session
+
+table heading(stage: Stage) -> Str {
+  :turn(:you)           => "Your turn: pick a tile"
+  :turn(:computer)      => "The computer is choosing…"
+  :harvest or :sun_step => "Lit leaves store sugar"
+  :over(_)              => "The game is over"
+}
 
 pub view Prompt() {
   <div class="prompt" role="status">
     if aiming.aim is some(move) {
-      <h2>"Aim in the window"</h2>
+      <h2>
+        <span class="with-mouse">"Point in the window, and click"</span>
+        <span class="with-finger">"Tap a spot, then press Grow"</span>
+      </h2>
       <Forecast move={move}/>
-    } else if session.is_your_turn {
-      <h2>"Your turn: pick a tile"</h2>
+    } else {
+      <h2>{heading(session.stage)}</h2>
+      for i, line in session.latest key i { <p>{line}</p> }
+      if session.latest.is_empty() {
+        <p>
+          "Each sunlit leaf stores one sugar a round. The first plant to store {flower_price} "
+          "blooms and wins. The orange pots are yours."
+        </p>
+      }
     }
+  </div>
+}
+
+// The round, and a dot for each of its turns in its player's color.
+pub view RoundLine() {
+  <div class="round">
+    <b>"Round {session.round} · {session.board.sun.label}"</b>
+    <span>"{session.board.sun.next().label} is next"</span>
+    <div class="turns" aria-hidden="true">
+      for turn, side in session.turn_order key turn {
+        <i class="side-{side.name}" class.taken={turn < session.turns_taken}></i>
+      }
+    </div>
   </div>
 }

@@ -63,12 +63,14 @@ pub view Scene() {
         <sky.Backdrop/>
         <sky.Rays slant={@slant}/>
         <sky.SunTrack slant={@slant} next={session.board.sun.next()}/>
+        <marks.LastMove/>
         <marks.Halo pieces={aiming.shown.added}/>
         <Plants sill={sill}/>
       </g>
       <g class="in-shade" clip-path="url(#shadows)">
         <sky.Backdrop/>
         <marks.TrialShadows pieces={aiming.shown.added} sun={sill.sun} lag={lag}/>
+        <marks.LastMove/>
         <marks.Halo pieces={aiming.shown.added}/>
         <Plants sill={sill}/>
       </g>
@@ -76,6 +78,7 @@ pub view Scene() {
     <rect class="pane-edge" y="-656" width="960" height="752"/>
     <rect class="frame" x="-18" y="96" width="996" height="20" rx="5"/>
     <marks.Sparkles leaves={sill.lit_leaves()}/>
+    if session.stage == :sun_step { <marks.Gains leaves={sill.lit_leaves()}/> }
     for plant in aiming.shown.toppling { <marks.Doom plant={plant}/> }
     <marks.Losses leaves={aiming.shown.darkened}/>
     <marks.Spots/>

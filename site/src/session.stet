@@ -4,6 +4,7 @@ import storage
 import ./computer
 import ./game { Game }
 import ./hand { Luck }
+import ./news
 import ./plant { Plant, Side }
 import ./sill { Move }
 import ./sun { Sun }
@@ -23,9 +24,15 @@ var current = @saved.value else Game(game.opening(), fresh_luck())
 // The plants that have just left the sill, and are still on their way down.
 pub var falls = List<Fall>()
 
+// What has happened since your last move, or since the sun's if that came later.
+pub var latest = List<Text>()
+pub var last_move: Move? = none
+
 pub live your_seat = @current.seat(:you)
 pub live board = @current.sill
 pub live round = @current.round
+pub live turns_taken = @current.turns_taken
+pub live turn_order = List.filled_by(game.turns_per_round, turn => @current.side_at(turn))
 pub live stage = @current.stage()
 pub live is_your_turn = @stage == :turn(:you)
 
@@ -37,15 +44,29 @@ fn fresh_luck() -> Luck {
 pub fn play(move: Move) { play_as(:you, move) }
 
 fn play_as(side: Side, move: Move) {
-  grown = @board.plants.map(plant => move.applied_to(plant))
+  before = @current
   if not @current.play(side, move) { panic("only legal moves are offered") }
-  drop_missing(grown)
+  drop_missing(before.sill.plants.map(plant => move.applied_to(plant)))
+  @last_move = move
+  if side == :you { @latest.clear() }
+  @latest.push(news.of_move(before.sill, move))
+  report_missed_turn(before.turns_taken + 1)
 }
 
 fn step_sun() {
   before = @board
   @current.step_sun(fresh_luck())
   drop_missing(before.plants)
+  @last_move = none
+  @latest = news.of_sun_step(before, @your_seat)
+  report_missed_turn(0)
+}
+
+// The rules skip a blocked turn at once, so it takes a word to explain where yours went.
+fn report_missed_turn(expected_turn: Int) {
+  if @stage is not :over(_) and @turn_order[expected_turn..@turns_taken].has(:you) {
+    @latest.push("You have no tile that fits, so you miss a turn.")
+  }
 }
 
 fn drop_missing(plants: [Plant]) {

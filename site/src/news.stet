@@ -1,0 +1,41 @@
+// Puts what has just happened into sentences.
+import ./hand { Seat }
+import ./plant { Pot }
+import ./preview
+import ./sill { Move, Sill }
+import ./tiles
+
+// Such as "Pip, Dot and Bea".
+pub fn names(pots: [Pot]) -> Text {
+  last = pots.last() else return ""
+  others = pots[..pots.size - 1].map(pot => pot.label)
+  if others.is_empty() { "{last.label}" } else { "{others.join(", ")} and {last.label}" }
+}
+
+pub fn of_move(before: Sill, move: Move) -> Text {
+  name = move.pot.label
+  if not before.after_move(move).has(move.pot) { return "{name} reached too far, and toppled!" }
+  grew = "{name} {verb(move.tile.build, move.tile.kind)}"
+  shaded =
+    preview.effects(before, move).filter(effect => effect.sugar < 0 and effect.pot != move.pot)
+  if shaded.is_empty() { return "{grew}." }
+  "{grew}, shading {names(shaded.map(effect => effect.pot))}."
+}
+
+table verb(build: tiles.Build, kind: tiles.Kind) -> Str {
+  :sturdy  | :stem => "inched up"
+  :sturdy  | :leaf => "filled out"
+  :spindly | :stem => "shot up"
+  :spindly | :leaf => "lunged out"
+}
+
+pub fn of_sun_step(before: Sill, yours: Seat) -> List<Text> {
+  fallen = yours.sill.missing(before.plants).map(plant => plant.pot)
+  leggy = yours.hand.filter(drawn => drawn.stem.build == :spindly).map(drawn => drawn.pot)
+  var lines = List<Text>()
+  if not fallen.is_empty() { lines.push("The sun moved, and {names(fallen)} toppled!") }
+  if not leggy.is_empty() { lines.push("Shade gave {names(leggy)} spindly tiles.") }
+  lines
+}
+
+expect names([:pip, :dot, :bea]) == "Pip, Dot and Bea"

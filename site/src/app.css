@@ -2,20 +2,25 @@
 main {
   display: grid;
   grid-template:
-    ". ." 1fr
     "window header" auto
-    "window controls" auto
-    ". ." 1fr
+    "window controls" 1fr
     / minmax(0, max(30rem, (100dvh - 10.5rem) * 1000 / 792)) 21.5rem;
-  justify-content: center;
-  column-gap: 1.75rem;
+  place-content: center;
+  gap: 1rem 1.75rem;
   min-height: 100dvh;
   padding: 0.75rem 1.25rem;
+  overflow: clip;
   background: var(--wall);
   color: var(--ink);
 }
 
-header { grid-area: header }
+header {
+  grid-area: header;
+  display: flex;
+  align-items: center;
+  gap: 0.2rem;
+}
+
 .window { grid-area: window }
 
 .controls {
@@ -26,8 +31,8 @@ header { grid-area: header }
 }
 
 h1 {
-  margin: 0;
-  font-size: 2.6rem;
+  margin: 0 auto 0 0;
+  font-size: 3rem;
   font-style: italic;
   line-height: 1.05;
 }
@@ -36,5 +41,8 @@ h1 span {
   display: block;
   font-size: 1.1rem;
   font-style: normal;
+  letter-spacing: 0;
   line-height: 1.5;
 }
+
+h2 { margin: 0 }

@@ -1,18 +1,51 @@
+import icons { Icon }
+import widgets/dialog
+import ./ending { Opponents }
 import ./forecast { PlacingButtons }
 import ./prompt { Prompt, RoundLine }
 import ./scene { Scene }
+import ./session
 import ./tags { Tags }
 import ./tray { Tray }
 
+var is_restarting = false
+
 view Page() {
   <main class="light">
-    <header><h1>"Leggy " <span>"on the Windowsill"</span></h1></header>
+    <Header/>
     <div class="window"><Scene/><Tags/></div>
     <div class="controls">
       <RoundLine/>
       <Prompt/>
-      <Tray/>
-      <PlacingButtons/>
+      if session.stage is :over(_) {
+        <h2>"Sow another sill?"</h2>
+        <Opponents/>
+      } else {
+        <Tray/>
+        <PlacingButtons/>
+      }
     </div>
+    if @is_restarting { <NewGame on.close={@is_restarting = false}/> }
   </main>
+}
+
+view Header() {
+  <header>
+    <h1>"Leggy " <span>"on the Windowsill"</span></h1>
+    <button class="ghost icon" aria-label="New game" on.click={@is_restarting = true}>
+      <Icon name={icons.rotate_ccw}/>
+    </button>
+  </header>
+}
+
+view NewGame(on.close) {
+  <dialog.Dialog aria-label="Choose an opponent" on.close={on.close()}>
+    <div class="stack">
+      <h2>"Clear the sill, and play against…"</h2>
+      <Opponents on.start={on.close()}/>
+      <button autofocus on.click={on.close()}>
+        "Back to this game with {session.level.label}"
+      </button>
+    </div>
+  </dialog.Dialog>
 }

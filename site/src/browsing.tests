@@ -4,6 +4,7 @@ import test_tabs { BrowserTab, css, open_blank_tab }
 import ./fixtures { same_luck }
 import ./game { Game }
 import ./plant { Plant }
+import ./session
 import ./sill { Sill }
 import ./sun { Sun }
 import ./tiles { Roll }
@@ -15,7 +16,7 @@ pub fn open_with(plants: [Plant], sun: Sun, stem: Roll = 0, leaf: Roll = 0) -> B
 
 pub fn open_game(saved: Game) -> BrowserTab {
   tab = open_blank_tab()
-  tab.store(:tab, "game", json.encode(saved))
+  tab.store(:tab, "game", json.encode(session.Saved { game: saved }))
   tab.visit("/")
   tab
 }

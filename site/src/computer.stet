@@ -1,4 +1,5 @@
 // The computer player. It's handed a Seat, which holds neither your hand nor any draw to come.
+import json { Json }
 import ./hand { Seat }
 import ./outcome
 import ./plant { Plant, Side }
@@ -10,6 +11,8 @@ pub table Level | label: Str | foresight: Int {
   wary          | "Wary"     | 2
   wily          | "Wily"     | 3
 }
+
+Level is Json
 
 // What a standing pot is worth, in sugar.
 const pot_worth = 10

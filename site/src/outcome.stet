@@ -14,6 +14,8 @@ pub fn is_in_bloom(plant: Plant, sill: Sill) -> Bool {
   plant.sugar >= flower_price and sill.plants.all(other => other.sugar <= plant.sugar)
 }
 
+pub fn flowers(sill: Sill) -> List<Plant> { sill.plants.filter(plant => is_in_bloom(plant, sill)) }
+
 // Returns none while the game goes on.
 pub fn judge(sill: Sill) -> Outcome? {
   claim (result is none)

@@ -15,6 +15,7 @@ h2 {
   font-size: 1.15rem;
 }
 
+h2.result { font: italic 700 2.1rem var(--font-heading) }
 p { margin: 0 }
 
 .with-finger { display: none }

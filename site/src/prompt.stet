@@ -1,5 +1,6 @@
 // Says what's happening, and what to do next.
 import ./aiming
+import ./ending
 import ./forecast { Forecast }
 import ./game { Stage }
 import ./outcome { flower_price }
@@ -9,7 +10,7 @@ table heading(stage: Stage) -> Str {
   :turn(:you)           => "Your turn: pick a tile"
   :turn(:computer)      => "The computer is choosing…"
   :harvest or :sun_step => "Lit leaves store sugar"
-  :over(_)              => "The game is over"
+  :over(over)           => ending.headline(over.winner)
 }
 
 pub view Prompt() {
@@ -20,6 +21,9 @@ pub view Prompt() {
         <span class="with-finger">"Tap a spot, then press Grow"</span>
       </h2>
       <Forecast move={move}/>
+    } else if session.stage is :over(over) {
+      <h2 class="result">{heading(session.stage)}</h2>
+      <p>{ending.reason(over)}</p>
     } else {
       <h2>{heading(session.stage)}</h2>
       for i, line in session.latest key i { <p>{line}</p> }

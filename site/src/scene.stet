@@ -1,7 +1,9 @@
 // Draws the window, and all that stands in it.
 import ./aiming
+import ./flower { Flower }
 import ./foliage { Bud, Leaves, Stems }
 import ./marks
+import ./outcome
 import ./outlines { view_height, view_left, view_top, view_width }
 import ./plant { Pot }
 import ./pottery { Fall, Flowerpot, Shards }
@@ -82,6 +84,7 @@ pub view Scene() {
     for plant in aiming.shown.toppling { <marks.Doom plant={plant}/> }
     <marks.Losses leaves={aiming.shown.darkened}/>
     <marks.Spots/>
+    for plant in outcome.flowers(session.board) { <Flower plant={plant}/> }
     for fall in session.falls key fall.plant.pot { <Fall plant={fall.plant} sun={fall.sun}/> }
   </svg>
 }

@@ -1,11 +1,13 @@
 // The game that's being played, and the pace at which it moves on by itself.
+import json { Json }
 import random
 import storage
-import ./computer
+import ./computer { Level }
 import ./game { Game }
 import ./hand { Luck }
 import ./news
 import ./plant { Plant, Side }
+import ./record
 import ./sill { Move }
 import ./sun { Sun }
 
@@ -16,10 +18,13 @@ const falling_time = 2600ms
 
 pub data Fall { plant: Plant, sun: Sun }
 
-// Each tab keeps a game of its own, so two tabs never both move for the computer.
-live saved = storage.slot<Game?>("game", none, area: :tab)
+pub data Saved is Json { game: Game, level: Level = :hasty }
 
-var current = @saved.value else Game(game.opening(), fresh_luck())
+// Each tab keeps a game of its own, so two tabs never both move for the computer.
+live saved = storage.slot<Saved?>("game", none, area: :tab)
+
+var current = @saved.value?.game else new_game()
+pub var level = @saved.value?.level else Level.hasty
 
 // The plants that have just left the sill, and are still on their way down.
 pub var falls = List<Fall>()
@@ -41,6 +46,16 @@ fn fresh_luck() -> Luck {
   hand.roll_luck(edit rng)
 }
 
+fn new_game() -> Game { Game(game.opening(), fresh_luck()) }
+
+pub fn start(opponent: Level) {
+  @current = new_game()
+  @level = opponent
+  @falls.clear()
+  @latest.clear()
+  @last_move = none
+}
+
 pub fn play(move: Move) { play_as(:you, move) }
 
 fn play_as(side: Side, move: Move) {
@@ -51,6 +66,12 @@ fn play_as(side: Side, move: Move) {
   if side == :you { @latest.clear() }
   @latest.push(news.of_move(before.sill, move))
   report_missed_turn(before.turns_taken + 1)
+  record_if_over()
+}
+
+fn harvest() {
+  @current.harvest()
+  record_if_over()
 }
 
 fn step_sun() {
@@ -60,6 +81,11 @@ fn step_sun() {
   @last_move = none
   @latest = news.of_sun_step(before, @your_seat)
   report_missed_turn(0)
+  record_if_over()
+}
+
+fn record_if_over() {
+  if @stage is :over(ending) { record.add(@level, ending.winner == :you) }
 }
 
 // The rules skip a blocked turn at once, so it takes a word to explain where yours went.
@@ -82,9 +108,9 @@ action show_fall(plant: Plant) {
 }
 
 task save {
-  restart on @current
+  restart on @current, @level
 
-  @saved.set(@current)
+  @saved.set(Saved { game: @current, level: @level })
 }
 
 task move_on {
@@ -98,7 +124,7 @@ task move_on {
       }
       :harvest => {
         await sleep(settling_time)
-        @current.harvest()
+        harvest()
       }
       :sun_step => {
         await sleep(harvest_time)
@@ -110,6 +136,6 @@ task move_on {
 }
 
 fn play_for_computer() {
-  move = computer.choose(@current.seat(:computer), :hasty) else panic("a blocked turn is skipped")
+  move = computer.choose(@current.seat(:computer), @level) else panic("a blocked turn is skipped")
   play_as(:computer, move)
 }

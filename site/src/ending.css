@@ -1,0 +1,22 @@
+.opponents {
+  display: grid;
+  gap: 0.65rem;
+}
+
+button {
+  display: grid;
+  grid-template-columns: 1fr auto;
+  gap: 0;
+  padding: 0.5rem 0.8rem;
+  border: 2px solid var(--ink);
+  border-radius: var(--radius);
+  background: #ffe680;
+  box-shadow: 3px 3px 0 var(--shadow);
+  color: var(--ink);
+  text-align: start;
+}
+
+button:hover { background: var(--sunlight) }
+b { font: 700 1.2rem var(--font-heading) }
+small { color: var(--ink) }
+span { grid-column: span 2 }

@@ -19,6 +19,11 @@ body {
   color: var(--ink);
 }
 
+dialog {
+  background: var(--paper);
+  color: var(--ink);
+}
+
 /* The scene is painted twice, once in each of these two sets of colors. */
 :root {
   --glass: var(--sunlight);

@@ -46,3 +46,10 @@ h1 span {
 }
 
 h2 { margin: 0 }
+
+header button {
+  width: 2.5rem;
+  height: 2.5rem;
+  color: var(--ink);
+  font-size: 1.2rem;
+}

@@ -1,7 +1,10 @@
 import icons { Icon }
 import widgets/dialog
+import widgets/tooltips
 import ./ending { Opponents }
 import ./forecast { PlacingButtons }
+import ./help { Help, Reminders }
+import ./keyboard
 import ./prompt { Prompt, RoundLine }
 import ./scene { Scene }
 import ./session
@@ -11,7 +14,7 @@ import ./tray { Tray }
 var is_restarting = false
 
 view Page() {
-  <main class="light">
+  <main class="light" on.keydown={keyboard.press(event)}>
     <Header/>
     <div class="window"><Scene/><Tags/></div>
     <div class="controls">
@@ -23,17 +26,33 @@ view Page() {
       } else {
         <Tray/>
         <PlacingButtons/>
+        <Reminders/>
       }
     </div>
     if @is_restarting { <NewGame on.close={@is_restarting = false}/> }
+    <Help/>
+    <tooltips.Tooltips/>
   </main>
 }
 
 view Header() {
   <header>
     <h1>"Leggy " <span>"on the Windowsill"</span></h1>
-    <button class="ghost icon" aria-label="New game" on.click={@is_restarting = true}>
+    <button
+      class="ghost icon"
+      aria-label="New game"
+      data-tip="New game"
+      on.click={@is_restarting = true}
+    >
       <Icon name={icons.rotate_ccw}/>
+    </button>
+    <button
+      class="ghost icon"
+      aria-label="How to play"
+      data-tip="How to play"
+      on.click={help.open()}
+    >
+      <Icon name={icons.circle_question_mark}/>
     </button>
   </header>
 }

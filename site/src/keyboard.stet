@@ -1,0 +1,43 @@
+// The keyboard shortcuts. Those for the tiles are laid out as the tiles are.
+import widgets/shortcuts { Command }
+import ./aiming
+import ./help
+import ./plant { Pot }
+import ./session
+import ./tiles { Kind }
+
+pub type Shortcut = pick(Pot, Kind) | step(Int) | grow | peek | cancel | help
+
+pub const commands: List<Command<Shortcut>> = [
+  Command { id: :pick(:pip, :stem), label: "Pip's stem", keys: "1" },
+  Command { id: :pick(:dot, :stem), label: "Dot's stem", keys: "2" },
+  Command { id: :pick(:bea, :stem), label: "Bea's stem", keys: "3" },
+  Command { id: :pick(:pip, :leaf), label: "Pip's leaf", keys: "q" },
+  Command { id: :pick(:dot, :leaf), label: "Dot's leaf", keys: "w" },
+  Command { id: :pick(:bea, :leaf), label: "Bea's leaf", keys: "e" },
+  Command { id: :step(-1), label: "Previous spot", keys: "left" },
+  Command { id: :step(1), label: "Next spot", keys: "right" },
+  Command { id: :grow, label: "Grow the tile", keys: "g" },
+  Command { id: :peek, label: "Peek at the next sun", keys: "s" },
+  Command { id: :cancel, label: "Put the tile back", keys: "escape" },
+  Command { id: :help, label: "Open this help", keys: "?" },
+]
+
+var listener = shortcuts.Listener()
+
+pub fn press(event: KeyEvent) {
+  shortcut = @listener.press(event, commands) else return
+  match shortcut {
+    :pick(pot, kind) => pick(pot, kind)
+    :step(by) => aiming.step(by)
+    :grow => aiming.commit()
+    :peek => aiming.toggle_peek()
+    :cancel => aiming.cancel()
+    :help => help.open()
+  }
+}
+
+fn pick(pot: Pot, kind: Kind) {
+  drawn = session.your_seat.hand.first_where(drawn => drawn.pot == pot) else return
+  aiming.toggle(pot, if kind == :stem { drawn.stem } else { drawn.leaf })
+}

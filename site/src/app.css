@@ -53,3 +53,21 @@ header button {
   color: var(--ink);
   font-size: 1.2rem;
 }
+
+@media (max-width: 52rem) {
+  main {
+    grid-template: "header" "window" "controls" / minmax(0, 44rem);
+    align-content: start;
+    gap: 0.35rem;
+    padding: 0.2rem 0.4rem 1rem;
+  }
+
+  .controls { gap: 0.5rem }
+  header { gap: 0 }
+  h1 { font-size: 1.7rem }
+
+  h1 span {
+    display: inline-block;
+    font-size: 0.95rem;
+  }
+}

@@ -51,3 +51,13 @@ p { margin: 0 }
 }
 
 .turns .taken { background: var(--rim) }
+
+@media (max-width: 52rem) {
+  .prompt {
+    height: 6rem;
+    padding-block: 0.35rem;
+    line-height: 1.35;
+  }
+
+  h2 { font-size: 1rem }
+}

@@ -14,6 +14,11 @@ pub fn is_in_bloom(plant: Plant, sill: Sill) -> Bool {
   plant.sugar >= flower_price and sill.plants.all(other => other.sugar <= plant.sugar)
 }
 
+// Whether a harvest in this light would pay for the plant's flower.
+pub fn is_ripe(plant: Plant, sill: Sill) -> Bool {
+  plant.sugar + sill.lit_count(plant) >= flower_price
+}
+
 pub fn flowers(sill: Sill) -> List<Plant> { sill.plants.filter(plant => is_in_bloom(plant, sill)) }
 
 // Returns none while the game goes on.

@@ -1,6 +1,8 @@
-/* It has room for its longest message, so that the buttons under it stay put. */
+/* Its height is fixed, so that the buttons under it stay put. */
 .prompt {
-  height: 7.1rem;
+  display: flex;
+  flex-direction: column;
+  height: 8.1rem;
   padding: 0.55rem 0.75rem;
   overflow: auto;
   border-radius: var(--radius);
@@ -11,12 +13,20 @@
 }
 
 h2 {
+  order: -2;
   margin: 0 0 0.25rem;
   font-size: 1.15rem;
 }
 
 h2.result { font: italic 700 2.1rem var(--font-heading) }
 p { margin: 0 }
+
+/* This goes first, in case there's more news than fits. */
+.ripe {
+  order: -1;
+  color: #b04a00;
+  font-weight: 700;
+}
 
 .with-finger { display: none }
 

@@ -5,6 +5,7 @@ import ./forecast { Forecast }
 import ./game { Stage }
 import ./outcome { flower_price }
 import ./session
+import ./news
 
 table heading(stage: Stage) -> Str {
   :turn(:you)           => "Your turn: pick a tile"
@@ -12,6 +13,10 @@ table heading(stage: Stage) -> Str {
   :harvest or :sun_step => "Lit leaves store sugar"
   :over(over)           => ending.headline(over.winner)
 }
+
+live ripe = session.board.plants
+  .filter(plant => outcome.is_ripe(plant, session.board))
+  .map(plant => plant.pot)
 
 pub view Prompt() {
   <div class="prompt" role="status">
@@ -27,7 +32,9 @@ pub view Prompt() {
     } else {
       <h2>{heading(session.stage)}</h2>
       for i, line in session.latest key i { <p>{line}</p> }
-      if session.latest.is_empty() {
+      if not @ripe.is_empty() and session.is_your_turn {
+        <p class="ripe">"{news.names(@ripe)} can bloom in this light!"</p>
+      } else if session.latest.is_empty() {
         <p>
           "Each sunlit leaf stores one sugar a round. The first plant to store {flower_price} "
           "blooms and wins. The orange pots are yours."

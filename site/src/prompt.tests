@@ -27,3 +27,11 @@ test "a plant that ends the round shaded draws spindly tiles, and you're told wh
   expect prompt(tab) == ["The computer is choosing…", "Shade gave Dot spindly tiles."]
   expect tab.texts(css("[data-hand=dot] h3")) == ["Dot spindly"]
 }
+
+test "you're warned of a rival that's about to bloom, and can see a tile prevent it" {
+  tab = open_with([plant_with(:spike, :left, [], sugar: 38), seedling(:dot)], :noon, stem: 2)
+  expect prompt(tab) == ["Your turn: pick a tile", "Spike can bloom in this light!"]
+  expect tab.attribute(css(".tag.ripe"), "id") == "tag-spike"
+  tab.click("Dot's stem tile")
+  expect tab.count(css(".tag.ripe")) == 0
+}

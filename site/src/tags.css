@@ -25,6 +25,11 @@
   white-space: nowrap;
 }
 
+.tag.ripe {
+  background: #fff0b0;
+  box-shadow: 0 0 0 2px var(--accent);
+}
+
 .tag.fallen {
   justify-content: start;
   border-color: #cfc3a0;

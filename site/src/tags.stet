@@ -7,6 +7,9 @@ import ./session
 import ./sill { Sill }
 import ./strain { Strain, with_arrow }
 
+// Once the round's sugar is stored, there's no more to come from this sun.
+live is_harvest_to_come = session.stage is :turn(_) | :harvest
+
 pub view Tags() {
   sill = aiming.shown.sill
 
@@ -14,6 +17,9 @@ pub view Tags() {
     for pot in Pot.all {
       <li
         class="tag side-{pot.side.name}"
+        class.ripe={
+          sill.plant(pot) is some(found) and outcome.is_ripe(found, sill) and @is_harvest_to_come
+        }
         class.fallen={not session.board.has(pot)}
         id="tag-{pot.name}"
       >
@@ -40,8 +46,7 @@ pub view Tags() {
 fn percent_of_flower(sugar: Int) -> Int { min(100, sugar * 100 / flower_price) }
 
 view Sugar(plant: Plant, sill: Sill) {
-  // Once the round's sugar is stored, there's no more to come from this sun.
-  coming = if session.stage is :turn(_) | :harvest { sill.lit_count(plant) } else { 0 }
+  coming = if @is_harvest_to_come { sill.lit_count(plant) } else { 0 }
   is_sunny = sill.earned_build(plant) == :sturdy
 
   <p class="sugar">

@@ -18,11 +18,10 @@ pub live options: List<Spot> = match @aim {
 
 pub fn is_holding(pot: Pot, tile: Tile) -> Bool { @aim?.pot == pot and @aim?.tile == tile }
 
-// Picks a tile up and tries it in its highest spot, or puts it back if it's held already.
+// Picks a tile up, or puts it back if it's held already.
 pub fn toggle(pot: Pot, tile: Tile) {
   if not session.is_your_turn { return }
-  highest = spots.for_tile(session.board, pot, tile).min_by(spot => spot.y)
-  @aim = if is_holding(pot, tile) { none } else { highest?.move }
+  @aim = if is_holding(pot, tile) { none } else { spots.suggested(session.board, pot, tile) }
 }
 
 pub fn toggle_peek() { @is_peeking = session.is_your_turn and not @is_peeking }

@@ -18,13 +18,13 @@ fn holding_a_knee() -> BrowserTab {
 test "the preview follows the pointer, with the tile's shadow and strain" {
   tab = holding_a_knee()
   tab.point_at(css(".scene"), 420.0, -100.0)
-  expect forecast(tab) == ["Sugar: Dot +1", "Strain: 3→ now, 3→ next (limit 24)"]
+  expect forecast(tab) == ["Sugar this round: Dot +1", "Strain: 3→ now, 3→ next (limit 24)"]
   expect tab.attribute(css(".trial-shadow"), "d") == "M 480 -96 H 528 L 528.0 96 H 480.0 Z"
   expect tab.count(css(".loss")) == 0
 
   tab.point_at(css(".scene"), 396.0, -100.0)
   expect forecast(tab) == [
-    "Sugar: Spike −1, Dot +1",
+    "Sugar this round: Spike −1, Dot +1",
     "Strain: ←3 now, ←3 next (limit 24)",
     "Spike would be shaded, and go leggy.",
   ]
@@ -52,7 +52,7 @@ test "a tap only aims" {
   tab = holding_a_knee()
   tab.finger_down(css(".scene"), 500.0, -100.0)
   tab.finger_up()
-  expect forecast(tab)[0] == "Sugar: Dot +1" and tab.is_enabled("Grow")
+  expect forecast(tab)[0] == "Sugar this round: Dot +1" and tab.is_enabled("Grow")
 }
 
 test "the preview warns of a fall, whether it's now or when the sun moves" {
@@ -75,7 +75,8 @@ test "a peek shows the next sun's shadows, and ends when you grow" {
   tab.click("Next sun")
   wait(800ms)
   expect tab.attribute(css(".trial-shadow"), "d") == "M 288 -96 H 336 L 240.0 96 H 192.0 Z"
+  expect tab.texts(css(".peek")) == ["A peek at next round: afternoon"]
   tab.click("Grow")
   wait(800ms)
-  expect shadows(tab) == at_noon
+  expect shadows(tab) == at_noon and tab.count(css(".peek")) == 0
 }

@@ -24,7 +24,7 @@ pub view Forecast(move: Move) {
   effects = preview.effects(session.board, move)
   smothered = effects.filter(effect => effect.is_smothered).map(effect => effect.pot)
 
-  <p><b>"Sugar: "</b>{sugar_changes(effects)}</p>
+  <p><b>"Sugar this round: "</b>{sugar_changes(effects)}</p>
   <p>
     <b>"Strain: "</b>
     "{with_arrow(pull.now)} now, {with_arrow(pull.next)} next (limit {strain_limit})"

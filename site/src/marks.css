@@ -39,6 +39,8 @@ text {
 }
 
 .doom text { font-size: 24px }
+.peek rect { fill: var(--ink) }
+.peek text { font-size: 21px }
 .loss text { font-size: 15px }
 
 .spot {

@@ -88,3 +88,10 @@ pub view Spots() {
     if spot.move != aiming.aim { <circle class="spot" cx={spot.x} cy={spot.y} r="7"/> }
   }
 }
+
+pub view PeekLabel(sun: Sun) {
+  <g class="peek" transform="translate(480 -654)">
+    <rect x="-190" y="-17" width="380" height="34" rx="17"/>
+    <text y="7">"A peek at next round: {sun.name}"</text>
+  </g>
+}

@@ -8,6 +8,8 @@ pub const view_top = -672
 pub const view_width = 1000
 pub const view_height = 792
 
+pub const pane = "M 0 -656 H 960 V {sill_y} H 0 Z"
+
 // A leaf that points right. It stays inside the diamond that joins the midpoints of its square's
 // sides, so sunlight at 45 degrees or steeper can't touch it without being bound for its midrib.
 pub const leaf =

@@ -38,60 +38,74 @@ fn aim_with(event: PointerEvent) {
   aiming.point_at(F64(view_left) + event.x * scale, F64(view_top) + event.y * scale)
 }
 
-// Everything is painted in sunlit colors, and then again in blues, clipped to the shadows. So what
-// looks lit depends on the shadows' outline alone.
+// The pointer is one way to aim. The buttons and the keys do all that it does.
 pub view Scene() {
   // A finger can't hover, so its tap only aims, or it would commit to a tile with no preview.
   var can_hover = true
 
-  sill = aiming.shown.sill
-  lag = @slant - F64(sill.sun.slant)
-
-  <svg
-    class="scene"
-    viewBox="{view_left} {view_top} {view_width} {view_height}"
-    role="img"
-    aria-label="The windowsill"
+  <div
+    role="presentation"
     class.aiming={aiming.aim is not none}
     on.pointerdown={@can_hover = not (event.touch or event.pen)}
     on.pointermove={if not event.touch { aim_with(event) }}
     on.click={if @can_hover { aiming.commit() } else { aim_with(event) }}
   >
-    <clipPath id="pane"><rect y="-656" width="960" height="752"/></clipPath>
-    <clipPath id="shadows"><path d={outlines.shadows(sill.shadows(), lag)}/></clipPath>
-    <rect class="frame" x="-13" y="-669" width="986" height="772" rx="8"/>
-    <g clip-path="url(#pane)">
-      <g class="in-sun">
-        <sky.Backdrop/>
-        <sky.Rays slant={@slant}/>
-        <sky.SunTrack slant={@slant} next={session.board.sun.next()}/>
-        <marks.LastMove/>
-        <marks.Halo pieces={aiming.shown.added}/>
-        <Plants sill={sill}/>
-      </g>
-      <g class="in-shade" clip-path="url(#shadows)">
-        <sky.Backdrop/>
-        <marks.TrialShadows pieces={aiming.shown.added} sun={sill.sun} lag={lag}/>
-        <marks.LastMove/>
-        <marks.Halo pieces={aiming.shown.added}/>
-        <Plants sill={sill}/>
-      </g>
+    <svg
+      class="scene"
+      viewBox="{view_left} {view_top} {view_width} {view_height}"
+      role="img"
+      aria-label="The windowsill"
+    >
+      <rect class="frame" x="-13" y="-669" width="986" height="772" rx="8"/>
+      <Pane sill={aiming.shown.sill}/>
+      <rect class="frame" x="-18" y="96" width="996" height="20" rx="5"/>
+      <Foreground/>
+    </svg>
+  </div>
+}
+
+// Everything is painted in sunlit colors, and then again in blues, clipped to the shadows. So what
+// looks lit depends on the shadows' outline alone.
+view Pane(sill: Sill) {
+  lag = @slant - F64(sill.sun.slant)
+
+  <clipPath id="pane"><path d={outlines.pane}/></clipPath>
+  <clipPath id="shadows"><path d={outlines.shadows(sill.shadows(), lag)}/></clipPath>
+  <g clip-path="url(#pane)">
+    <g class="in-sun">
+      <sky.Backdrop/>
+      <sky.Rays slant={@slant}/>
+      <sky.SunTrack slant={@slant} next={session.board.sun.next()}/>
+      <Plants sill={sill}/>
     </g>
-    <rect class="pane-edge" y="-656" width="960" height="752"/>
-    <rect class="frame" x="-18" y="96" width="996" height="20" rx="5"/>
-    <marks.Sparkles leaves={sill.lit_leaves()}/>
-    if session.stage == :sun_step { <marks.Gains leaves={sill.lit_leaves()}/> }
-    for plant in aiming.shown.toppling { <marks.Doom plant={plant}/> }
-    <marks.Losses leaves={aiming.shown.darkened}/>
-    <marks.Spots/>
-    for plant in outcome.flowers(session.board) { <Flower plant={plant}/> }
-    for fall in session.falls key fall.plant.pot { <Fall plant={fall.plant} sun={fall.sun}/> }
-  </svg>
+    <g class="in-shade" clip-path="url(#shadows)">
+      <sky.Backdrop/>
+      <marks.TrialShadows pieces={aiming.shown.added} sun={sill.sun} lag={lag}/>
+      <Plants sill={sill}/>
+    </g>
+  </g>
+  <path class="pane-edge" d={outlines.pane}/>
+}
+
+// The things that no shadow falls on.
+view Foreground() {
+  lit = aiming.shown.sill.lit_leaves()
+
+  <marks.Sparkles leaves={lit}/>
+  if session.stage == :sun_step { <marks.Gains leaves={lit}/> }
+  for plant in aiming.shown.toppling { <marks.Doom plant={plant}/> }
+  <marks.Losses leaves={aiming.shown.darkened}/>
+  <marks.Spots/>
+  if aiming.is_peeking { <marks.PeekLabel sun={aiming.shown.sill.sun}/> }
+  for plant in outcome.flowers(session.board) { <Flower plant={plant}/> }
+  for fall in session.falls key fall.plant.pot { <Fall plant={fall.plant} sun={fall.sun}/> }
 }
 
 // The leaves go on top, so that no stem or bud hides the light on one. They also keep still
 // while their stems tremble, so that none strays into the light.
 view Plants(sill: Sill) {
+  <marks.LastMove/>
+  <marks.Halo pieces={aiming.shown.added}/>
   for pot in Pot.all {
     if not session.board.has(pot) { <Shards pot={pot}/> }
   }

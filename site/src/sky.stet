@@ -1,4 +1,5 @@
 // Draws what's outside the window.
+import ./outlines
 import ./sun { Sun }
 
 fn sun_position(slant: F64) -> Text {
@@ -6,7 +7,7 @@ fn sun_position(slant: F64) -> Text {
 }
 
 pub view Backdrop() {
-  <rect class="glass" y="-656" width="960" height="752"/>
+  <path class="glass" d={outlines.pane}/>
   <path
     class="rooftops"
     d="M 0 72 V -90 L 70 -150 L 110 -116 V -150 H 132 V -97 L 140 -90 V -40 H 200 V -190 H 222 V -214 H 240 V -190 H 330 V -70 H 380 L 450 -130 L 520 -70 V -30 H 580 V -170 L 612 -280 L 644 -170 V -100 H 740 V -50 H 790 V -130 L 850 -184 L 880 -157 V -190 H 902 V -137 L 960 -90 V 72 Z"

@@ -26,6 +26,16 @@ fn spot_of(move: Move) -> Spot {
   }
 }
 
+// Where a tile is first tried: as high as it goes, in a spot that's safe if there is one.
+pub fn suggested(sill: Sill, pot: Pot, tile: Tile) -> Move? {
+  best = for_tile(sill, pot, tile).max_by(spot => {
+    after = sill.after_move(spot.move)
+    (after.has(pot), after.under_next_sun().has(pot), -spot.y)
+  })
+
+  best?.move
+}
+
 pub fn nearest(spots: [Spot], x: F64, y: F64) -> Move? {
   spots.min_by(spot => (F64(spot.x) - x).hypot(F64(spot.y) - y))?.move
 }

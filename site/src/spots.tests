@@ -11,3 +11,8 @@ test "spots run clockwise round the plant" {
 test "a pair of leaves has one spot on a joint, and not two" {
   expect for_tile(Sill([seedling(:dot)], :noon), :dot, :pair).size == 1
 }
+
+test "a tile is first tried on the side that won't topple its pot" {
+  leaning_left = Sill([plant_with(:dot, :left, [:swoon, :swoon])], :afternoon)
+  expect suggested(leaning_left, :dot, :knee)?.facing == :right
+}

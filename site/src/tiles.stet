@@ -18,7 +18,7 @@ pub table Tile | build: Build | kind: Kind | path: [Offset]                   | 
   post         | :sturdy      | :stem      | [(0, 1)]                         | [(1, 2)]
   knee         | :sturdy      | :stem      | [(1, 1)]                         | [(2, 1)]
   pair         | :sturdy      | :leaf      | []                               | [(-1, 1), (1, 1)]
-  sprig        | :sturdy      | :leaf      | [(1, 1)]                         | [(2, 1)]
+  sprig        | :sturdy      | :leaf      | [(1, 1)]                         | [(2, 2)]
   mitten       | :sturdy      | :leaf      | [(1, 0)]                         | [(2, 0), (2, 1)]
   bolt         | :spindly     | :stem      | [(0, 1), (0, 2), (1, 3)]         | [(2, 3)]
   swoon        | :spindly     | :stem      | [(0, 1), (1, 2), (2, 3)]         | [(3, 3)]

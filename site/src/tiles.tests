@@ -19,3 +19,7 @@ test "a tile that faces left is mirrored, and its leaves grow from the end of it
   expect pieces.map(piece => piece.from.column) == [9, 8, 7, 7]
   expect pieces.map(piece => piece.part) == [:shoot, :shoot, :leaf, :leaf]
 }
+
+test "no two tiles have the same shape" (one: Tile, other: Tile) {
+  expect one == other or one.path != other.path or one.leaves != other.leaves
+}

@@ -8,6 +8,7 @@ import ./keyboard
 import ./prompt { Prompt, RoundLine }
 import ./scene { Scene }
 import ./session
+import ./sound
 import ./tags { Tags }
 import ./tray { Tray }
 
@@ -38,23 +39,20 @@ view Page() {
 view Header() {
   <header>
     <h1>"Leggy " <span>"on the Windowsill"</span></h1>
-    <button
-      class="ghost icon"
-      aria-label="New game"
-      data-tip="New game"
-      on.click={@is_restarting = true}
-    >
-      <Icon name={icons.rotate_ccw}/>
-    </button>
-    <button
-      class="ghost icon"
-      aria-label="How to play"
-      data-tip="How to play"
-      on.click={help.open()}
-    >
+    <Tool label={if sound.is_on { "Mute" } else { "Unmute" }} on.press={sound.toggle()}>
+      <Icon name={if sound.is_on { icons.volume_2 } else { icons.volume_x }}/>
+    </Tool>
+    <Tool label="New game" on.press={@is_restarting = true}><Icon name={icons.rotate_ccw}/></Tool>
+    <Tool label="How to play" on.press={help.open()}>
       <Icon name={icons.circle_question_mark}/>
-    </button>
+    </Tool>
   </header>
+}
+
+view Tool(label: Str, on.press, children: view()) {
+  <button class="ghost icon" aria-label={label} data-tip={label} on.click={on.press()}>
+    children()
+  </button>
 }
 
 view NewGame(on.close) {

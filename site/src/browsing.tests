@@ -14,9 +14,11 @@ pub fn open_with(plants: [Plant], sun: Sun, stem: Roll = 0, leaf: Roll = 0) -> B
   open_game(Game(Sill(plants, sun), same_luck(stem, leaf)))
 }
 
+// The page is muted, since sound would take the test out of the quick simulated browser.
 pub fn open_game(saved: Game) -> BrowserTab {
   tab = open_blank_tab()
   tab.store(:tab, "game", json.encode(session.Saved { game: saved }))
+  tab.store(:local, "muted", "true")
   tab.visit("/")
   tab
 }

@@ -9,6 +9,7 @@ import ./news
 import ./plant { Plant, Side }
 import ./record
 import ./sill { Move }
+import ./sound
 import ./sun { Sun }
 
 const thinking_time = 1100ms
@@ -56,12 +57,16 @@ pub fn start(opponent: Level) {
   @last_move = none
 }
 
-pub fn play(move: Move) { play_as(:you, move) }
+pub fn play(move: Move) {
+  sound.wake()
+  play_as(:you, move)
+}
 
 fn play_as(side: Side, move: Move) {
   before = @current
   if not @current.play(side, move) { panic("only legal moves are offered") }
   drop_missing(before.sill.plants.map(plant => move.applied_to(plant)))
+  sound.growth(move.pieces())
   @last_move = move
   if side == :you { @latest.clear() }
   @latest.push(news.of_move(before.sill, move))
@@ -71,6 +76,8 @@ fn play_as(side: Side, move: Move) {
 
 fn harvest() {
   @current.harvest()
+  sound.sugar()
+  if @stage is :over(_) { sound.bloom() }
   record_if_over()
 }
 
@@ -102,6 +109,7 @@ fn drop_missing(plants: [Plant]) {
 action show_fall(plant: Plant) {
   overlap if running
 
+  sound.crash()
   @falls.push(Fall { plant, sun: @board.sun })
   await sleep(falling_time)
   @falls.retain(fall => fall.plant != plant)

@@ -23,6 +23,11 @@ pub fn roll_luck(edit rng: random.Rng) -> Luck {
 
 pub fn deal(sill: Sill, side: Side, luck: Luck) -> List<Draw> {
   claim every drawn in result { drawn.pot.side == side and was_earned(drawn, sill) }
+  claim every plant in sill.plants {
+    if plant.pot.side == side {
+      any drawn in result { drawn.pot == plant.pot }
+    }
+  }
 
   var hand = List<Draw>()
   for plant in sill.plants {

@@ -24,10 +24,19 @@ pub fn flowers(sill: Sill) -> List<Plant> { sill.plants.filter(plant => is_in_bl
 // Returns none while the game goes on.
 pub fn judge(sill: Sill) -> Outcome? {
   claim (result is none)
-    == ((every plant in sill.plants { not is_in_bloom(plant, sill) })
+    == ((every plant in sill.plants { plant.sugar < flower_price })
       and (every side: Side {
         any plant in sill.plants { plant.pot.side == side }
       }))
+
+  // A flower with more sugar than any rival plant wins.
+  claim every plant in sill.plants {
+    is_sweetest = every other in sill.plants {
+      other.pot.side == plant.pot.side or other.sugar < plant.sugar
+    }
+
+    if plant.sugar >= flower_price and is_sweetest { result?.winner == plant.pot.side }
+  }
 
   // Nobody who still has a pot can lose, except to a flower with more sugar than that pot has.
   claim every plant in sill.plants {
@@ -40,26 +49,23 @@ pub fn judge(sill: Sill) -> Outcome? {
     }
   }
 
-  you_bloom = has_bloom(sill, :you)
-  computer_blooms = has_bloom(sill, :computer)
-  if you_bloom or computer_blooms {
-    return Outcome { cause: :bloom, winner: only_one(you_bloom, computer_blooms) }
+  match (sweetest(sill, :you)?.sugar, sweetest(sill, :computer)?.sugar) {
+    (some(yours), some(its)) if max(yours, its) < flower_price => none
+    (some(yours), some(its)) if yours > its => Outcome { cause: :bloom, winner: :you }
+    (some(yours), some(its)) if yours < its => Outcome { cause: :bloom, winner: :computer }
+    (some(_), some(_)) => Outcome { cause: :bloom, winner: none }
+    (some(_), none) => Outcome { cause: :no_pots_left, winner: :you }
+    (none, some(_)) => Outcome { cause: :no_pots_left, winner: :computer }
+    (none, none) => Outcome { cause: :no_pots_left, winner: none }
+  }
+}
+
+fn sweetest(sill: Sill, side: Side) -> Plant? {
+  claim (result is none) == (every plant in sill.plants { plant.pot.side != side })
+  claim if result is some(best) {
+    (any plant in sill.plants { plant.pot.side == side and plant.sugar == best.sugar })
+      and (every plant in sill.plants { plant.pot.side != side or plant.sugar <= best.sugar })
   }
 
-  you_stand = has_pot(sill, :you)
-  computer_stands = has_pot(sill, :computer)
-  if you_stand and computer_stands { return none }
-  Outcome { cause: :no_pots_left, winner: only_one(you_stand, computer_stands) }
-}
-
-fn has_bloom(sill: Sill, side: Side) -> Bool {
-  sill.plants.any(plant => plant.pot.side == side and is_in_bloom(plant, sill))
-}
-
-fn has_pot(sill: Sill, side: Side) -> Bool { sill.plants.any(plant => plant.pot.side == side) }
-
-table only_one(you: Bool, computer: Bool) -> Side? {
-  true  | false => Side.you
-  false | true  => Side.computer
-  _     | _     => none
+  sill.plants.filter(plant => plant.pot.side == side).max_by(plant => plant.sugar)
 }

@@ -91,6 +91,11 @@ pub fn Sill.moves(self, pot: Pot, tile: Tile) -> List<Move> {
 
 pub fn Sill.after_move(self, move: Move) -> Sill {
   require @allows(move)
+  spec grown = @plants.map(plant => move.applied_to(plant))
+  claim result.plants == grown.filter(plant => plant.can_stand(@sun)) and result.sun == @sun
+
+  // A tile never topples or changes any plant but its own.
+  claim every plant in @plants { plant.pot == move.pot or result.plants.has(plant) }
 
   Sill(@plants.map(plant => move.applied_to(plant)), @sun)
 }

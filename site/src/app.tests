@@ -1,5 +1,5 @@
 import test_tabs { css, open_tab, wait }
-import ./browsing { open_game }
+import ./browsing { grow, open_game }
 import ./fixtures { played_until }
 
 with test_tabs
@@ -40,4 +40,29 @@ test "muting outlasts a reload" {
   tab.reload()
   tab.click("Unmute")
   expect tab.is_visible("Mute")
+}
+
+test "a whole game can be played to its end, and the next sun always shows" {
+  set_time_limit(120s)
+  suns = ["Dawn", "Morning", "Noon", "Afternoon", "Evening"]
+  places = ["80.0 -586.0", "280.0 -598.0", "480.0 -602.0", "680.0 -598.0", "880.0 -586.0"]
+  tab = open_game(played_until(1, 1))
+  tab.set_frame_rate(2)
+  for _ in 0..40 {
+    if tab.is_visible("Sow another sill?") { break }
+    title = tab.texts(css(".round b"))[0]
+    round = title.words().list()[1].to_int() else panic("no round number")
+    expect title.ends_with(suns[(round - 1) % 5]) and tab.is_visible("{suns[round % 5]} is next")
+    expect tab.attribute(css(".sun"), "transform") == "translate({places[(round - 1) % 5]})"
+    expect tab.attribute(css(".next-sun"), "transform") == "translate({places[round % 5]})"
+    grow(tab, css(".column:nth-child(1 of :has(:enabled)) .tile:nth-child(1 of :enabled)"))
+    wait(30s)
+  }
+
+  expect tab.is_visible("Sow another sill?")
+}
+
+test "random clicks, keys and reloads never break the page" {
+  set_time_limit(120s)
+  open_game(played_until(each(1, 8), 2)).run_random_steps(60)
 }

@@ -1,5 +1,5 @@
 import test_tabs { css, open_blank_tab, open_tab, wait }
-import ./browsing { grow, open_with }
+import ./browsing { grow, open_game, open_with }
 import ./plant { seedling }
 
 with test_tabs
@@ -27,4 +27,17 @@ test "a saved game that can't be read gives way to a new one" {
   tab.store(:tab, "game", `{"sill": 3}`)
   tab.visit("/")
   expect tab.is_visible("Round 1 · Dawn")
+}
+
+test "the computer makes the same reply whatever else you're holding" {
+  replies = [0, 1, 2].map(roll => {
+    luck = Luck { stems: [roll, 0, 0, 1, roll, 2], leaves: [roll, 0, roll, 1, roll, 2] }
+    tab = open_game(Game(game.opening(), luck))
+    grow(tab, "Dot's stem tile")
+    wait(2s)
+    expect tab.count(css(".last-move")) > 0
+    tab.attribute(css("#shadows path"), "d")
+  })
+
+  expect replies[0] == replies[1] and replies[1] == replies[2]
 }

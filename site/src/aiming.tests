@@ -80,3 +80,11 @@ test "a peek shows the next sun's shadows, and ends when you grow" {
   wait(800ms)
   expect shadows(tab) == at_noon and tab.count(css(".peek")) == 0
 }
+
+test "a peek at next round counts the sugar that this round will have stored" {
+  tab = open_with([plant_with(:spike, :right, [:knee], sugar: 35), seedling(:dot)], :noon)
+  expect tab.texts(css(".sugar")) == ["35/40 sugar +3", "0/40 sugar +1"]
+  tab.click("Next sun")
+  expect tab.texts(css(".sugar")) == ["38/40 sugar +3", "1/40 sugar +2"]
+  expect tab.attribute(css(".tag.ripe"), "id") == "tag-spike"
+}

@@ -33,7 +33,7 @@ pub fn Preview.new(board: Sill, aim: Move?, is_peeking: Bool) -> Preview {
 }
 
 fn as_seen(board: Sill, is_peeking: Bool) -> Sill {
-  if is_peeking { board.under_next_sun() } else { board }
+  if is_peeking { board.after_harvest().under_next_sun() } else { board }
 }
 
 // What a tile would do to one plant's harvest this round.

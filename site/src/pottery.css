@@ -30,6 +30,8 @@
 
 .fall.leftward { --way: -1 }
 
+.shards.fresh > * { animation: burst 0.2s 1.5s both }
+
 .crash {
   fill: var(--alarm);
   stroke: white;

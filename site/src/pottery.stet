@@ -62,8 +62,13 @@ pub view Fall(plant: Plant, sun: Sun) {
   </g>
 }
 
-pub view Shards(pot: Pot) {
-  <g class="shards side-{pot.side.name}" transform="translate({pot.soil().x()} {base_y})">
+// Fresh shards wait for their pot to land before they show.
+pub view Shards(pot: Pot, is_fresh: Bool) {
+  <g
+    class="shards side-{pot.side.name}"
+    class.fresh={is_fresh}
+    transform="translate({pot.soil().x()} {base_y})"
+  >
     <path class="soil" d="M -44 0 Q -26 -8 -14 -17 Q -2 -26 10 -15 Q 24 -6 46 0 Z"/>
     <path class="clay" d="M -52 0 L -38 -26 L -30 -12 L -18 0 Z M 38 0 L 50 -12 L 58 0 Z"/>
     <path class="rim" d="M 6 -2 L 24 -28 L 35 -20 L 22 0 Z"/>

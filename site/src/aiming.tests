@@ -75,6 +75,7 @@ test "a peek shows the next sun's shadows, and ends when you grow" {
   tab.click("Next sun")
   wait(800ms)
   expect tab.attribute(css(".trial-shadow"), "d") == "M 288 -96 H 336 L 240.0 96 H 192.0 Z"
+  expect tab.attribute(css(".sun"), "transform") == tab.attribute(css(".next-sun"), "transform")
   expect tab.texts(css(".peek")) == ["A peek at next round: afternoon"]
   tab.click("Grow")
   wait(800ms)

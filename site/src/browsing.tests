@@ -1,6 +1,7 @@
 // Helpers for the page tests.
 import json
 import test_tabs { BrowserTab, css, open_blank_tab }
+import ./computer { Level }
 import ./fixtures { same_luck }
 import ./game { Game }
 import ./plant { Plant }
@@ -15,9 +16,9 @@ pub fn open_with(plants: [Plant], sun: Sun, stem: Roll = 0, leaf: Roll = 0) -> B
 }
 
 // The page is muted, since sound would take the test out of the quick simulated browser.
-pub fn open_game(saved: Game) -> BrowserTab {
+pub fn open_game(saved: Game, level: Level = :hasty) -> BrowserTab {
   tab = open_blank_tab()
-  tab.store(:tab, "game", json.encode(session.Saved { game: saved }))
+  tab.store(:tab, "game", json.encode(session.Saved { game: saved, level }))
   tab.store(:local, "muted", "true")
   tab.visit("/")
   tab

@@ -11,6 +11,7 @@ test "the harvest pays what the tags promised, and a missed turn is explained" {
   tab = open_with([plant_with(:pip, :left, [], sugar: 5), seedling(:lurch)], :noon, stem: 2)
   grow(tab, "Pip's stem tile")
   expect prompt(tab) == ["The computer is choosing…", "Pip inched up."]
+  expect tab.count(css(".taken.side-you")) == 1 and tab.count(css(".taken")) == 1
   wait(1200ms)
   expect prompt(tab).last() == "You have no tile that fits, so you miss a turn."
   expect tab.texts(css(".sugar")) == ["5/40 sugar +3", "0/40 sugar +3"]

@@ -107,7 +107,9 @@ view Plants(sill: Sill) {
   <marks.LastMove/>
   <marks.Halo pieces={aiming.shown.added}/>
   for pot in Pot.all {
-    if not session.board.has(pot) { <Shards pot={pot} is_fresh={session.falls.any(fall => fall.plant.pot == pot)}/> }
+    if not session.board.has(pot) {
+      <Shards pot={pot} is_fresh={session.falls.any(fall => fall.plant.pot == pot)}/>
+    }
   }
   for plant in sill.plants {
     <g class="side-{plant.pot.side.name}" data-pot={plant.pot.name}>

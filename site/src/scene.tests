@@ -30,6 +30,7 @@ test "under every sun, the leaves that score are those that the drawn sunlight t
   set_time_limit(120s)
   played = played_until(each(4..=8), 1)
   tab = open_game(played)
+  expect tab.attribute(css(".in-shade"), "clip-path") == "url(#shadows)"
   outline = numbers(tab, "#shadows path", "d")
   var all_touched = List<(F64, F64)>()
   for plant in played.sill.plants {

@@ -1,5 +1,6 @@
 import test_tabs { css, open_blank_tab, open_tab, wait }
 import ./browsing { grow, open_game, open_with }
+import ./fixtures { played_until }
 import ./plant { seedling }
 
 with test_tabs
@@ -40,4 +41,16 @@ test "the computer makes the same reply whatever else you're holding" {
   })
 
   expect replies[0] == replies[1] and replies[1] == replies[2]
+}
+
+// The levels often agree, so this takes a position where they don't.
+test "the computer plays at the level that was chosen" {
+  replies = [Level.hasty, Level.wily].map(chosen => {
+    tab = open_game(played_until(7, 1), level: chosen)
+    grow(tab, "Dot's stem tile")
+    wait(2s)
+    tab.attribute(css("#shadows path"), "d")
+  })
+
+  expect replies[0] != replies[1]
 }

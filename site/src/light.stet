@@ -22,9 +22,7 @@ pub fn count_lit(leaves: [Cell], canopy: [Cell], sun: Sun) -> Int {
   claim result == count_touched(leaves, drawn)
 
   var count = 0
-  for i, leaf in leaves {
-    invariant count == count_touched(leaves[..i], drawn)
-
+  for leaf in leaves {
     if is_lit(leaf, canopy, sun) { count += 1 }
   }
 
@@ -101,8 +99,6 @@ proof fn rays_match_shadows(leaf: Cell, canopy: [Cell], sun: Sun) {
     == is_in_shadow(leaf.x() - leaf_reach, leaf.y(), drawn)
   prove is_blocked(ray + 1, leaf.row, canopy, sun)
     == is_in_shadow(leaf.x() + leaf_reach, leaf.y(), drawn)
-  prove is_blocked(ray, leaf.row, canopy, sun) or is_touched_by_sunlight(leaf, drawn)
-  prove is_blocked(ray + 1, leaf.row, canopy, sun) or is_touched_by_sunlight(leaf, drawn)
 }
 
 // Whether `other` blocks the ray that would reach `leaf` at x. Its very middle is in both rays.

@@ -47,11 +47,12 @@ These hold for every call that returns. It isn't proved that nothing panics, or 
 
 - A harvest gives each plant one sugar for each of its leaves whose midrib has a point outside all
   the shadows, and no more. Those shadows are the parallelograms that the page is given to draw.
+  Listing the leaves, and turning the shadows into SVG, are only tested.
 - No standing pot is ever over the strain limit. A tile or a step of the sun topples just the pots
   that it puts over the limit, and a tile changes no plant but its own. The warnings of a fall, now
   or at the next sun, follow the same rule. Adding up the strain is only tested.
-- The draw gives every standing plant tiles, whoever owns it. They're sturdy exactly when over half
-  of its leaves were lit, and every sturdy tile has a shorter stem than every spindly one.
+- The draw after each round gives every standing plant tiles, whoever owns it. They're sturdy exactly
+  when over half of its leaves were lit. Every sturdy tile has a shorter stem than every spindly one.
 - The sill in a preview of this round is the sill that growing the tile makes.
 - The computer's seat, which is what it chooses from, is the same whatever you hold. Its choice is
   always legal. That the page hands it that seat is only tested.

@@ -84,6 +84,9 @@ pub fn Game.step_sun(edit self, luck: Luck) {
   // Both players draw by the light that they have just harvested in.
   claim every drawn in @your_hand { hand.was_earned(drawn, old @sill) }
   claim every drawn in @computer_hand { hand.was_earned(drawn, old @sill) }
+  claim every plant in @sill.plants {
+    any drawn in @seat(plant.pot.side).hand { drawn.pot == plant.pot }
+  }
 
   next = @sill.under_next_sun()
   self = Game {

@@ -27,7 +27,7 @@ pub fn Preview.new(board: Sill, aim: Move?, is_peeking: Bool) -> Preview {
   Preview {
     sill: after,
     added: if after.has(move.pot) { move.pieces() } else { [] },
-    toppling: after.missing(board.plants.map(plant => move.applied_to(plant))),
+    toppling: after.missing(board.plants_with(move)),
     darkened: after.canopy().filter(leaf => was_lit.has(leaf) and not still_lit.has(leaf)),
   }
 }

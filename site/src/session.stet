@@ -65,7 +65,7 @@ pub fn play(move: Move) {
 fn play_as(side: Side, move: Move) {
   before = @current
   if not @current.play(side, move) { panic("only legal moves are offered") }
-  drop_missing(before.sill.plants.map(plant => move.applied_to(plant)))
+  drop_missing(before.sill.plants_with(move))
   sound.growth(move.pieces())
   @last_move = move
   if side == :you { @latest.clear() }

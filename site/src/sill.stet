@@ -69,6 +69,8 @@ fn Sill.has_room_for(self, piece: Piece) -> Bool {
 }
 
 pub fn Sill.allows(self, move: Move) -> Bool {
+  claim if result { move.pieces().all(piece => piece.at.is_in_window()) }
+
   plant = @plant(move.pot) else return false
   plant.joints(move.tile.kind).has(move.joint) and move.pieces().all(piece => @has_room_for(piece))
 }
@@ -89,15 +91,22 @@ pub fn Sill.moves(self, pot: Pot, tile: Tile) -> List<Move> {
   moves
 }
 
+// The plants with the tile added, before any pot has had time to fall.
+pub fn Sill.plants_with(self, move: Move) -> List<Plant> {
+  claim if move.pieces().all(piece => piece.at.is_in_window()) { result.all(is_in_window) }
+
+  @plants.map(plant => move.applied_to(plant))
+}
+
 pub fn Sill.after_move(self, move: Move) -> Sill {
   require @allows(move)
-  spec grown = @plants.map(plant => move.applied_to(plant))
+  spec grown = @plants_with(move)
   claim result.plants == grown.filter(plant => plant.can_stand(@sun)) and result.sun == @sun
 
   // A tile never topples or changes any plant but its own.
   claim every plant in @plants { plant.pot == move.pot or result.plants.has(plant) }
 
-  Sill(@plants.map(plant => move.applied_to(plant)), @sun)
+  Sill(@plants_with(move), @sun)
 }
 
 pub fn Sill.after_harvest(self) -> Sill {

@@ -1,10 +1,12 @@
 // Plants, draws and games for tests to start from.
+import json
 import random
 import ./computer
 import ./game { Game }
 import ./grid { Cell }
 import ./hand { Luck }
 import ./plant { Plant, Pot, seedling }
+import ./sill { Sill }
 import ./tiles { Facing, Roll, Tile }
 
 pub fn at(column: Int, row: Int) -> Cell { Cell { column, row } }
@@ -18,6 +20,24 @@ pub fn plant_with(pot: Pot, facing: Facing, added: [Tile], sugar: Int = 0) -> Pl
 }
 
 pub fn same_luck(stem: Roll, leaf: Roll) -> Luck { Luck { stems: [stem; 6], leaves: [leaf; 6] } }
+
+// Dot leans by 14. Its knee, facing left, makes that 19 in the morning and 25 at noon, and leaves it
+// five lit leaves and Lurch one. Facing right, the knee topples it at once.
+pub fn with_dot_leaning(dot_sugar: Int, lurch_sugar: Int) -> List<Plant> {
+  [
+    seedling(:pip),
+    plant_with(:dot, :right, [:swoon, :swoon], sugar: dot_sugar),
+    seedling(:vera),
+    plant_with(:lurch, :right, [], sugar: lurch_sugar),
+  ]
+}
+
+// Round 2, in which the second and fourth turns are yours. Every plant holds a knee.
+pub fn morning_game(plants: [Plant], turn: Int = 4) -> Game {
+  // Only the rules can set a Game's round and turn, so this edits a saved one.
+  saved = json.encode(Game(Sill(plants, :morning), same_luck(2, 0)))
+  json.decode<Game>(saved.replace(`"round":1,"turns_taken":0`, "\"round\":2,\"turns_taken\":{turn - 1}"))
+}
 
 // The computer plays both sides until your first turn in this round, or the end if that's sooner.
 pub fn played_until(round: Int, seed: Int) -> Game {

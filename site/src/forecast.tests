@@ -1,0 +1,92 @@
+import test_tabs { BrowserTab, css, wait }
+import ./browsing { open_game }
+import ./fixtures { morning_game, plant_with, with_dot_leaning }
+import ./plant { seedling }
+
+with test_tabs
+
+fn forecast(tab: BrowserTab) -> List<Text> { tab.texts(css(".prompt p")) }
+
+// Counts the warnings of a fall: in words, on the tags and in the window.
+fn alarms(tab: BrowserTab) -> Int { tab.count(css(".peril, .doomed, .toppling, .doom")) }
+
+// The knee starts out facing left.
+fn holding_the_knee(dot_sugar: Int, lurch_sugar: Int, turn: Int = 4) -> BrowserTab {
+  tab = open_game(morning_game(with_dot_leaning(dot_sugar, lurch_sugar), turn: turn))
+  tab.click("Dot's stem tile")
+  tab
+}
+
+test "a winning last tile is previewed as a win, and nothing warns of a fall" {
+  tab = holding_the_knee(35, 20)
+  expect forecast(tab) == [
+    "Sugar this round: Dot +1",
+    "Strain: 19→ now (limit 24)",
+    "Dot would bloom, and you would win!",
+  ]
+  expect alarms(tab) == 0
+  tab.click("Next sun")
+  expect alarms(tab) == 0 and tab.count(css(".in-sun .pot")) == 4
+  expect tab.texts(css(".peek")) == ["No next round: this tile would end the game"]
+  expect tab.attribute(css(".next-sun"), "transform") == "translate(480.0 -602.0)"
+}
+
+test "once the winning tile is grown, no tag or pot shows alarm" {
+  tab = holding_the_knee(35, 20)
+  tab.click("Grow")
+  always(() => alarms(tab) == 0 and tab.count(css(".trembling")) == 0, () => wait(3s))
+  expect tab.is_visible("You win!") and forecast(tab) == ["Dot bloomed in round 2, with 40 sugar."]
+}
+
+test "a last tile that's one sugar short is warned of until the pot falls" {
+  tab = holding_the_knee(34, 20)
+  expect forecast(tab)[1..]
+    == ["Strain: 19→ now, 25→ next (limit 24)", "Dot would topple when the sun moves!"]
+  tab.click("Grow")
+  always(() => tab.count(css("#tag-dot .doomed, #tag-dot.fallen")) == 1, () => wait(3s))
+  expect tab.is_visible("Round 3 · Noon") and tab.is_visible("The sun moved, and Dot toppled!")
+}
+
+test "the preview of a last tile tells of a draw or a loss, and of no fall" {
+  drawn = holding_the_knee(35, 39)
+  expect forecast(drawn)[2..] == ["Dot and Lurch would bloom, in a draw."] and alarms(drawn) == 0
+  lost = holding_the_knee(34, 39)
+  expect forecast(lost)[2..] == ["Lurch would bloom, and the computer would win."]
+  expect alarms(lost) == 0
+}
+
+test "the preview tells of a fall at once, and of the bloom that it lets the light onto" {
+  tab = holding_the_knee(35, 38)
+  tab.click("Next spot")
+  expect forecast(tab)[2..]
+    == ["Dot would topple at once!", "Lurch would bloom, and the computer would win."]
+}
+
+test "on an earlier turn, a bloom is as things stand, and a fall is if nobody blooms first" {
+  tab = holding_the_knee(35, 20, turn: 2)
+  expect forecast(tab)[1..] == [
+    "Strain: 19→ now, 25→ next (limit 24)",
+    "As things stand, Dot would bloom, and you would win!",
+    "Dot would topple when the sun moves, if nobody blooms first.",
+  ]
+  expect tab.count(css("#tag-dot .doomed")) == 1
+  tab.click("Next sun")
+  expect tab.texts(css(".peek")) == ["A peek at next round: noon, if nobody blooms first"]
+  expect tab.count(css(".doom")) == 1
+  expect tab.has_text(css("#tag-dot"), "Topples if nobody blooms first")
+}
+
+test "until you hold the last tile, a bloom isn't certain, so the warnings stay" {
+  // Dot is doomed, and Lurch will bloom unless the last tile shades it.
+  plants = [
+    seedling(:pip),
+    plant_with(:dot, :right, [:swoon, :swoon, :stub]),
+    plant_with(:lurch, :right, [], sugar: 39),
+  ]
+  tab = open_game(morning_game(plants))
+  expect tab.count(css("#tag-dot .doomed")) == 1
+  tab.click("Next sun")
+  expect tab.texts(css(".peek")) == ["A peek at next round: noon, if nobody blooms first"]
+  tab.click("Pip's stem tile")
+  expect alarms(tab) == 0
+}

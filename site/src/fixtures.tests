@@ -39,20 +39,28 @@ pub fn morning_game(plants: [Plant], turn: Int = 4) -> Game {
   json.decode<Game>(saved.replace(`"round":1,"turns_taken":0`, "\"round\":2,\"turns_taken\":{turn - 1}"))
 }
 
-// The computer plays both sides until your first turn in this round, or the end if that's sooner.
-pub fn played_until(round: Int, seed: Int) -> Game {
+// Every position of a game in which the computer plays both sides.
+pub fn self_play(seed: Int) -> List<Game> {
   var rng = random.new(seed)
   var played = Game(game.opening(), hand.roll_luck(edit rng))
+  var positions = List<Game>()
   loop {
+    positions.push(played)
     match played.stage() {
-      :turn(:you) if played.round >= round => return played
       :turn(side) => {
         move = computer.choose(played.seat(side), :wary) else panic("no move")
         _ = played.play(side, move)
       }
       :harvest => played.harvest()
       :sun_step => played.step_sun(hand.roll_luck(edit rng))
-      :over(_) => return played
+      :over(_) => return positions
     }
   }
+}
+
+// That game at your first turn in this round, or at its end if that's sooner.
+pub fn played_until(round: Int, seed: Int) -> Game {
+  self_play(seed).first_where(played => {
+    played.stage() is :over(_) or (played.stage() == :turn(:you) and played.round >= round)
+  }) else panic("the game never ended")
 }

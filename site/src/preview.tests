@@ -1,0 +1,76 @@
+// These read what the page foretells, grow the tile, and read what happened. They use no rule.
+import test_tabs { BrowserTab, css, wait }
+import ./browsing { open_game }
+import ./computer
+import ./fixtures { morning_game, plant_with, self_play, with_dot_leaning }
+import ./game { Game }
+
+with test_tabs
+
+fn tagged(tab: BrowserTab, selector: Str) -> List<Pot> {
+  Pot.all.filter(pot => tab.count(css("#tag-{pot.name}{selector}")) > 0)
+}
+
+fn warned_pots(tab: BrowserTab) -> List<Pot> { tagged(tab, " :is(.doomed, .toppling)") }
+
+// The pots that are named in a line of the prompt that has this word.
+fn named_with(tab: BrowserTab, word: Str) -> List<Pot> {
+  lines = tab.texts(css(".prompt p")).filter(line => line.contains(word))
+  Pot.all.filter(pot => lines.any(line => line.contains(pot.label)))
+}
+
+fn bloom_and_result(tab: BrowserTab) -> (List<Pot>, List<Bool>)? {
+  prompt = tab.texts(css(".prompt"))[0].lower_ascii().replace("would ", "")
+  if not prompt.contains("bloom") { return none }
+  (named_with(tab, "bloom"), ["you win", "computer win", "a draw"].map(end => prompt.contains(end)))
+}
+
+fn expect_preview_to_come_true(tab: BrowserTab, grower: Pot) {
+  standing = tagged(tab, ":not(.fallen)")
+  bloom = bloom_and_result(tab)
+  (in_words, on_tags) = (named_with(tab, "topple"), warned_pots(tab))
+  in_window = tab.count(css(".in-sun .pot .doomed, .doom"))
+  tab.press("s")
+  (on_peeked_tags, in_peeked_window) = (warned_pots(tab), tab.count(css(".doom")))
+
+  // This is long enough for the harvest and the sun's step, and too short for another turn.
+  tab.press("g")
+  tab.set_frame_rate(2)
+  wait(3s)
+  fell = tagged(tab, ".fallen").filter(pot => standing.has(pot))
+  expect on_tags == fell and on_peeked_tags == fell
+  expect in_window == fell.size and in_peeked_window == fell.size
+  expect in_words == fell.filter(pot => pot == grower)
+  expect bloom == bloom_and_result(tab)
+  if tab.count(css(".result")) > 0 { expect tab.count(css(".doomed, .trembling")) == 0 }
+}
+
+test "on the brink of a bloom or a fall, the last tile does just what its preview said" {
+  set_time_limit(120s)
+  var plants = with_dot_leaning(each(34, 35), each(20, 39))
+
+  // This Vera can't stand at noon, whatever you grow. Without Pip, Dot is your last pot.
+  plants[2] = plant_with(:vera, :right, [:swoon, :swoon, :stub])
+  if each(false, true) { plants.retain(grown => grown.pot != :pip) }
+  tab = open_game(morning_game(plants))
+  tab.click("Dot's stem tile")
+  expect tab.is_enabled("Next spot")
+  if each(false, true) { tab.press("right") }
+  expect_preview_to_come_true(tab, :dot)
+}
+
+// The last position in which the round's fourth turn was yours, in a game of Wary against itself.
+fn last_fourth_turn(seed: Int) -> Game {
+  positions = self_play(seed).filter(played => played.stage() == :turn(:you))
+  positions.last_where(played => played.turns_taken == 3) else panic("the game was too short")
+}
+
+test "late in a real game, the last tile does just what its preview said" {
+  set_time_limit(120s)
+  played = last_fourth_turn(each(0..12))
+  move = computer.choose(played.seat(:you), :wary) else panic("no move")
+  tab = open_game(played)
+  tab.click("{move.pot.label}'s {move.tile.kind.name} tile")
+  if each(false, true) { tab.press("right") }
+  expect_preview_to_come_true(tab, move.pot)
+}

@@ -1,20 +1,27 @@
 // The tile that you've picked up and not yet committed to.
-import ./plant { Pot }
+import ./plant { Plant, Pot }
 import ./preview { Preview }
 import ./session
 import ./sill { Move }
 import ./spots { Spot }
+import ./strain { Strain }
+import ./sun { Sun }
 import ./tiles { Tile }
 
 pub var aim: Move? = none
 pub var is_peeking = false
 
-pub live shown = Preview(session.board, @aim, @is_peeking)
+pub live prospect = session.prospect_with(@aim)
+
+// A peek doesn't go on to a round that will never be played.
+pub live shown = Preview(session.board, @aim, @is_peeking and not @prospect.is_last_sun())
 
 pub live options: List<Spot> = match @aim {
   some(move) => spots.for_tile(session.board, move.pot, move.tile)
   none => []
 }
+
+pub fn strain_on(plant: Plant, sun: Sun) -> Strain { Strain(plant, sun, @prospect.is_last_sun()) }
 
 pub fn is_holding(pot: Pot, tile: Tile) -> Bool { @aim?.pot == pot and @aim?.tile == tile }
 

@@ -21,8 +21,8 @@ pub fn plant_with(pot: Pot, facing: Facing, added: [Tile], sugar: Int = 0) -> Pl
 
 pub fn same_luck(stem: Roll, leaf: Roll) -> Luck { Luck { stems: [stem; 6], leaves: [leaf; 6] } }
 
-// Dot leans by 14. Its knee, facing left, makes that 19 in the morning and 25 at noon, and leaves it
-// five lit leaves and Lurch one. Facing right, the knee topples it at once.
+// Dot leans by 14. Its knee, facing left, makes that 19 in the morning and 25 at noon, and leaves
+// it five lit leaves and Lurch one. Facing right, the knee topples it at once.
 pub fn with_dot_leaning(dot_sugar: Int, lurch_sugar: Int) -> List<Plant> {
   [
     seedling(:pip),
@@ -36,7 +36,9 @@ pub fn with_dot_leaning(dot_sugar: Int, lurch_sugar: Int) -> List<Plant> {
 pub fn morning_game(plants: [Plant], turn: Int = 4) -> Game {
   // Only the rules can set a Game's round and turn, so this edits a saved one.
   saved = json.encode(Game(Sill(plants, :morning), same_luck(2, 0)))
-  json.decode<Game>(saved.replace(`"round":1,"turns_taken":0`, "\"round\":2,\"turns_taken\":{turn - 1}"))
+  json.decode<Game>(
+    saved.replace(`"round":1,"turns_taken":0`, "\"round\":2,\"turns_taken\":{turn - 1}")
+  )
 }
 
 // Every position of a game in which the computer plays both sides.

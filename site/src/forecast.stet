@@ -2,11 +2,11 @@
 import icons { Icon }
 import ./aiming
 import ./news
-import ./plant { strain_limit }
+import ./plant { Side, strain_limit }
 import ./preview { Effect }
 import ./session
 import ./sill { Move }
-import ./strain { Strain, with_arrow }
+import ./strain { with_arrow }
 
 fn sugar_changes(effects: [Effect]) -> Text {
   changed = effects.filter(effect => effect.sugar != 0)
@@ -18,21 +18,38 @@ fn signed(number: Int) -> Text {
   if number < 0 { "−{-number}" } else { "+{number}" }
 }
 
+table result_words(winner: Side?) -> Str {
+  some(:you)      => "and you would win!"
+  some(:computer) => "and the computer would win."
+  none            => "in a draw."
+}
+
 pub view Forecast(move: Move) {
   grower = session.board.plant(move.pot) else return
-  pull = Strain(move.applied_to(grower), session.board.sun)
+  pull = aiming.strain_on(move.applied_to(grower), session.board.sun)
+  next_strain = if pull.next is some(next) { ", {with_arrow(next)} next" } else { "" }
   effects = preview.effects(session.board, move)
   smothered = effects.filter(effect => effect.is_smothered).map(effect => effect.pot)
+  is_in_doubt = aiming.prospect is :possible_bloom(_)
 
   <p><b>"Sugar this round: "</b>{sugar_changes(effects)}</p>
-  <p>
-    <b>"Strain: "</b>
-    "{with_arrow(pull.now)} now, {with_arrow(pull.next)} next (limit {strain_limit})"
-  </p>
+  <p><b>"Strain: "</b>"{with_arrow(pull.now)} now{next_strain} (limit {strain_limit})"</p>
+  if pull.danger() == :toppling {
+    <p class="peril">"{move.pot.label} would topple at once!"</p>
+  }
+  if aiming.prospect.bloom() is some(bloom) {
+    <p class="bloom" class.won={bloom.winner == :you}>
+      if is_in_doubt { "As things stand, " }
+      "{news.names(bloom.flowers.map(plant => plant.pot))} would bloom, {result_words(bloom.winner)}"
+    </p>
+  }
   match pull.danger() {
-    :toppling => <p class="peril">"{move.pot.label} would topple at once!"</p>
-    :doomed => <p class="peril">"{move.pot.label} would topple when the sun moves!"</p>
-    :steady | :trembling => if not smothered.is_empty() {
+    :toppling => {}
+    :doomed => <p class="peril">
+      "{move.pot.label} would topple when the sun moves"
+      if is_in_doubt { ", if nobody blooms first." } else { "!" }
+    </p>
+    :steady | :trembling => if not smothered.is_empty() and not aiming.prospect.is_last_sun() {
       <p class="leggy">"{news.names(smothered)} would be shaded, and go leggy."</p>
     }
   }

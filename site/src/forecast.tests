@@ -27,7 +27,7 @@ test "a winning last tile is previewed as a win, and nothing warns of a fall" {
   expect alarms(tab) == 0
   tab.click("Next sun")
   expect alarms(tab) == 0 and tab.count(css(".in-sun .pot")) == 4
-  expect tab.texts(css(".peek")) == ["No next round: this tile would end the game"]
+  expect tab.texts(css(".peek")) == ["No next round: the game would end first"]
   expect tab.attribute(css(".next-sun"), "transform") == "translate(480.0 -602.0)"
 }
 
@@ -89,4 +89,31 @@ test "until you hold the last tile, a bloom isn't certain, so the warnings stay"
   expect tab.texts(css(".peek")) == ["A peek at next round: noon, if nobody blooms first"]
   tab.click("Pip's stem tile")
   expect alarms(tab) == 0
+}
+
+test "a tile that topples your last pot ends the game before any harvest or bloom" {
+  tab = open_game(morning_game(with_dot_leaning(35, 39).filter(grown => grown.pot != :pip)))
+  tab.click("Dot's stem tile")
+  expect tab.count(css(".tag.ripe")) == 2
+  tab.click("Next spot")
+  expect forecast(tab)[2..] == ["Dot would topple at once!"] and tab.count(css(".tag.ripe")) == 0
+}
+
+test "no plant is said to go leggy if the game is sure to end before the draw" {
+  (turn, warnings) = each((2, 1), (4, 0))
+  plants = [plant_with(:dot, :right, [:knee], sugar: 39), seedling(:vera)]
+  tab = open_game(morning_game(plants, turn: turn))
+  tab.click("Dot's stem tile")
+  tab.click("Next spot")
+  expect tab.count(css(".leggy")) == warnings
+}
+
+test "a long forecast shows in full on a phone, a tablet or a laptop" {
+  set_time_limit(120s)
+  tab = holding_the_knee(34, 39, turn: 2)
+  for (width, height) in [(390, 800), (768, 1024), (1024, 768), (1366, 650)] {
+    tab.resize(width, height)
+    (prompt, last_line) = (tab.bounding_box(css(".prompt")), tab.bounding_box(css(".peril")))
+    expect last_line.y + last_line.height <= prompt.y + prompt.height
+  }
 }

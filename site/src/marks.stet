@@ -90,8 +90,14 @@ pub view Spots() {
 }
 
 pub view PeekLabel(sun: Sun) {
+  (words, width) = match aiming.prospect {
+    :next_sun => ("A peek at next round: {sun.name}", 380)
+    :possible_bloom(_) => ("A peek at next round: {sun.name}, if nobody blooms first", 640)
+    :certain_bloom(_) | :over => ("No next round: the game would end first", 520)
+  }
+
   <g class="peek" transform="translate(480 -654)">
-    <rect x="-190" y="-17" width="380" height="34" rx="17"/>
-    <text y="7">"A peek at next round: {sun.name}"</text>
+    <rect x={-width / 2} y="-17" width={width} height="34" rx="17"/>
+    <text y="7">{words}</text>
   </g>
 }

@@ -19,15 +19,16 @@ fn named_with(tab: BrowserTab, word: Str) -> List<Pot> {
   Pot.all.filter(pot => lines.any(line => line.contains(pot.label)))
 }
 
-fn bloom_and_result(tab: BrowserTab) -> (List<Pot>, List<Bool>)? {
+fn bloom_and_result(tab: BrowserTab, verb: Str) -> (List<Pot>, List<Bool>)? {
+  flowers = named_with(tab, verb)
+  if flowers.is_empty() { return none }
   prompt = tab.texts(css(".prompt"))[0].lower_ascii().replace("would ", "")
-  if not prompt.contains("bloom") { return none }
-  (named_with(tab, "bloom"), ["you win", "computer win", "a draw"].map(end => prompt.contains(end)))
+  (flowers, ["you win", "computer win", "a draw"].map(end => prompt.contains(end)))
 }
 
 fn expect_preview_to_come_true(tab: BrowserTab, grower: Pot) {
   standing = tagged(tab, ":not(.fallen)")
-  bloom = bloom_and_result(tab)
+  bloom = bloom_and_result(tab, "would bloom")
   (in_words, on_tags) = (named_with(tab, "topple"), warned_pots(tab))
   in_window = tab.count(css(".in-sun .pot .doomed, .doom"))
   tab.press("s")
@@ -41,7 +42,7 @@ fn expect_preview_to_come_true(tab: BrowserTab, grower: Pot) {
   expect on_tags == fell and on_peeked_tags == fell
   expect in_window == fell.size and in_peeked_window == fell.size
   expect in_words == fell.filter(pot => pot == grower)
-  expect bloom == bloom_and_result(tab)
+  expect bloom == bloom_and_result(tab, "bloomed")
   if tab.count(css(".result")) > 0 { expect tab.count(css(".doomed, .trembling")) == 0 }
 }
 

@@ -2,7 +2,7 @@
 .prompt {
   display: flex;
   flex-direction: column;
-  height: 8.1rem;
+  height: 10.1rem;
   padding: 0.55rem 0.75rem;
   overflow: auto;
   border-radius: var(--radius);
@@ -70,4 +70,12 @@ p { margin: 0 }
   }
 
   h2 { font-size: 1rem }
+}
+
+/* As beside the window, the longest forecast wraps to seven lines. */
+@media (max-width: 36rem) {
+  .prompt {
+    height: 8.1rem;
+    line-height: 1.2;
+  }
 }

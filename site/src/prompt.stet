@@ -21,10 +21,13 @@ live ripe = session.board.plants
 pub view Prompt() {
   <div class="prompt" role="status">
     if aiming.aim is some(move) {
-      <h2>
-        <span class="with-mouse">"Point in the window, and click"</span>
-        <span class="with-finger">"Tap a spot, then press Grow"</span>
-      </h2>
+      // A forecast of a bloom needs the heading's room.
+      if aiming.prospect.bloom() is none {
+        <h2>
+          <span class="with-mouse">"Point in the window, and click"</span>
+          <span class="with-finger">"Tap a spot, then press Grow"</span>
+        </h2>
+      }
       <Forecast move={move}/>
     } else if session.stage is :over(over) {
       <h2 class="result">{heading(session.stage)}</h2>

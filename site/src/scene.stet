@@ -10,7 +10,6 @@ import ./pottery { Fall, Flowerpot, Shards }
 import ./session
 import ./sill { Sill }
 import ./sky
-import ./strain { Strain }
 
 const glide_ms = 700.0
 
@@ -113,7 +112,7 @@ view Plants(sill: Sill) {
   }
   for plant in sill.plants {
     <g class="side-{plant.pot.side.name}" data-pot={plant.pot.name}>
-      pull = Strain(plant, sill.sun)
+      pull = aiming.strain_on(plant, sill.sun)
       <g class={pull.danger().name}>
         <Stems pieces={plant.pieces}/>
         <Bud plant={plant}/>

@@ -7,6 +7,7 @@ import ./game { Game }
 import ./hand { Luck }
 import ./news
 import ./plant { Plant, Side }
+import ./prospect { Prospect }
 import ./record
 import ./sill { Move }
 import ./sound
@@ -41,6 +42,8 @@ pub live turns_taken = @current.turns_taken
 pub live turn_order = List.filled_by(game.turns_per_round, turn => @current.side_at(turn))
 pub live stage = @current.stage()
 pub live is_your_turn = @stage == :turn(:you)
+
+pub fn prospect_with(aim: Move?) -> Prospect { Prospect(@current, aim) }
 
 fn fresh_luck() -> Luck {
   var rng = random.new(Random.below(1 << 48))

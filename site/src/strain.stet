@@ -8,20 +8,24 @@ const trembling_strain = 16
 // A doomed pot is standing now, and will topple when the sun moves unless it's balanced first.
 pub type Danger = steady | trembling | doomed | toppling
 
-// The plant's lean under this sun, and under the next.
-pub data Strain { now: Int, next: Int }
+// The plant's lean under this sun, and under the next. A pot that will be standing when the game
+// ends has no `next`, and nothing to fear.
+pub data Strain { now: Int, next: Int? }
 
-pub fn Strain.new(plant: Plant, sun: Sun) -> Strain {
+pub fn Strain.new(plant: Plant, sun: Sun, is_last_sun: Bool) -> Strain {
   // The warnings agree with the rule that topples pots.
   claim (result.danger() == :toppling) == not plant.can_stand(sun)
-  claim (result.danger() == :doomed) == (plant.can_stand(sun) and not plant.can_stand(sun.next()))
+  claim (result.danger() == :doomed)
+    == (plant.can_stand(sun) and not is_last_sun and not plant.can_stand(sun.next()))
 
-  Strain { now: plant.lean(sun), next: plant.lean(sun.next()) }
+  is_safe = is_last_sun and plant.can_stand(sun)
+  Strain { now: plant.lean(sun), next: if is_safe { none } else { plant.lean(sun.next()) } }
 }
 
 pub fn Strain.danger(self) -> Danger {
   if @now.abs() > strain_limit { return :toppling }
-  if @next.abs() > strain_limit { return :doomed }
+  next = @next else return :steady
+  if next.abs() > strain_limit { return :doomed }
   if @now.abs() >= trembling_strain { :trembling } else { :steady }
 }
 

@@ -56,6 +56,11 @@ h3 small { font: 0.7rem var(--font-sans) }
 .coming, .exposure { color: #8a5600 }
 .exposure.shaded { color: var(--shadow) }
 
+.fate {
+  line-height: 1;
+  white-space: normal;
+}
+
 .jar,
 .level {
   position: relative;
@@ -104,8 +109,8 @@ h3 small { font: 0.7rem var(--font-sans) }
 .bubble.now { background: var(--ink) }
 .strain.trembling b { color: #b04a00 }
 
-.strain.doomed,
-.strain.toppling {
+.doomed,
+.toppling {
   color: var(--alarm);
   font-weight: 700;
 }

@@ -7,8 +7,8 @@ import ./session
 import ./sill { Sill }
 import ./strain { Strain, with_arrow }
 
-// Once the round's sugar is stored, there's no more to come from this sun.
-live is_harvest_to_come = session.stage is :turn(_) | :harvest
+// Once the round's sugar is stored, or the game is over, there's no more to come from this sun.
+live is_harvest_to_come = session.stage is :turn(_) | :harvest and aiming.prospect is not :over
 
 pub view Tags() {
   sill = aiming.shown.sill
@@ -31,10 +31,9 @@ pub view Tags() {
         </h3>
         if sill.plant(pot) is some(standing) {
           <Sugar plant={standing} sill={sill}/>
-          <Gauge pull={Strain(standing, session.board.sun)}/>
+          <Gauge pull={aiming.strain_on(standing, session.board.sun)}/>
         } else if aiming.shown.toppling.first_where(other => other.pot == pot) is some(toppling) {
-          <p class="strain toppling">"Topples!"</p>
-          <Gauge pull={Strain(toppling, session.board.sun)}/>
+          <Toppling pull={aiming.strain_on(toppling, session.board.sun)}/>
         } else {
           <p>"Toppled"</p>
         }
@@ -68,17 +67,28 @@ view Sugar(plant: Plant, sill: Sill) {
   </p>
 }
 
+view Toppling(pull: Strain) {
+  is_in_doubt = pull.danger() == :doomed and aiming.prospect is :possible_bloom(_)
+
+  <p class="fate toppling">
+    if is_in_doubt { "Topples if nobody blooms first" } else { "Topples!" }
+  </p>
+  <Gauge pull={pull}/>
+}
+
 // The gauge runs a little past the limit at each end.
 fn gauge_percent(lean: Int) -> Int { (50 + lean * 40 / strain_limit).clamp(3, 97) }
 
 // It reads like a spirit level, with a ring where the bubble will be under the next sun.
 view Gauge(pull: Strain) {
   <div class="level" aria-hidden="true">
-    <div class="bubble next" style.left="{gauge_percent(pull.next)}%"></div>
+    if pull.next is some(next) {
+      <div class="bubble next" style.left="{gauge_percent(next)}%"></div>
+    }
     <div class="bubble now" style.left="{gauge_percent(pull.now)}%"></div>
   </div>
   <p class="strain {pull.danger().name}">
     <b><span class="sr-only">"Strain "</span>"{with_arrow(pull.now)} "</b>
-    <span>"next {with_arrow(pull.next)}"</span>
+    if pull.next is some(next) { <span>"next {with_arrow(next)}"</span> }
   </p>
 }

@@ -1,0 +1,34 @@
+// Whether the game would end before the sun next moves.
+import ./game { Game, turns_per_round }
+import ./outcome
+import ./plant { Plant, Side }
+import ./sill { Move }
+
+// A bloom with no winner is a draw.
+pub data Bloom { flowers: List<Plant>, winner: Side? }
+
+// A possible bloom is one that a tile still to come could prevent. `over` needs no harvest: the
+// game has ended, or would as soon as the tile toppled its player's last pot.
+pub type Prospect = next_sun | possible_bloom(Bloom) | certain_bloom(Bloom) | over
+
+// `aim` is the tile that's being tried, if there is one.
+pub fn Prospect.new(game: Game, aim: Move?) -> Prospect {
+  // This round's sugar is stored already, and mustn't be counted twice.
+  if game.stage() == :sun_step { return :next_sun }
+  sill = if aim is some(move) { game.sill.after_move(move) } else { game.sill }
+  if outcome.judge(sill) is not none { return :over }
+  harvested = sill.after_harvest()
+  ending = outcome.judge(harvested) else return :next_sun
+  bloom = Bloom { flowers: outcome.flowers(harvested), winner: ending.winner }
+  turns_taken = game.turns_taken + (if aim is none { 0 } else { 1 })
+  if turns_taken < turns_per_round { :possible_bloom(bloom) } else { :certain_bloom(bloom) }
+}
+
+pub fn Prospect.is_last_sun(self) -> Bool { self is :certain_bloom(_) | :over }
+
+pub fn Prospect.bloom(self) -> Bloom? {
+  match self {
+    :possible_bloom(bloom) | :certain_bloom(bloom) => bloom
+    :next_sun | :over => none
+  }
+}

@@ -55,6 +55,16 @@ test "the preview of a last tile tells of a draw or a loss, and of no fall" {
   expect alarms(lost) == 0
 }
 
+test "a tile that topples its pot at once costs that plant this round's sugar" {
+  tab = holding_the_knee(35, 20)
+  tab.click("Next spot")
+  expect forecast(tab) == [
+    "Sugar this round: Dot −4, Lurch +1",
+    "Strain: 25→ now, 31→ next (limit 24)",
+    "Dot would topple at once!",
+  ]
+}
+
 test "the preview tells of a fall at once, and of the bloom that it lets the light onto" {
   tab = holding_the_knee(35, 38)
   tab.click("Next spot")

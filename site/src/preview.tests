@@ -1,11 +1,31 @@
-// These read what the page foretells, grow the tile, and read what happened. They use no rule.
 import test_tabs { BrowserTab, css, wait }
 import ./browsing { open_game }
 import ./computer
 import ./fixtures { morning_game, plant_with, self_play, with_dot_leaning }
 import ./game { Game }
 
-with test_tabs
+fn harvested_by(pot: Pot, board: Sill) -> Int {
+  (board.after_harvest().plant(pot)?.sugar else 0) - (board.plant(pot)?.sugar else 0)
+}
+
+test "a tile's effects are the whole difference that it makes to the harvest" {
+  set_time_limit(120s)
+  var falls = 0
+  for played in self_play(each(0..4)) {
+    :turn(side) = played.stage() else continue
+    for move in played.seat(side).moves() {
+      (before, after) = (played.sill, played.sill.after_move(move))
+      listed = effects(before, move)
+      if not after.has(move.pot) { falls += 1 }
+      for pot in Pot.all {
+        expect listed.filter(effect => effect.pot == pot).sum(effect => effect.sugar)
+          == harvested_by(pot, after) - harvested_by(pot, before)
+      }
+    }
+  }
+
+  expect falls > 0
+}
 
 fn tagged(tab: BrowserTab, selector: Str) -> List<Pot> {
   Pot.all.filter(pot => tab.count(css("#tag-{pot.name}{selector}")) > 0)
@@ -26,6 +46,8 @@ fn bloom_and_result(tab: BrowserTab, verb: Str) -> (List<Pot>, List<Bool>)? {
   (flowers, ["you win", "computer win", "a draw"].map(end => prompt.contains(end)))
 }
 
+// Reads what the page foretells, grows the tile, and reads what happened. It uses none of the
+// rules.
 fn expect_preview_to_come_true(tab: BrowserTab, grower: Pot) {
   standing = tagged(tab, ":not(.fallen)")
   bloom = bloom_and_result(tab, "would bloom")
@@ -46,7 +68,7 @@ fn expect_preview_to_come_true(tab: BrowserTab, grower: Pot) {
   if tab.count(css(".result")) > 0 { expect tab.count(css(".doomed, .trembling")) == 0 }
 }
 
-test "on the brink of a bloom or a fall, the last tile does just what its preview said" {
+test "near the limits, the last tile does just what its preview said" with test_tabs {
   set_time_limit(120s)
   var plants = with_dot_leaning(each(34, 35), each(20, 39))
 
@@ -66,7 +88,7 @@ fn last_fourth_turn(seed: Int) -> Game {
   positions.last_where(played => played.turns_taken == 3) else panic("the game was too short")
 }
 
-test "late in a real game, the last tile does just what its preview said" {
+test "late in a real game, the last tile does just what its preview said" with test_tabs {
   set_time_limit(120s)
   played = last_fourth_turn(each(0..12))
   move = computer.choose(played.seat(:you), :wary) else panic("no move")

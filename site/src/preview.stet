@@ -42,7 +42,10 @@ pub data Effect { key pot: Pot, sugar: Int, is_smothered: Bool }
 pub fn effects(board: Sill, move: Move) -> List<Effect> {
   after = board.after_move(move)
   all = board.plants.filter_map(plant => {
-    grown = try after.plant(plant.pot)
+    // A plant that topples stores nothing.
+    grown = after.plant(plant.pot)
+      else return Effect { pot: plant.pot, sugar: -board.lit_count(plant), is_smothered: false }
+
     Effect {
       pot: plant.pot,
       sugar: after.lit_count(grown) - board.lit_count(plant),

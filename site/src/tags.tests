@@ -1,6 +1,6 @@
 import test_tabs { css }
 import ./browsing { open_with }
-import ./fixtures { plant_with }
+import ./fixtures { plant_with, with_dot_leaning }
 
 with test_tabs
 
@@ -22,4 +22,10 @@ test "in the evening, a tag warns of a pot that the dawn will pull over" {
 
   worse = open_with([plant_with(:dot, :left, [:bolt, :swoon]), plant.seedling(:lurch)], :evening)
   expect worse.texts(css("#tag-dot .strain.doomed")) == ["Strain ←1 next ←25"]
+}
+
+test "on a phone, a tag with a short strain line is level with one that has a long one" {
+  tab = open_with(with_dot_leaning(35, 20), :morning)
+  tab.resize(390, 800)
+  expect tab.bounding_box(css("#tag-pip .level")).y == tab.bounding_box(css("#tag-dot .level")).y
 }

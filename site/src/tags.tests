@@ -1,6 +1,6 @@
 import test_tabs { css }
-import ./browsing { open_with }
-import ./fixtures { plant_with, with_dot_leaning }
+import ./browsing { open_game, open_with }
+import ./fixtures { morning_game, plant_with, played_until, with_dot_leaning }
 
 with test_tabs
 
@@ -28,4 +28,24 @@ test "on a phone, a tag with a short strain line is level with one that has a lo
   tab = open_with(with_dot_leaning(35, 20), :morning)
   tab.resize(390, 800)
   expect tab.bounding_box(css("#tag-pip .level")).y == tab.bounding_box(css("#tag-dot .level")).y
+}
+
+test "at any width, each row is at one height in all the tags, and fits its tag" {
+  set_time_limit(120s)
+
+  // One game has large figures, and in the other's peek, Dot's tag has the most words.
+  tab = open_game(each(played_until(8, 1), morning_game(with_dot_leaning(35, 20), turn: 2)))
+  tab.click("Dot's stem tile")
+  tab.click("Next sun")
+  for width in [360, 390, 480, 570, 600, 690, 768, 900, 1024, 1366] {
+    tab.resize(width, 800)
+    tag = tab.bounding_box(css("#tag-dot"))
+    for row in [".sugar", ".jar", ".exposure", ".level", ".strain > b", ".strain > span"] {
+      boxes = tab.bounding_boxes(css(".tag {row}"))
+      expect boxes.size > 1 and boxes.all(box => box.y == boxes[0].y)
+      expect boxes.all(box => box.y + box.height <= tag.y + tag.height)
+    }
+
+    expect not tab.overflows_horizontally(css(".tag"))
+  }
 }

@@ -7,11 +7,13 @@
   list-style: none;
 }
 
+/* No row's height depends on its words, so the rows line up from tag to tag. */
 .tag {
   container-type: inline-size;
-  display: flex;
-  flex-direction: column;
-  justify-content: space-between;
+  display: grid;
+  grid-template: 1.2rem 1.2rem 0.55rem 0.95rem 0.55rem auto / minmax(0, 1fr);
+  align-content: space-between;
+  align-items: center;
   height: 8.1rem;
   margin: 0 2px;
   padding: 0.25rem 0.4rem 0.3rem;
@@ -22,7 +24,6 @@
   font-size: 0.75rem;
   font-variant-numeric: tabular-nums;
   line-height: 1.25;
-  white-space: nowrap;
 }
 
 .tag.ripe {
@@ -31,7 +32,7 @@
 }
 
 .tag.fallen {
-  justify-content: start;
+  align-content: start;
   border-color: #cfc3a0;
   background: none;
   color: var(--soft-ink);
@@ -40,10 +41,10 @@
 h3,
 p {
   display: flex;
-  flex-wrap: wrap;
   align-items: baseline;
   justify-content: space-between;
   margin: 0;
+  white-space: nowrap;
 }
 
 h3 {
@@ -57,6 +58,8 @@ h3 small { font: 0.7rem var(--font-sans) }
 .exposure.shaded { color: var(--shadow) }
 
 .fate {
+  grid-row: span 3;
+  letter-spacing: -0.02em;
   line-height: 1;
   white-space: normal;
 }
@@ -128,6 +131,12 @@ h3 small { font: 0.7rem var(--font-sans) }
     width: 1px;
     overflow: hidden;
     clip-path: inset(50%);
+  }
+
+  /* A long strain needs two lines here, so every strain gets them. */
+  .strain {
+    flex-direction: column;
+    height: 2lh;
   }
 }
 

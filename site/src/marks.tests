@@ -1,5 +1,6 @@
 import test_tabs { css, wait }
 import ./browsing { open_with }
+import ./fixtures { plant_with }
 import ./plant { seedling }
 
 with test_tabs
@@ -9,4 +10,19 @@ test "the peek's banner clears the noon sun" {
   tab.click("Next sun")
   wait(800ms)
   expect not tab.bounding_box(css(".peek")).overlaps(tab.bounding_box(css(".sun")))
+}
+
+test "under any sun, the widest banner holds its words, and covers no sun, leaf or tag" {
+  set_time_limit(120s)
+
+  // Dot reaches the top row, and Lurch is about to bloom.
+  tall = plant_with(:dot, :left, [:stub; 10])
+  tab = open_with([tall, plant_with(:lurch, :left, [], sugar: 39)], Sun.all[each(0..5)], leaf: 1)
+  tab.click("Next sun")
+  wait(800ms)
+  expect tab.has_text(css(".peek"), "if nobody blooms first")
+  banner = tab.bounding_box(css(".peek rect"))
+  expect tab.bounding_box(css(".peek text")).width < banner.width
+  expect not tab.bounding_boxes(css(".sun, .next-sun, .leaf, .tag"))
+    .any(box => box.overlaps(banner))
 }

@@ -89,6 +89,7 @@ pub view Spots() {
   }
 }
 
+// It lies along the sill's edge, since a sun or a leaf can be almost anywhere above that.
 pub view PeekLabel(sun: Sun) {
   (words, width) = match aiming.prospect {
     :next_sun => ("A peek at next round: {sun.name}", 380)
@@ -96,8 +97,8 @@ pub view PeekLabel(sun: Sun) {
     :certain_bloom(_) | :over => ("No next round: the game would end first", 520)
   }
 
-  <g class="peek" transform="translate(480 -654)">
-    <rect x={-width / 2} y="-17" width={width} height="34" rx="17"/>
+  <g class="peek" transform="translate(480 105)">
+    <rect x={-width / 2} y="-15" width={width} height="30" rx="15"/>
     <text y="7">{words}</text>
   </g>
 }

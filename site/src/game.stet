@@ -3,7 +3,9 @@ import json { Json }
 import ./hand { Draw, Luck, Seat }
 import ./outcome { Outcome }
 import ./plant { Pot, Side }
+import ./prospect { Prospect }
 import ./sill { Move, Sill }
+import ./strain { Strain }
 
 pub const turns_per_round = 4
 
@@ -18,6 +20,7 @@ pub type Game {
   your_hand: List<Draw>,
   computer_hand: List<Draw>,
 }
+  claim if @is_harvested { @turns_taken >= turns_per_round }
 
 pub Game is Json
 
@@ -59,6 +62,13 @@ pub fn Game.play(edit self, side: Side, move: Move) -> Bool {
   claim result == (old @stage() == :turn(side) and old @seat(side).allows(move))
   claim if result { @sill == old @sill.after_move(move) } else { identical(self, old self) }
 
+  // Growing a round's fourth tile leaves just the prospect that it was previewed with.
+  claim if result and old @turns_taken == 3 {
+    foretold = Prospect(old self, move)
+    Prospect(self, none) == foretold
+      and (if foretold == :over { @stage() is :over(_) } else { @stage() == :harvest })
+  }
+
   if @stage() != :turn(side) or not @seat(side).allows(move) { return false }
   @sill = @sill.after_move(move)
   edit held = if side == :you { @your_hand } else { @computer_hand }
@@ -72,6 +82,17 @@ pub fn Game.harvest(edit self) {
   require @stage() == :harvest
   claim @sill == old @sill.after_harvest()
 
+  // Once the tiles are all grown, the prospect comes true.
+  claim match Prospect(old self, none) {
+    :next_sun => @stage() == :sun_step
+    :certain_bloom(bloom) => @stage() == :over(Outcome { cause: :bloom, winner: bloom.winner })
+      and outcome.flowers(@sill) == bloom.flowers
+    :possible_bloom(_) | :over => false
+  }
+
+  // So the warnings of a fall are off exactly if the sun won't move.
+  claim Prospect(old self, none).is_last_sun() == (@stage() != :sun_step)
+
   @sill = @sill.after_harvest()
   @is_harvested = true
 }
@@ -80,6 +101,12 @@ pub fn Game.step_sun(edit self, luck: Luck) {
   require @stage() == :sun_step
   claim @sill.sun == old @sill.sun.next()
   claim @sill.plants == (old @sill.plants).filter(plant => plant.can_stand(@sill.sun))
+
+  // No pot falls without having been warned of.
+  claim every plant in old @sill.plants {
+    pull = Strain(plant, old @sill.sun, Prospect(old self, none).is_last_sun())
+    @sill.has(plant.pot) or pull.danger() == :doomed
+  }
 
   // Both players draw by the light that they have just harvested in.
   claim every drawn in @your_hand { hand.was_earned(drawn, old @sill) }

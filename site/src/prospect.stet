@@ -13,6 +13,13 @@ pub type Prospect = next_sun | possible_bloom(Bloom) | certain_bloom(Bloom) | ov
 
 // `aim` is the tile that's being tried, if there is one.
 pub fn Prospect.new(game: Game, aim: Move?) -> Prospect {
+  claim if game.stage() is :over(_) and aim is none { result.is_last_sun() }
+
+  // A bloom is never called certain while another turn is to come.
+  claim if result is :certain_bloom(_) {
+    game.turns_taken >= (if aim is none { 4 } else { 3 })
+  }
+
   // This round's sugar is stored already, and mustn't be counted twice.
   if game.stage() == :sun_step { return :next_sun }
   sill = if aim is some(move) { game.sill.after_move(move) } else { game.sill }

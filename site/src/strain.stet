@@ -17,6 +17,7 @@ pub fn Strain.new(plant: Plant, sun: Sun, is_last_sun: Bool) -> Strain {
   claim (result.danger() == :toppling) == not plant.can_stand(sun)
   claim (result.danger() == :doomed)
     == (plant.can_stand(sun) and not is_last_sun and not plant.can_stand(sun.next()))
+  claim if is_last_sun and plant.can_stand(sun) { result.danger() == :steady }
 
   is_safe = is_last_sun and plant.can_stand(sun)
   Strain { now: plant.lean(sun), next: if is_safe { none } else { plant.lean(sun.next()) } }

@@ -19,6 +19,25 @@ round's light. The **?** button has the rules and the keys, and **New game** off
 A game outlasts a reload, but belongs to its tab. Your record against each opponent is kept in the
 browser, and doesn't count games that you abandon.
 
+## What the preview promises
+
+- **Sugar this round** lists every plant whose harvest the tile changes, including one that it topples.
+- If harvesting the previewed sill would bring a bloom, the preview names the plants that would bloom,
+  and says whether you would win, lose or draw. That comes before any warning about the next sun.
+- **On a round's fourth turn,** the bloom or fall that it tells of is just what happens when you grow
+  the tile. If that's a bloom, nothing warns of the next sun or the next draw, standing pots have no
+  "next" strain, and **Next sun** stays on this round and says why. The ring still marks the next sun.
+- **On an earlier turn,** a bloom is told "as things stand", even if the other turns will be missed.
+  A warning of a fall at the next sun stays, and it and the peek then add "if nobody blooms first".
+  The peek adds that on the fourth turn too, until you pick a tile. With no bloom in sight, a warning
+  has no such condition.
+- A tile that topples your last pot ends the game before the harvest, so its preview tells of no
+  bloom and no later fall.
+- No pot falls to the sun's step, or to your tile, without a warning. The words are about the plant
+  that you're growing, and the tags and pots warn for all six. The computer's tiles aren't previewed,
+  and can topple its own pots at once.
+- Once a game is over, or sure to be, no standing pot or its tag warns or trembles.
+
 ## The rules
 
 1. **Grow.** Each round, the players take turns to grow two of their three plants, and they swap who
@@ -50,7 +69,13 @@ These hold for every call that returns. It isn't proved that nothing panics, or 
   Listing the leaves, and turning the shadows into SVG, are only tested.
 - No standing pot is ever over the strain limit. A tile or a step of the sun topples just the pots
   that it puts over the limit, and a tile changes no plant but its own. The warnings of a fall, now
-  or at the next sun, follow the same rule. Adding up the strain is only tested.
+  or at a next sun that can come, follow the same rule. Adding up the strain is only tested.
+- On a round's fourth turn, the ending that's worked out for the preview is what growing the tile
+  brings: the same flowers and winner, an end before the harvest, or else the sun's step. On an
+  earlier turn, a bloom is never taken as certain.
+- Once a round's tiles are grown, the warnings of the next sun are off exactly if it won't come, and
+  each pot that its step topples was rated as doomed. After the end, every standing pot is rated as
+  steady. Putting these ratings and endings into words, tags, pots and the peek is only tested.
 - The draw after each round gives every standing plant tiles, whoever owns it. They're sturdy exactly
   when over half of its leaves were lit. Every sturdy tile has a shorter stem than every spindly one.
 - The sill in a preview of this round is the sill that growing the tile makes.
@@ -68,6 +93,9 @@ under each of the five suns, and checks the sparkles and tags against its own ge
 that a leaf's blade is too slim to catch light that would miss its midrib. The shadows swing for a
 moment when the sun moves, and the harvest waits longer than that takes.
 
+Another reads what the page foretells of a round's last tile, grows it, and compares what bloomed and
+fell. The preview's sugar is checked against the harvest for every legal move in four games.
+
 Page tests also cover the next sun's marker, previews and peeks, the mouse, touch and keys, falls,
 endings, reloads, four screen sizes, a whole game and random clicking. Others check that the easiest
 opponent beats random play, and that the hardest beats the easiest. No test judges the animations,
@@ -80,7 +108,7 @@ It's all in site/src, with each file's tests and styles beside it.
 | Part | Files |
 |-|-|
 | The rules | grid, sun, light, tiles, plant, sill, hand, outcome, game |
-| Plain functions on top of them | computer, preview, spots, strain, news, outlines |
+| Plain functions on top of them | computer, preview, prospect, spots, strain, news, outlines |
 | The page's state | session, aiming, record, keyboard, sound |
 | The window, in SVG | scene, sky, foliage, pottery, flower, marks |
 | The HTML around it | app, tags, prompt, forecast, tray, ending, help |

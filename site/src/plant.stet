@@ -64,7 +64,18 @@ pub fn Plant.joints(self, kind: Kind) -> List<Cell> {
 }
 
 // How hard the plant pulls its pot to the right, or to the left if it's negative.
-pub fn Plant.lean(self, sun: Sun) -> Int { @pieces.sum(piece => pull(piece, @pot, sun)) }
+pub fn Plant.lean(self, sun: Sun) -> Int {
+  claim result == @overhang() + @spindly_lengths() * (Int(sun) - Int(Sun.noon))
+
+  @pieces.sum(piece => pull(piece, @pot, sun))
+}
+
+// How many columns its pieces are to the right of its pot, in all.
+pub spec fn Plant.overhang(self) -> Int { @pieces.sum(piece => piece.at.column - @pot.column) }
+
+pub spec fn Plant.spindly_lengths(self) -> Int {
+  @pieces.count(piece => piece.build == :spindly and piece.part is :stalk | :shoot)
+}
 
 // A piece pulls by its distance from the pot, and a spindly stem also bends toward the sun.
 fn pull(piece: Piece, pot: Pot, sun: Sun) -> Int {
@@ -72,7 +83,20 @@ fn pull(piece: Piece, pot: Pot, sun: Sun) -> Int {
   piece.at.column - pot.column + (if bends { sun.slant } else { 0 })
 }
 
-pub fn Plant.can_stand(self, sun: Sun) -> Bool { -strain_limit <= @lean(sun) <= strain_limit }
+pub fn Plant.can_stand(self, sun: Sun) -> Bool {
+  claim result == (-24 <= @lean(sun) <= 24)
+
+  -strain_limit <= @lean(sun) <= strain_limit
+}
+
+// The sun never pulls over a plant that has had only sturdy tiles.
+pub proof fn sturdy_plants_outlast_the_sun(plant: Plant, now: Sun, later: Sun) {
+  require every piece in plant.pieces { piece.build == :sturdy }
+  claim plant.can_stand(later) == plant.can_stand(now)
+}
+
+// No pot starts out under strain, whoever owns it.
+pub proof fn seedlings_stand_straight(pot: Pot, sun: Sun) { claim seedling(pot).lean(sun) == 0 }
 
 pub fn Plant.with_pieces(self, added: [Piece]) -> Plant {
   Plant { ..self, pieces: @pieces + added }

@@ -13,6 +13,9 @@ pub fn is_lit(leaf: Cell, canopy: [Cell], sun: Sun) -> Bool {
   require leaf.is_in_window()
   claim result == is_touched_by_sunlight(leaf, shadows(canopy, sun))
 
+  // A leaf with none above it never goes hungry.
+  claim if every other in canopy { other.row <= leaf.row } { result }
+
   proof rays_match_shadows(leaf, canopy, sun)
   has_open_ray(leaf, canopy, sun)
 }
@@ -55,6 +58,14 @@ fn shadow(leaf: Cell, sun: Sun) -> Shadow {
     top: leaf.y(),
     drift: -sun.slant * ((sill_y - leaf.y()) / 2),
   }
+}
+
+// Whether the shadow hangs from this leaf, is as wide as its square, and falls away from the sun.
+pub spec fn is_thrown_by(shade: Shadow, leaf: Cell, sun: Sun) -> Bool {
+  shade.top == leaf.y()
+    and shade.left + shade.right == 2 * leaf.x()
+    and shade.right - shade.left == cell_size
+    and 2 * shade.drift == (Int(Sun.noon) - Int(sun)) * (sill_y - shade.top)
 }
 
 // Whether a point is in the parallelogram. This is plain geometry, which knows nothing of rays.

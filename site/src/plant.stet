@@ -48,7 +48,16 @@ pub fn seedling(pot: Pot) -> Plant {
   }
 }
 
-pub fn Plant.leaves(self) -> List<Cell> { tiles.leaf_cells(@pieces) }
+pub spec fn Plant.has_leaf_at(self, cell: Cell) -> Bool {
+  any piece in @pieces { piece.part == :leaf and piece.at == cell }
+}
+
+pub fn Plant.leaves(self) -> List<Cell> {
+  claim result.size == @pieces.count(piece => piece.part == :leaf)
+  claim every cell: Cell { result.has(cell) == @has_leaf_at(cell) }
+
+  tiles.leaf_cells(@pieces)
+}
 
 // The top of the stalk, where the bud is.
 pub fn Plant.tip(self) -> Cell {

@@ -40,16 +40,35 @@ pub fn Sill.missing(self, plants: [Plant]) -> List<Plant> {
   plants.filter(plant => not @has(plant.pot))
 }
 
-pub fn Sill.canopy(self) -> List<Cell> { @plants.flat_map(plant => plant.leaves()) }
+pub fn Sill.canopy(self) -> List<Cell> {
+  claim result.size == @plants.sum(plant => plant.leaves().size)
+  claim every cell: Cell {
+    result.has(cell) == (any plant in @plants { plant.has_leaf_at(cell) })
+  }
 
-pub fn Sill.shadows(self) -> List<light.Shadow> { light.shadows(@canopy(), @sun) }
+  @plants.flat_map(plant => plant.leaves())
+}
 
+pub fn Sill.shadows(self) -> List<light.Shadow> {
+  // Each leaf throws a shadow, and nothing else does.
+  claim result.size == @canopy().size
+  claim every i, leaf in @canopy() { light.is_thrown_by(result[i], leaf, @sun) }
+
+  light.shadows(@canopy(), @sun)
+}
+
+// The leaves that the page puts a sparkle on.
 pub fn Sill.lit_leaves(self) -> List<Cell> {
+  spec drawn = @shadows()
+  claim result == @canopy().filter(leaf => light.is_touched_by_sunlight(leaf, drawn))
+
   canopy = @canopy()
   canopy.filter(leaf => light.is_lit(leaf, canopy, @sun))
 }
 
 pub fn Sill.lit_count(self, plant: Plant) -> Int {
+  claim result == light.count_touched(plant.leaves(), @shadows())
+
   light.count_lit(plant.leaves(), @canopy(), @sun)
 }
 
@@ -122,6 +141,51 @@ pub fn Sill.after_harvest(self) -> Sill {
 
   fed = @plants.map(plant => Plant { ..plant, sugar: plant.sugar + @lit_count(plant) })
   Sill { plants: fed, sun: @sun }
+}
+
+// A harvest gives each plant one sugar for each of its leaves that sparkles, and no sparkle is
+// unpaid.
+pub proof fn sparkles_are_harvested(sill: Sill) {
+  require sill.canopy() returns _, sill.shadows() returns _
+  require sill.lit_leaves() returns _, sill.after_harvest() returns _
+
+  spec sparkling = sill.lit_leaves()
+  spec fed = sill.after_harvest().plants
+  claim every i, plant in sill.plants {
+    fed[i].sugar == plant.sugar + plant.leaves().count(leaf => sparkling.has(leaf))
+  }
+
+  claim fed.sum(plant => plant.sugar) == sill.plants.sum(plant => plant.sugar) + sparkling.size
+
+  spec drawn = sill.shadows()
+  prove every plant in sill.plants {
+    plant.leaves().count(leaf => sparkling.has(leaf)) == light.count_touched(plant.leaves(), drawn)
+  } by {
+    count_same(
+      plant.leaves(),
+      leaf => sparkling.has(leaf),
+      leaf => light.is_touched_by_sunlight(leaf, drawn),
+    )
+  }
+
+  gains_add_up(sill.plants, fed, drawn)
+  prove sill.canopy() == sill.plants.flat_map(plant => plant.leaves())
+  prove sparkling.size == light.count_touched(sill.canopy(), drawn)
+}
+
+proof fn gains_add_up(plants: [Plant], fed: [Plant], drawn: [light.Shadow]) {
+  require fed.size == plants.size
+  require every i, plant in plants {
+    fed[i].sugar == plant.sugar + light.count_touched(plant.leaves(), drawn)
+  }
+
+  claim fed.sum(plant => plant.sugar)
+    == plants.sum(plant => plant.sugar)
+      + light.count_touched(plants.flat_map(plant => plant.leaves()), drawn)
+
+  if plants.size > 0 {
+    gains_add_up(plants[..plants.size - 1], fed[..fed.size - 1], drawn)
+  }
 }
 
 pub fn Sill.under_next_sun(self) -> Sill { Sill(@plants, @sun.next()) }

@@ -85,5 +85,11 @@ fn shifted(joint: Cell, offset: Offset, facing: Facing) -> Cell {
 }
 
 pub fn leaf_cells(pieces: [Piece]) -> List<Cell> {
+  // Every leaf is listed, and nothing else is.
+  claim result.size == pieces.count(piece => piece.part == :leaf)
+  claim every cell: Cell {
+    result.has(cell) == (any piece in pieces { piece.part == :leaf and piece.at == cell })
+  }
+
   pieces.filter(piece => piece.part == :leaf).map(piece => piece.at)
 }

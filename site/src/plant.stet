@@ -61,11 +61,24 @@ pub fn Plant.leaves(self) -> List<Cell> {
 
 // The top of the stalk, where the bud is.
 pub fn Plant.tip(self) -> Cell {
+  claim every i, piece in @pieces {
+    is_newest = every later in (i + 1)..@pieces.size { @pieces[later].part != :stalk }
+    if piece.part == :stalk and is_newest { result == piece.at }
+  }
+
   @pieces.last_where(piece => piece.part == :stalk)?.at else @pot.soil()
+}
+
+// A stem tile goes on the stalk's tip, and a leaf tile anywhere on the stalk.
+pub spec fn Plant.is_joint(self, cell: Cell, kind: Kind) -> Bool {
+  if kind == :stem { return cell == @tip() }
+  any piece in @pieces { piece.part == :stalk and piece.at == cell }
 }
 
 // Where a tile of this kind can grow from.
 pub fn Plant.joints(self, kind: Kind) -> List<Cell> {
+  claim every cell: Cell { result.has(cell) == @is_joint(cell, kind) }
+
   match kind {
     :stem => [@tip()]
     :leaf => @pieces.filter(piece => piece.part == :stalk).map(piece => piece.at)

@@ -18,20 +18,40 @@ pub type Sill { pub readonly plants: List<Plant>, pub readonly sun: Sun }
   // No pot is ever left standing with more strain than it can bear.
   claim every plant in @plants { plant.can_stand(@sun) }
   claim every plant in @plants { is_in_window(plant) }
+  claim have_own_pots(@plants)
 
 pub Sill is Json
 
 fn is_in_window(plant: Plant) -> Bool { plant.pieces.all(piece => piece.at.is_in_window()) }
 
+fn have_own_pots(plants: [Plant]) -> Bool {
+  claim result == every later in 0..plants.size {
+    every earlier in 0..later { plants[earlier].pot != plants[later].pot }
+  }
+
+  for i, plant in plants {
+    if plants[..i].any(other => other.pot == plant.pot) { return false }
+  }
+
+  true
+}
+
 // Puts plants on the sill. Those that can't stand under this sun fall off it.
 pub fn Sill.new(plants: [Plant], sun: Sun) -> Sill {
-  require plants.all(is_in_window)
+  require plants.all(is_in_window), have_own_pots(plants)
   claim result.plants == plants.filter(plant => plant.can_stand(sun)) and result.sun == sun
 
   Sill { plants: plants.filter(plant => plant.can_stand(sun)), sun }
 }
 
-pub fn Sill.plant(self, pot: Pot) -> Plant? { @plants.first_where(plant => plant.pot == pot) }
+pub fn Sill.plant(self, pot: Pot) -> Plant? {
+  claim (result is none) == not @has(pot)
+  claim every plant in @plants {
+    if plant.pot == pot { result == plant }
+  }
+
+  @plants.first_where(plant => plant.pot == pot)
+}
 
 pub fn Sill.has(self, pot: Pot) -> Bool { @plants.any(plant => plant.pot == pot) }
 
@@ -87,7 +107,23 @@ fn Sill.has_room_for(self, piece: Piece) -> Bool {
   }))
 }
 
+// Whether the piece's square is in the window and has no stem, nor a leaf if the piece is one.
+pub spec fn Sill.fits(self, piece: Piece) -> Bool {
+  is_free = every plant in @plants {
+    every other in plant.pieces {
+      if other.at == piece.at { other.part == :leaf and piece.part is :stalk | :shoot }
+    }
+  }
+
+  0 <= piece.at.column < 20 and 0 <= piece.at.row < 12 and is_free
+}
+
 pub fn Sill.allows(self, move: Move) -> Bool {
+  spec is_on_joint = any plant in @plants {
+    plant.pot == move.pot and plant.is_joint(move.joint, move.tile.kind)
+  }
+
+  claim result == (is_on_joint and every piece in move.pieces() { @fits(piece) })
   claim if result { move.pieces().all(piece => piece.at.is_in_window()) }
 
   plant = @plant(move.pot) else return false

@@ -64,6 +64,19 @@ pub table Facing | sign: Int {
 }
 
 pub fn Tile.pieces(self, joint: Cell, facing: Facing) -> List<Piece> {
+  // The stem comes first, and then the leaves, each where the table puts it.
+  claim result.size == @path.size + @leaves.size
+  claim every piece in result { piece.build == @build }
+  claim every i, offset in @path {
+    is_offset(result[i].at, joint, offset, facing)
+      and result[i].part == (if @kind == :stem { :stalk } else { :shoot })
+  }
+
+  claim every i, offset in @leaves {
+    piece = result[@path.size + i]
+    is_offset(piece.at, joint, offset, facing) and piece.part == :leaf
+  }
+
   part: Part = if @kind == :stem { :stalk } else { :shoot }
   var pieces = List<Piece>(), from = joint
   for offset in @path {
@@ -77,6 +90,12 @@ pub fn Tile.pieces(self, joint: Cell, facing: Facing) -> List<Piece> {
   }
 
   pieces
+}
+
+// A tile that faces left is mirrored.
+pub spec fn is_offset(cell: Cell, joint: Cell, offset: Offset, facing: Facing) -> Bool {
+  across = if facing == :right { cell.column - joint.column } else { joint.column - cell.column }
+  across == offset.0 and cell.row - joint.row == offset.1
 }
 
 fn shifted(joint: Cell, offset: Offset, facing: Facing) -> Cell {

@@ -59,12 +59,21 @@ fn draw_for(plant: Plant, sill: Sill, luck: Luck) -> Draw {
 pub data Seat { sill: Sill, hand: List<Draw> }
 
 pub fn Seat.allows(self, move: Move) -> Bool {
+  spec is_held = any drawn in @hand {
+    drawn.pot == move.pot and [drawn.stem, drawn.leaf].has(move.tile)
+  }
+
+  claim result == (is_held and @sill.allows(move))
+
   @hand.any(drawn => drawn.pot == move.pot and (drawn.stem == move.tile or drawn.leaf == move.tile))
     and @sill.allows(move)
 }
 
 pub fn Seat.moves(self) -> List<Move> {
   claim every move in result { @allows(move) }
+  claim every move: Move {
+    if @allows(move) { result.has(move) }
+  }
 
   @hand.flat_map(drawn => @sill.moves(drawn.pot, drawn.stem) + @sill.moves(drawn.pot, drawn.leaf))
 }

@@ -133,17 +133,41 @@ pub fn Sill.allows(self, move: Move) -> Bool {
 // Every way to add this tile to this plant, including those that would topple it.
 pub fn Sill.moves(self, pot: Pot, tile: Tile) -> List<Move> {
   claim every move in result { @allows(move) and move.pot == pot and move.tile == tile }
+  claim every move: Move {
+    if move.pot == pot and move.tile == tile and @allows(move) { result.has(move) }
+  }
 
   plant = @plant(pot) else return []
+  joints = plant.joints(tile.kind)
   var moves = List<Move>()
-  for facing in Facing.all {
-    for joint in plant.joints(tile.kind) {
+  for i, facing in Facing.all {
+    invariant every done in Facing.all[..i] { @are_listed(moves, pot, tile, joints, done) }
+
+    for j, joint in joints {
+      invariant every done in Facing.all[..i] { @are_listed(moves, pot, tile, joints, done) }
+      invariant @are_listed(moves, pot, tile, joints[..j], facing)
+
       move = Move { pot, tile, joint, facing }
       if @allows(move) { moves.push(move) }
     }
   }
 
   moves
+}
+
+// Whether `moves` has each way that's allowed to put the tile on these joints.
+spec fn Sill.are_listed(
+  self,
+  moves: [Move],
+  pot: Pot,
+  tile: Tile,
+  joints: [Cell],
+  facing: Facing,
+) -> Bool {
+  every joint in joints {
+    move = Move { pot, tile, joint, facing }
+    if @allows(move) { moves.has(move) }
+  }
 }
 
 // The plants with the tile added, before any pot has had time to fall.

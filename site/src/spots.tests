@@ -1,4 +1,4 @@
-import ./fixtures { plant_with }
+import ./fixtures { plant_with, self_play }
 import ./plant { seedling }
 
 test "spots run clockwise round the plant" {
@@ -15,4 +15,15 @@ test "a pair of leaves has one spot on a joint, and not two" {
 test "a tile is first tried on the side that won't topple its pot" {
   leaning_left = Sill([plant_with(:dot, :left, [:swoon, :swoon])], :afternoon)
   expect suggested(leaning_left, :dot, :knee)?.facing == :right
+}
+
+test "every legal move can be aimed at, by just one spot that adds the same pieces" {
+  set_time_limit(120s)
+  for played in self_play(each(0..4)) {
+    :turn(side) = played.stage() else continue
+    for move in played.seat(side).moves() {
+      found = for_tile(played.sill, move.pot, move.tile)
+      expect found.count(spot => spot.move.pieces().all(piece => move.pieces().has(piece))) == 1
+    }
+  }
 }

@@ -27,6 +27,9 @@ pub Game is Json
 pub fn opening() -> Sill { Sill(Pot.all.map(plant.seedling), :dawn) }
 
 pub fn Game.new(sill: Sill, luck: Luck) -> Game {
+  claim result.sill == sill and result.round == 1 and not result.is_harvested
+  claim result.is_at_first_playable_turn(0)
+
   var game = Game {
     sill,
     your_hand: hand.deal(sill, :you, luck),
@@ -38,6 +41,15 @@ pub fn Game.new(sill: Sill, luck: Luck) -> Game {
 }
 
 pub fn Game.stage(self) -> Stage {
+  claim match result {
+    :over(ending) => outcome.judge(@sill) == ending
+    :turn(side) => @turns_taken < 4 and side == @side_at(@turns_taken)
+    :harvest => @turns_taken >= 4 and not @is_harvested
+    :sun_step => @is_harvested
+  }
+
+  claim (result is :over(_)) == (outcome.judge(@sill) is not none)
+
   if outcome.judge(@sill) is some(ending) { return :over(ending) }
   if @turns_taken < turns_per_round { return :turn(@side_at(@turns_taken)) }
   if @is_harvested { :sun_step } else { :harvest }
@@ -45,7 +57,31 @@ pub fn Game.stage(self) -> Stage {
 
 // The last tile of a round can't be answered, so the players take it in turns to go first.
 pub fn Game.side_at(self, turn: Int) -> Side {
+  // You go first in the odd rounds, and the turns alternate.
+  spec first = if @round % 2 == 1 { Side.you } else { Side.computer }
+  claim if @round >= 1 and turn >= 0 { (result == first) == (turn % 2 == 0) }
+
   if (@round + turn) % 2 == 1 { :you } else { :computer }
+}
+
+// Nobody gets more of a round's turns than the other, or its last tile twice running.
+pub proof fn turns_are_shared(game: Game, next: Game, side: Side) {
+  require 1 <= game.round <= Int.max_value() - 4 and next.round == game.round + 1
+  claim [0, 1, 2, 3].count(turn => game.side_at(turn) == side) == 2
+  claim game.side_at(3) != next.side_at(3)
+}
+
+// Whether the player whose turn this would be holds a tile that fits somewhere.
+spec fn Game.is_playable(self, turn: Int) -> Bool {
+  any move: Move { @seat(@side_at(turn)).allows(move) }
+}
+
+// Whether no turn from this one on was missed that could have been played, and the game isn't
+// left waiting for a player who can't move.
+spec fn Game.is_at_first_playable_turn(self, from: Int) -> Bool {
+  from <= @turns_taken <= 4
+    and (every turn in from..@turns_taken { not @is_playable(turn) })
+    and (@turns_taken == 4 or @is_playable(@turns_taken))
 }
 
 pub fn Game.seat(self, side: Side) -> Seat {
@@ -61,6 +97,17 @@ pub proof fn your_hand_is_hidden(game: Game, other_hand: List<Draw>) {
 pub fn Game.play(edit self, side: Side, move: Move) -> Bool {
   claim result == (old @stage() == :turn(side) and old @seat(side).allows(move))
   claim if result { @sill == old @sill.after_move(move) } else { identical(self, old self) }
+
+  // It uses up one turn and that plant's tiles, and no others.
+  claim if result {
+    @round == old @round and @is_at_first_playable_turn(old @turns_taken + 1)
+  }
+
+  claim if result {
+    @seat(side).hand == (old @seat(side).hand).filter(drawn => drawn.pot != move.pot)
+  }
+
+  claim @seat(side.other()).hand == old @seat(side.other()).hand
 
   // Growing a round's fourth tile leaves just the prospect that it was previewed with.
   claim if result and old @turns_taken == 3 {
@@ -81,6 +128,7 @@ pub fn Game.play(edit self, side: Side, move: Move) -> Bool {
 pub fn Game.harvest(edit self) {
   require @stage() == :harvest
   claim @sill == old @sill.after_harvest()
+  claim @round == old @round
 
   // Once the tiles are all grown, the prospect comes true.
   claim match Prospect(old self, none) {
@@ -99,6 +147,7 @@ pub fn Game.harvest(edit self) {
 
 pub fn Game.step_sun(edit self, luck: Luck) {
   require @stage() == :sun_step
+  claim @round == old @round + 1 and not @is_harvested and @is_at_first_playable_turn(0)
   claim @sill.sun == old @sill.sun.next()
   claim @sill.plants == (old @sill.plants).filter(plant => plant.can_stand(@sill.sun))
 
@@ -128,6 +177,8 @@ pub fn Game.step_sun(edit self, luck: Luck) {
 
 // A player has to grow if they can, and only misses a turn if none of their tiles fits anywhere.
 fn Game.skip_blocked_turns(edit self) {
+  claim if old @turns_taken <= 4 { @is_at_first_playable_turn(old @turns_taken) }
+
   while @turns_taken < turns_per_round and @seat(@side_at(@turns_taken)).moves().is_empty() {
     @turns_taken += 1
   }

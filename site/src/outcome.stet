@@ -1,4 +1,5 @@
 // How a game ends.
+import ./light
 import ./plant { Plant, Side }
 import ./sill { Sill }
 
@@ -16,10 +17,25 @@ pub fn is_in_bloom(plant: Plant, sill: Sill) -> Bool {
 
 // Whether a harvest in this light would pay for the plant's flower.
 pub fn is_ripe(plant: Plant, sill: Sill) -> Bool {
+  claim result == (plant.sugar + light.count_touched(plant.leaves(), sill.shadows()) >= 40)
+
   plant.sugar + sill.lit_count(plant) >= flower_price
 }
 
-pub fn flowers(sill: Sill) -> List<Plant> { sill.plants.filter(plant => is_in_bloom(plant, sill)) }
+pub fn flowers(sill: Sill) -> List<Plant> {
+  claim result == sill.plants.filter(plant => {
+    plant.sugar >= 40 and not sill.plants.any(other => other.sugar > plant.sugar)
+  })
+
+  sill.plants.filter(plant => is_in_bloom(plant, sill))
+}
+
+// Whether there's a flower, and they all belong to the winner, or in a draw, both players have one.
+pub spec fn is_won_by(flowers: [Plant], winner: Side?) -> Bool {
+  every side: Side {
+    (any flower in flowers { flower.pot.side == side }) == (winner is none or winner == side)
+  }
+}
 
 // Returns none while the game goes on.
 pub fn judge(sill: Sill) -> Outcome? {
@@ -46,6 +62,17 @@ pub fn judge(sill: Sill) -> Outcome? {
           and rival.sugar >= flower_price
           and rival.sugar > plant.sugar
       }
+    }
+  }
+
+  // A bloom goes to whoever owns the flowers. Any other ending goes to whoever has a pot left.
+  claim if result is some(ending) and ending.cause == :bloom {
+    is_won_by(flowers(sill), ending.winner)
+  }
+
+  claim if result is some(ending) and ending.cause == :no_pots_left {
+    every side: Side {
+      (ending.winner == side) == (any plant in sill.plants { plant.pot.side == side })
     }
   }
 

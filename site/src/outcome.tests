@@ -1,7 +1,26 @@
 import ./plant { Pot, seedling }
 
-fn judged(sugars: [(Pot, Int)]) -> Outcome? {
-  judge(Sill(sugars.map(((pot, sugar)) => Plant { ..seedling(pot), sugar }), :noon))
+fn sill_with(sugars: [(Pot, Int)]) -> Sill {
+  Sill(sugars.map(((pot, sugar)) => Plant { ..seedling(pot), sugar }), :noon)
+}
+
+fn judged(sugars: [(Pot, Int)]) -> Outcome? { judge(sill_with(sugars)) }
+
+fn blooming(sugars: [(Pot, Int)]) -> List<Pot> {
+  flowers(sill_with(sugars)).map(plant => plant.pot)
+}
+
+test blooming {
+  []                                     => []
+  [(:pip, 39), (:spike, 39)]             => []
+  [(:pip, 40), (:spike, 39)]             => [:pip]
+  [(:pip, 40), (:spike, 41), (:dot, 42)] => [:dot]
+  [(:pip, 41), (:spike, 40), (:dot, 41)] => [:pip, :dot]
+  [(:lurch, 41), (:dot, 40), (:pip, 41)] => [:lurch, :pip]
+}
+
+test "a tie between two of your own plants is a win" {
+  expect judged([(:pip, 41), (:spike, 40), (:dot, 41)]) == Outcome { cause: :bloom, winner: :you }
 }
 
 test "plants can't pool their sugar" {

@@ -20,6 +20,18 @@ pub fn Prospect.new(game: Game, aim: Move?) -> Prospect {
     game.turns_taken >= (if aim is none { 4 } else { 3 })
   }
 
+  // On any turn, it tells of a bloom exactly if the previewed sill's harvest would bring one, and
+  // of just that harvest's flowers and their owner.
+  spec previewed = if aim is some(move) { game.sill.after_move(move) } else { game.sill }
+  spec blooming = outcome.flowers(previewed.after_harvest())
+  claim if game.stage() != :sun_step { (result == :over) == (outcome.judge(previewed) is not none) }
+  claim match result {
+    :possible_bloom(bloom) | :certain_bloom(bloom) =>
+      bloom.flowers == blooming and outcome.is_won_by(blooming, bloom.winner)
+    :next_sun => game.stage() == :sun_step or blooming.is_empty()
+    :over => game.stage() != :sun_step
+  }
+
   // This round's sugar is stored already, and mustn't be counted twice.
   if game.stage() == :sun_step { return :next_sun }
   sill = if aim is some(move) { game.sill.after_move(move) } else { game.sill }

@@ -151,6 +151,9 @@ pub fn Game.step_sun(edit self, luck: Luck) {
   claim @sill.sun == old @sill.sun.next()
   claim @sill.plants == (old @sill.plants).filter(plant => plant.can_stand(@sill.sun))
 
+  // With the harvest before it, this makes the sill that a peek shows.
+  claim @sill == old @sill.under_next_sun()
+
   // No pot falls without having been warned of.
   claim every plant in old @sill.plants {
     pull = Strain(plant, old @sill.sun, Prospect(old self, none).is_last_sun())

@@ -14,14 +14,47 @@ pub data Preview {
 }
 
 pub fn Preview.new(board: Sill, aim: Move?, is_peeking: Bool) -> Preview {
-  // It shows just the sill that committing to the tile would make.
-  claim if not is_peeking {
-    result.sill == (if aim is some(move) { board.after_move(move) } else { board })
+  // It shows just the sill that committing to the tile would make, or in a peek, what the harvest
+  // and the sun's step would then make of that.
+  spec committed = if aim is some(move) { board.after_move(move) } else { board }
+  claim if not is_peeking { result.sill == committed }
+  claim if is_peeking { result.sill == committed.after_harvest().under_next_sun() }
+
+  // The plants that it topples are just those that can't stand under a sun that it looks at.
+  spec grown = if aim is some(move) { board.plants_with(move) } else { board.plants }
+  claim result.toppling == grown.filter(plant => {
+    not plant.can_stand(board.sun) or (is_peeking and not plant.can_stand(board.sun.next()))
+  })
+
+  // The tile is outlined unless its plant falls.
+  claim if aim is some(move) and result.sill.has(move.pot) {
+    result.added == move.pieces()
+  } else {
+    result.added.is_empty()
+  }
+
+  // A leaf is darkened exactly if it's shown in the shade, and would be lit without the tile.
+  spec without = if is_peeking { board.after_harvest().under_next_sun() } else { board }
+  claim every leaf: Cell {
+    result.darkened.has(leaf)
+      == (without.lit_leaves().has(leaf)
+        and result.sill.canopy().has(leaf)
+        and not result.sill.lit_leaves().has(leaf))
   }
 
   before = as_seen(board, is_peeking)
   move = aim else return Preview { sill: before, toppling: before.missing(board.plants) }
   after = as_seen(board.after_move(move), is_peeking)
+  prove every plant in grown { committed.has(plant.pot) == plant.can_stand(board.sun) }
+  prove every plant in grown {
+    if plant.can_stand(board.sun) { committed.plants.has(plant) }
+  }
+
+  prove every plant in grown {
+    after.has(plant.pot)
+      == (plant.can_stand(board.sun) and (not is_peeking or plant.can_stand(board.sun.next())))
+  }
+
   was_lit = before.lit_leaves()
   still_lit = after.lit_leaves()
   Preview {
@@ -33,6 +66,14 @@ pub fn Preview.new(board: Sill, aim: Move?, is_peeking: Bool) -> Preview {
 }
 
 fn as_seen(board: Sill, is_peeking: Bool) -> Sill {
+  claim every pot: Pot {
+    if result.has(pot) { board.has(pot) }
+  }
+
+  claim every plant in board.plants {
+    result.has(plant.pot) == (not is_peeking or plant.can_stand(board.sun.next()))
+  }
+
   if is_peeking { board.after_harvest().under_next_sun() } else { board }
 }
 

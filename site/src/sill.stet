@@ -40,6 +40,7 @@ fn have_own_pots(plants: [Plant]) -> Bool {
 pub fn Sill.new(plants: [Plant], sun: Sun) -> Sill {
   require plants.all(is_in_window), have_own_pots(plants)
   claim result.plants == plants.filter(plant => plant.can_stand(sun)) and result.sun == sun
+  claim every plant in plants { result.has(plant.pot) == plant.can_stand(sun) }
 
   Sill { plants: plants.filter(plant => plant.can_stand(sun)), sun }
 }

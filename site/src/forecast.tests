@@ -118,6 +118,18 @@ test "no plant is said to go leggy if the game is sure to end before the draw" {
   expect tab.count(css(".leggy")) == warnings
 }
 
+test "a plant that will topple when the sun moves isn't said to go leggy" {
+  vera = plant_with(:vera, :right, [:knee, :bolt, :crane])
+  tab = open_game(morning_game([plant_with(:dot, :right, [:post, :bolt]), vera, seedling(:lurch)]))
+  tab.click("Dot's stem tile")
+  tab.click("Next spot")
+  expect forecast(tab)[0].contains("Vera −1") and tab.count(css("#tag-vera .shaded")) == 1
+  expect forecast(tab)[2..].is_empty()
+  tab.click("Grow")
+  wait(3s)
+  expect tab.is_visible("The sun moved, and Vera toppled!")
+}
+
 test "a long forecast shows in full on a phone, a tablet or a laptop" {
   set_time_limit(120s)
   tab = holding_the_knee(34, 39, turn: 2)

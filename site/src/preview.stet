@@ -1,5 +1,6 @@
 // What the window shows while you try a tile out, or peek at the next sun.
 import ./grid { Cell }
+import ./light
 import ./plant { Plant, Pot }
 import ./sill { Move, Sill }
 import ./tiles { Piece }
@@ -77,22 +78,65 @@ fn as_seen(board: Sill, is_peeking: Bool) -> Sill {
   if is_peeking { board.after_harvest().under_next_sun() } else { board }
 }
 
-// What a tile would do to one plant's harvest this round.
+// What a tile would do to one plant's harvest this round. A smothered plant would go leggy.
 pub data Effect { key pot: Pot, sugar: Int, is_smothered: Bool }
 
 pub fn effects(board: Sill, move: Move) -> List<Effect> {
-  after = board.after_move(move)
-  all = board.plants.filter_map(plant => {
-    // A plant that topples stores nothing.
-    grown = after.plant(plant.pot)
-      else return Effect { pot: plant.pot, sugar: -board.lit_count(plant), is_smothered: false }
+  // Each figure is the whole difference that the tile makes to that pot's harvest.
+  spec committed = board.after_move(move)
+  claim every effect in result {
+    effect.sugar == harvest_of(effect.pot, committed) - harvest_of(effect.pot, board)
+  }
 
-    Effect {
-      pot: plant.pot,
-      sugar: after.lit_count(grown) - board.lit_count(plant),
-      is_smothered: board.earned_build(plant) == :sturdy and after.earned_build(grown) == :spindly,
-    }
-  })
+  claim every effect in result {
+    effect.is_smothered == goes_leggy(effect.pot, board, committed)
+  }
+
+  // A pot is listed exactly if it has one of those to tell.
+  claim every pot: Pot {
+    (any effect in result { effect.pot == pot })
+      == (harvest_of(pot, committed) != harvest_of(pot, board) or goes_leggy(pot, board, committed))
+  }
+
+  after = board.after_move(move)
+  all = board.plants.map(plant => effect_on(plant, board, after))
+  prove every pot: Pot {
+    if after.has(pot) { board.has(pot) }
+  }
 
   all.filter(effect => effect.sugar != 0 or effect.is_smothered)
+}
+
+fn effect_on(plant: Plant, before: Sill, after: Sill) -> Effect {
+  proved require before.plants.has(plant)
+  claim result.pot == plant.pot
+  claim result.sugar == harvest_of(plant.pot, after) - harvest_of(plant.pot, before)
+  claim result.is_smothered == goes_leggy(plant.pot, before, after)
+
+  // A plant that topples stores nothing.
+  grown = after.plant(plant.pot)
+    else return Effect { pot: plant.pot, sugar: -before.lit_count(plant), is_smothered: false }
+
+  Effect {
+    pot: plant.pot,
+    sugar: after.lit_count(grown) - before.lit_count(plant),
+    is_smothered: before.earned_build(plant) == :sturdy
+      and after.earned_build(grown) == :spindly
+      and grown.can_stand(after.sun.next()),
+  }
+}
+
+spec fn harvest_of(pot: Pot, sill: Sill) -> Int {
+  plant = sill.plant(pot) else return 0
+  light.count_touched(plant.leaves(), sill.shadows())
+}
+
+// Whether a plant that was sunny is now shaded, and would still be standing to draw its tiles.
+spec fn goes_leggy(pot: Pot, before: Sill, after: Sill) -> Bool {
+  (any plant in before.plants { plant.pot == pot and before.earned_build(plant) == :sturdy })
+    and (any plant in after.plants {
+      plant.pot == pot
+        and after.earned_build(plant) == :spindly
+        and plant.can_stand(after.sun.next())
+    })
 }

@@ -1,7 +1,7 @@
 import test_tabs { BrowserTab, css, wait }
 import ./browsing { open_game }
 import ./computer
-import ./fixtures { morning_game, plant_with, self_play, with_dot_leaning }
+import ./fixtures { morning_game, plant_with, same_luck, self_play, with_dot_leaning }
 import ./game { Game }
 
 fn harvested_by(pot: Pot, board: Sill) -> Int {
@@ -25,6 +25,33 @@ test "a tile's effects are the whole difference that it makes to the harvest" {
   }
 
   expect falls > 0
+}
+
+test "the plants that a last tile is said to make leggy are the sunny ones that then draw spindly" {
+  set_time_limit(120s)
+  var smotherings = 0
+  for seed in 0..12 {
+    for played in self_play(seed).filter(position => position.turns_taken == 3) {
+      :turn(side) = played.stage() else continue
+      sunny = played.sill.plants.filter(plant => played.sill.earned_build(plant) == :sturdy)
+      for move in played.seat(side).moves() {
+        var next = copy played
+        expect next.play(side, move)
+        if next.stage() == :harvest { next.harvest() }
+        if next.stage() != :sun_step { continue }
+        next.step_sun(same_luck(0, 0))
+        leggy = sunny.map(plant => plant.pot).filter(pot => {
+          next.seat(pot.side).hand.any(drawn => drawn.pot == pot and drawn.stem.build == :spindly)
+        })
+
+        said = effects(played.sill, move).filter(effect => effect.is_smothered)
+        expect said.map(effect => effect.pot) == leggy
+        smotherings += leggy.size
+      }
+    }
+  }
+
+  expect smotherings > 0
 }
 
 fn tagged(tab: BrowserTab, selector: Str) -> List<Pot> {

@@ -3,6 +3,8 @@ import widgets/dialog
 import widgets/tooltips
 import ./ending { Opponents }
 import ./forecast { PlacingButtons }
+import ./game { Game }
+import ./hand
 import ./help { Help, Reminders }
 import ./keyboard
 import ./prompt { Prompt, RoundLine }
@@ -11,6 +13,10 @@ import ./session
 import ./sound
 import ./tags { Tags }
 import ./tray { Tray }
+
+// Both players' tiles always come from fair rolls.
+claim before Game.new(_, luck) { hand.roll_luck returned luck }
+claim before Game.step_sun(_, luck) { hand.roll_luck returned luck }
 
 var is_restarting = false
 

@@ -28,3 +28,7 @@ pub fn grow(tab: BrowserTab, tile: Str) {
   tab.click(tile)
   tab.click(css("#grow"))
 }
+
+pub fn saved_game(tab: BrowserTab) -> Game {
+  json.decode<session.Saved>(tab.stored(:tab, "game") else panic("no game was saved")).game
+}

@@ -29,6 +29,7 @@ pub fn opening() -> Sill { Sill(Pot.all.map(plant.seedling), :dawn) }
 pub fn Game.new(sill: Sill, luck: Luck) -> Game {
   claim result.sill == sill and result.round == 1 and not result.is_harvested
   claim result.is_at_first_playable_turn(0)
+  claim result.is_dealt(sill, luck)
 
   var game = Game {
     sill,
@@ -85,7 +86,29 @@ spec fn Game.is_at_first_playable_turn(self, from: Int) -> Bool {
 }
 
 pub fn Game.seat(self, side: Side) -> Seat {
+  claim result.sill == @sill
+  claim result.hand == (match side {
+    :you => @your_hand
+    :computer => @computer_hand
+  })
+
   Seat { sill: @sill, hand: if side == :you { @your_hand } else { @computer_hand } }
+}
+
+// Whether each player holds tiles for just their own standing plants, earned in this light and
+// picked by these rolls.
+spec fn Game.is_dealt(self, light: Sill, luck: Luck) -> Bool {
+  (every side: Side {
+    every drawn in @seat(side).hand {
+      drawn.pot.side == side
+        and @sill.has(drawn.pot)
+        and hand.was_earned(drawn, light)
+        and hand.was_rolled(drawn, luck)
+    }
+  })
+    and (every plant in @sill.plants {
+      any drawn in @seat(plant.pot.side).hand { drawn.pot == plant.pot }
+    })
 }
 
 // Whatever you hold, the computer's seat looks the same.
@@ -161,11 +184,7 @@ pub fn Game.step_sun(edit self, luck: Luck) {
   }
 
   // Both players draw by the light that they have just harvested in.
-  claim every drawn in @your_hand { hand.was_earned(drawn, old @sill) }
-  claim every drawn in @computer_hand { hand.was_earned(drawn, old @sill) }
-  claim every plant in @sill.plants {
-    any drawn in @seat(plant.pot.side).hand { drawn.pot == plant.pot }
-  }
+  claim @is_dealt(old @sill, luck)
 
   next = @sill.under_next_sun()
   self = Game {

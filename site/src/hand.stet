@@ -14,6 +14,14 @@ Draw is Json
 pub data Luck { stems: [Roll; 6], leaves: [Roll; 6] }
 
 pub fn roll_luck(edit rng: random.Rng) -> Luck {
+  // Whoever owns a pot, each of its rolls is one throw of the same die, which no other roll shares.
+  claim before random.Rng.below(_, sides) { sides == 3 }
+  claim random.Rng.below.calls.size == 12
+  claim every pot in 0..6 {
+    random.Rng.below.calls[pot].result == result.stems[pot]
+      and random.Rng.below.calls[6 + pot].result == result.leaves[pot]
+  }
+
   var luck = Luck { stems: [0; 6], leaves: [0; 6] }
   for edit roll in luck.stems { roll = rng.below(tiles.bag_size) }
   for edit roll in luck.leaves { roll = rng.below(tiles.bag_size) }
@@ -23,6 +31,7 @@ pub fn roll_luck(edit rng: random.Rng) -> Luck {
 
 pub fn deal(sill: Sill, side: Side, luck: Luck) -> List<Draw> {
   claim every drawn in result { drawn.pot.side == side and was_earned(drawn, sill) }
+  claim every drawn in result { was_rolled(drawn, luck) }
   claim every plant in sill.plants {
     if plant.pot.side == side {
       any drawn in result { drawn.pot == plant.pot }
@@ -44,6 +53,12 @@ pub spec fn was_earned(drawn: Draw, sill: Sill) -> Bool {
       and drawn.stem.build == sill.earned_build(plant)
       and drawn.leaf.build == sill.earned_build(plant)
   }
+}
+
+// Whether they're the stem tile and the leaf tile that their pot's own rolls pick from the bags.
+pub spec fn was_rolled(drawn: Draw, luck: Luck) -> Bool {
+  drawn.stem == tiles.from_bag(drawn.stem.build, :stem, luck.stems[Int(drawn.pot)])
+    and drawn.leaf == tiles.from_bag(drawn.leaf.build, :leaf, luck.leaves[Int(drawn.pot)])
 }
 
 fn draw_for(plant: Plant, sill: Sill, luck: Luck) -> Draw {

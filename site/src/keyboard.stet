@@ -8,7 +8,9 @@ import ./tiles { Kind }
 
 pub type Shortcut = pick(Pot, Kind) | step(Int) | grow | peek | cancel | help
 
-pub const commands: List<Command<Shortcut>> = [
+// As a constant, this would block app.stet's claims, since the prover can't check a shortcut's
+// spelling.
+pub live commands: List<Command<Shortcut>> = [
   Command { id: :pick(:pip, :stem), label: "Pip's stem", keys: "1" },
   Command { id: :pick(:dot, :stem), label: "Dot's stem", keys: "2" },
   Command { id: :pick(:bea, :stem), label: "Bea's stem", keys: "3" },
@@ -26,7 +28,7 @@ pub const commands: List<Command<Shortcut>> = [
 var listener = shortcuts.Listener()
 
 pub fn press(event: KeyEvent) {
-  shortcut = @listener.press(event, commands) else return
+  shortcut = @listener.press(event, @commands) else return
   match shortcut {
     :pick(pot, kind) => pick(pot, kind)
     :step(by) => aiming.step(by)

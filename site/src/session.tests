@@ -1,7 +1,8 @@
 import test_tabs { css, open_blank_tab, open_tab, wait }
-import ./browsing { grow, open_game, open_with }
-import ./fixtures { played_until }
-import ./plant { seedling }
+import ./browsing { grow, open_game, open_with, saved_game }
+import ./fixtures { morning_game, played_until }
+import ./plant { Pot, seedling }
+import ./tiles { Kind, Tile }
 
 with test_tabs
 
@@ -28,6 +29,36 @@ test "a saved game that can't be read gives way to a new one" {
   tab.store(:tab, "game", `{"sill": 3}`)
   tab.visit("/")
   expect tab.is_visible("Round 1 · Dawn")
+}
+
+test "the page rolls afresh for each game and each round, and for both players" {
+  set_time_limit(120s)
+  is_new_game = each(false, true)
+  var seen = Set<(Pot, Tile)>()
+  for _ in 0..8 {
+    tab = open_game(morning_game(game.opening().plants, turn: 5))
+    tab.set_frame_rate(2)
+    if is_new_game {
+      tab.click("New game")
+      tab.click("Play Hasty")
+    }
+
+    wait(3s)
+    dealt = saved_game(tab)
+    expect dealt.round == (if is_new_game { 1 } else { 3 })
+    for drawn in dealt.seat(:you).hand + dealt.seat(:computer).hand {
+      seen.add((drawn.pot, drawn.stem))
+      seen.add((drawn.pot, drawn.leaf))
+    }
+
+    tab.close()
+  }
+
+  for pot in Pot.all {
+    for kind in Kind.all {
+      expect Tile.all.count(tile => tile.kind == kind and seen.has((pot, tile))) > 1
+    }
+  }
 }
 
 test "the computer makes the same reply whatever else you're holding" {

@@ -48,6 +48,11 @@ pub fn from_bag(build: Build, kind: Kind, roll: Roll) -> Tile {
   Tile.all.filter(tile => tile.build == build and tile.kind == kind)[roll]
 }
 
+// Each tile comes up on just one roll, so a fair roll makes a bag's tiles equally likely.
+claim every tile: Tile {
+  [0, 1, 2].count(roll => from_bag(tile.build, tile.kind, roll) == tile) == 1
+}
+
 // A shoot is a stem that branches off the stalk.
 pub type Part = stalk | shoot | leaf
 

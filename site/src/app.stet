@@ -1,6 +1,7 @@
 import icons { Icon }
 import widgets/dialog
 import widgets/tooltips
+import ./computer { Level }
 import ./ending { Opponents }
 import ./forecast { PlacingButtons }
 import ./game { Game }
@@ -13,6 +14,11 @@ import ./session
 import ./sound
 import ./tags { Tags }
 import ./tray { Tray }
+
+// Every move that's made for the computer is the one that it chooses from its own seat alone.
+claim before Game.play(position, side, move) {
+  side == :you or any level: Level { computer.choose(position.seat(:computer), level) == move }
+}
 
 // Both players' tiles always come from fair rolls.
 claim before Game.new(_, luck) { hand.roll_luck returned luck }

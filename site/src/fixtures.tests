@@ -4,7 +4,7 @@ import random
 import ./computer
 import ./game { Game }
 import ./grid { Cell }
-import ./hand { Luck }
+import ./hand { Draw, Luck }
 import ./plant { Plant, Pot, seedling }
 import ./sill { Sill }
 import ./tiles { Facing, Roll, Tile }
@@ -38,6 +38,15 @@ pub fn morning_game(plants: [Plant], turn: Int = 4) -> Game {
   saved = json.encode(Game(Sill(plants, :morning), same_luck(2, 0)))
   json.decode<Game>(
     saved.replace(`"round":1,"turns_taken":0`, "\"round\":2,\"turns_taken\":{turn - 1}")
+  )
+}
+
+// The same game, except that you hold these tiles.
+pub fn with_your_hand(played: Game, held: List<Draw>) -> Game {
+  field = `"your_hand":`
+  json.decode<Game>(
+    json.encode(played)
+      .replace(field + json.encode(played.seat(:you).hand), field + json.encode(held))
   )
 }
 

@@ -1,6 +1,6 @@
 import test_tabs { css, open_blank_tab, open_tab, wait }
 import ./browsing { grow, open_game, open_with, saved_game }
-import ./fixtures { morning_game, played_until }
+import ./fixtures { morning_game, played_until, self_play, with_your_hand }
 import ./plant { Pot, seedling }
 import ./tiles { Kind, Tile }
 
@@ -72,6 +72,23 @@ test "the computer makes the same reply whatever else you're holding" {
   })
 
   expect replies[0] == replies[1] and replies[1] == replies[2]
+}
+
+test "at any level and in any round, the computer's move is the same whatever you hold" {
+  set_time_limit(120s)
+  (chosen, from_round) = (Level.all[each(0..3)], each(2, 5, 8))
+  played = self_play(Int(chosen)).first_where(position => {
+    position.stage() == :turn(:computer) and position.round >= from_round
+  }) else panic("the game was too short")
+
+  held = played.seat(:you).hand
+  move = computer.choose(played.seat(:computer), chosen) else panic("no move")
+  for other in [held, held.map(drawn => hand.Draw { ..drawn, stem: :crane, leaf: :pair }), []] {
+    tab = open_game(with_your_hand(played, other), level: chosen)
+    wait(1200ms)
+    expect saved_game(tab).seat(:you).hand == other
+    expect saved_game(tab).sill == played.sill.after_move(move)
+  }
 }
 
 // The levels often agree, so this takes a position where they don't.

@@ -1,6 +1,12 @@
-import test_tabs { BrowserTab, css }
+import test_tabs { BrowserTab, css, wait }
 import ./browsing { open_game }
-import ./fixtures { played_until }
+import ./computer
+import ./fixtures { at, morning_game, played_until, self_play, with_dot_leaning }
+import ./game { Game }
+import ./preview { Preview }
+import ./sill { Move }
+import ./spots
+import ./tiles { Facing }
 
 with test_tabs
 
@@ -25,25 +31,157 @@ fn is_sunlit(x: F64, y: F64, outline: [F64]) -> Bool {
   })
 }
 
-// This reads only the SVG, and uses none of the rules.
-test "under every sun, the leaves that score are those that the drawn sunlight touches" {
-  set_time_limit(120s)
-  played = played_until(each(4..=8), 1)
-  tab = open_game(played)
+// The leaves that are drawn for a pot, and those of them that the drawn sunlight touches.
+data Seen { pot: Pot, leaves: List<(F64, F64)>, touched: List<(F64, F64)> }
+
+fn Seen.is_sunny(self) -> Bool { 2 * @touched.size > @leaves.size }
+
+// Works out the light from the SVG, with none of the rules, and expects the tags and the sparkles
+// to agree with it.
+fn checked_light(tab: BrowserTab) -> List<Seen> {
   expect tab.attribute(css(".in-shade"), "clip-path") == "url(#shadows)"
   outline = numbers(tab, "#shadows path", "d")
-  var all_touched = List<(F64, F64)>()
-  for plant in played.sill.plants {
-    leaves = positions(tab, ".in-sun [data-leaves={plant.pot.name}]", ".leaf")
+  var all = List<Seen>()
+  for pot in Pot.all {
+    leaves = positions(tab, ".in-sun [data-leaves={pot.name}]", ".leaf")
     touched = leaves.filter(((x, y)) => {
       [-21.0, -7.0, 7.0, 21.0].any(along => is_sunlit(x + along, y, outline))
     })
 
-    expect tab.texts(css("#tag-{plant.pot.name} .exposure > :last-child"))
-      == ["{touched.size}/{leaves.size}"]
-    all_touched.append(touched)
+    expect tab.count(css(".in-shade [data-leaves={pot.name}] .leaf")) == leaves.size
+    expect tab.texts(css("#tag-{pot.name} .exposure > :last-child"))
+      == (if leaves.is_empty() { [] } else { ["{touched.size}/{leaves.size}"] })
+    all.push(Seen { pot, leaves, touched })
   }
 
-  expect positions(tab, ".scene", ".sparkle") == all_touched
-  expect 0 < all_touched.size < tab.count(css(".in-sun .leaf"))
+  expect positions(tab, ".scene", ".sparkle") == all.flat_map(seen => seen.touched)
+
+  // Each shadow hangs from a leaf.
+  expect outline.chunks(6).map(corners => ((corners[0] + corners[2]) / 2.0, corners[1]))
+    == all.flat_map(seen => seen.leaves)
+  all
+}
+
+test "under every sun, the leaves that score are those that the drawn sunlight touches" {
+  set_time_limit(120s)
+  played = played_until(each(4..=8), 1)
+  tab = open_game(played)
+  light = checked_light(tab)
+  expect light.all(seen => seen.leaves.is_empty() != played.sill.has(seen.pot))
+  expect 0 < light.sum(seen => seen.touched.size) < tab.count(css(".in-sun .leaf"))
+}
+
+// The marks in the window have to show just how one picture differs from the other.
+fn expect_losses(tab: BrowserTab, without_tile: [Seen], with_tile: [Seen]) {
+  expect positions(tab, ".scene", ".loss") == with_tile.flat_map(seen => {
+    seen.leaves.filter(
+      leaf => without_tile[Int(seen.pot)].touched.has(leaf) and not seen.touched.has(leaf)
+    )
+  })
+}
+
+fn expect_topplings(tab: BrowserTab, standing: [Seen], shown: [Seen]) {
+  gone = Pot.all.filter(pot => shown[Int(pot)].leaves.size < standing[Int(pot)].leaves.size)
+  expect Pot.all.filter(pot => tab.count(css("#tag-{pot.name} .fate")) > 0) == gone
+  expect tab.count(css(".doom")) == gone.size
+}
+
+fn expect_sugar_changes(tab: BrowserTab, without_tile: [Seen], with_tile: [Seen]) {
+  var changes = List<Text>()
+  for i, seen in with_tile {
+    change = seen.touched.size - without_tile[i].touched.size
+    if change > 0 { changes.push("{seen.pot.label} +{change}") }
+    if change < 0 { changes.push("{seen.pot.label} −{-change}") }
+  }
+
+  expect tab.texts(css(".prompt p"))[0]
+    == "Sugar this round: {if changes.is_empty() { "no change" } else { changes.join(", ") }}"
+}
+
+fn aim(tab: BrowserTab, sill: Sill, move: Move) {
+  tab.click("{move.pot.label}'s {move.tile.kind.name} tile")
+  moves = spots.for_tile(sill, move.pot, move.tile).map(spot => spot.move)
+  first = spots.suggested(sill, move.pot, move.tile) else panic("no room")
+  (some(from), some(to)) = (moves.find(first), moves.find(move)) else panic("no such spot")
+  for _ in 0..(to - from).floor_mod(moves.size) { tab.press("right") }
+}
+
+// This waits for the shadows to stop swinging.
+fn toggle_peek(tab: BrowserTab) {
+  tab.press("s")
+  wait(800ms)
+}
+
+// Checks the window with and without the tile, under this sun and the next.
+fn expect_true_previews(played: Game, move: Move) {
+  tab = open_game(played)
+  plain = checked_light(tab)
+  toggle_peek(tab)
+  peeked = checked_light(tab)
+  expect_topplings(tab, plain, peeked)
+
+  aim(tab, played.sill, move)
+  peeked_with_tile = checked_light(tab)
+  expect_losses(tab, peeked, peeked_with_tile)
+  expect_topplings(tab, plain, peeked_with_tile)
+
+  toggle_peek(tab)
+  with_tile = checked_light(tab)
+  expect_losses(tab, plain, with_tile)
+  expect_topplings(tab, plain, with_tile)
+  expect_sugar_changes(tab, plain, with_tile)
+
+  // A warning of the grower's own fall takes this line's place.
+  lasting = peeked_with_tile.filter(seen => not seen.leaves.is_empty()).map(seen => seen.pot)
+  leggy = lasting.filter(pot => plain[Int(pot)].is_sunny() and not with_tile[Int(pot)].is_sunny())
+  expect Pot.all.filter(pot => tab.texts(css(".leggy")).any(line => line.contains(pot.label)))
+    == (if lasting.has(move.pot) { leggy } else { [] })
+}
+
+test "under every sun, a shady tile's preview and its peek tell what their drawn sunlight does" {
+  set_time_limit(120s)
+  round = each(3..=7)
+  played = played_until(round, round)
+  move = played.seat(:you).moves().max_by(move => Preview(played.sill, move, false).darkened.size)
+    else panic("no move")
+
+  expect not Preview(played.sill, move, false).darkened.is_empty()
+  expect_true_previews(played, move)
+}
+
+test "a plant that's previewed as toppling, now or at the next sun, throws no shadow" {
+  set_time_limit(120s)
+  move = Move { pot: :dot, tile: :knee, joint: at(12, 7), facing: Facing.all[each(0..2)] }
+  expect_true_previews(morning_game(with_dot_leaning(0, 0)), move)
+}
+
+fn stored_sugar(tab: BrowserTab) -> List<Int> {
+  tab.texts(css(".sugar > span > b")).map(figure => figure.to_int() else panic("no figure"))
+}
+
+test "a last tile that's grown from a peek is harvested in the drawn light, and the peek comes true" {
+  set_time_limit(120s)
+  round = each(2, 4, 6)
+  played = self_play(round + 10).first_where(position => {
+    position.round >= round and position.turns_taken == 3 and position.stage() == :turn(:you)
+  }) else panic("the game was too short")
+
+  tab = open_game(played)
+  before = stored_sugar(tab)
+  aim(tab, played.sill, computer.choose(played.seat(:you), :wary) else panic("no move"))
+  previewed = numbers(tab, "#shadows path", "d")
+  toggle_peek(tab)
+  (peeked, peeked_outline) = (checked_light(tab), numbers(tab, "#shadows path", "d"))
+
+  // The shadows have to swing back from the peek before the sugar is stored.
+  tab.press("g")
+  wait(800ms)
+  expect numbers(tab, "#shadows path", "d") == previewed and stored_sugar(tab) == before
+  wait(200ms)
+  light = checked_light(tab).filter(seen => not seen.leaves.is_empty())
+  expect stored_sugar(tab) == List.filled_by(light.size, i => before[i] + light[i].touched.size)
+  expect tab.count(css(".gain")) == light.sum(seen => seen.touched.size)
+
+  wait(3s)
+  expect checked_light(tab) == peeked and numbers(tab, "#shadows path", "d") == peeked_outline
 }

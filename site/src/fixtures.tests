@@ -33,11 +33,15 @@ pub fn with_dot_leaning(dot_sugar: Int, lurch_sugar: Int) -> List<Plant> {
 }
 
 // Round 2, in which the second and fourth turns are yours. Every plant holds a knee.
+// A `turn` of 5 is the harvest.
 pub fn morning_game(plants: [Plant], turn: Int = 4) -> Game {
   // Only the rules can set a Game's round and turn, so this edits a saved one.
-  saved = json.encode(Game(Sill(plants, :morning), same_luck(2, 0)))
+  fresh = Game(Sill(plants, :morning), same_luck(2, 0))
   json.decode<Game>(
-    saved.replace(`"round":1,"turns_taken":0`, "\"round\":2,\"turns_taken\":{turn - 1}")
+    json.encode(fresh).replace(
+      "\"round\":1,\"turns_taken\":{fresh.turns_taken}",
+      "\"round\":2,\"turns_taken\":{turn - 1}",
+    )
   )
 }
 

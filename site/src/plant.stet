@@ -10,6 +10,8 @@ pub const strain_limit = 24
 pub type Side = you | computer
 
 pub fn Side.other(self) -> Side {
+  claim result != self
+
   if self == :you { :computer } else { :you }
 }
 

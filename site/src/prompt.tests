@@ -1,7 +1,8 @@
 import test_tabs { BrowserTab, css, wait }
-import ./browsing { grow, open_with }
-import ./fixtures { plant_with }
+import ./browsing { grow, open_game, open_with }
+import ./fixtures { at, morning_game, plant_with }
 import ./plant { seedling }
+import ./tiles { Piece }
 
 with test_tabs
 
@@ -17,6 +18,34 @@ test "the harvest pays what the tags promised, and a missed turn is explained" {
   expect tab.texts(css(".sugar")) == ["5/40 sugar +3", "0/40 sugar +3"]
   wait(1s)
   expect tab.texts(css(".sugar")) == ["8/40 sugar", "3/40 sugar"] and tab.count(css(".gain")) == 6
+}
+
+test "if nothing that you draw fits, you miss the round's first turn, and are told why" {
+  // Spike has a leaf in every free square that Pip could reach, so only Lurch can grow.
+  var thicket = seedling(:spike)
+  for column in 0..=10 {
+    for row in 0..6 {
+      if (thicket.pieces + seedling(:pip).pieces).any(piece => piece.at == at(column, row)) {
+        continue
+      }
+
+      thicket.pieces.push(Piece {
+        part: :leaf,
+        build: :sturdy,
+        from: at(5, 1),
+        at: at(column, row),
+      })
+    }
+  }
+
+  tab = open_game(morning_game([seedling(:pip), thicket, seedling(:lurch)], turn: 5))
+  wait(2500ms)
+  expect tab.is_visible("Round 3 · Noon") and tab.texts(css(".tile")) == ["no room", "no room"]
+  expect prompt(tab) == [
+    "The computer is choosing…",
+    "Shade gave Pip spindly tiles.",
+    "You have no tile that fits, so you miss a turn.",
+  ]
 }
 
 test "a plant that ends the round shaded draws spindly tiles, and you're told why" {

@@ -11,6 +11,10 @@ pub data Move { pot: Pot, tile: Tile, joint: Cell, facing: Facing }
 pub fn Move.pieces(self) -> List<Piece> { @tile.pieces(@joint, @facing) }
 
 pub fn Move.applied_to(self, plant: Plant) -> Plant {
+  // A tile adds its pieces to its own plant, and takes nothing away.
+  claim result.pot == plant.pot and result.sugar == plant.sugar
+  claim if plant.pot == @pot { result.pieces == plant.pieces + @pieces() } else { result == plant }
+
   if plant.pot == @pot { plant.with_pieces(@pieces()) } else { plant }
 }
 

@@ -47,9 +47,6 @@ pub fn Preview.new(board: Sill, aim: Move?, is_peeking: Bool) -> Preview {
   move = aim else return Preview { sill: before, toppling: before.missing(board.plants) }
   after = as_seen(board.after_move(move), is_peeking)
   prove every plant in grown { committed.has(plant.pot) == plant.can_stand(board.sun) }
-  prove every plant in grown {
-    if plant.can_stand(board.sun) { committed.plants.has(plant) }
-  }
 
   prove every plant in grown {
     after.has(plant.pot)

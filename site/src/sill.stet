@@ -149,7 +149,6 @@ pub fn Sill.moves(self, pot: Pot, tile: Tile) -> List<Move> {
     invariant every done in Facing.all[..i] { @are_listed(moves, pot, tile, joints, done) }
 
     for j, joint in joints {
-      invariant every done in Facing.all[..i] { @are_listed(moves, pot, tile, joints, done) }
       invariant @are_listed(moves, pot, tile, joints[..j], facing)
 
       move = Move { pot, tile, joint, facing }

@@ -31,6 +31,26 @@ test "a saved game that can't be read gives way to a new one" {
   expect tab.is_visible("Round 1 · Dawn")
 }
 
+test "a saved game that breaks a rule gives way to a new one" {
+  set_time_limit(120s)
+
+  // These put two plants in a pot, strain a pot, leave the window, and harvest too soon.
+  (whole, broken) = each(
+    (`"pot":"lurch","pieces"`, `"pot":"bea","pieces"`),
+    (`"pot":"lurch","pieces"`, `"pot":"pip","pieces"`),
+    (`"at":{"column":18,"row":1}`, `"at":{"column":18,"row":12}`),
+    (`"is_harvested":false`, `"is_harvested":true`),
+  )
+
+  tab = open_game(morning_game([seedling(:bea), seedling(:lurch)]))
+  expect tab.is_visible("Round 2 · Morning")
+  saved_text = tab.stored(:tab, "game") else panic("no game was saved")
+  other = open_blank_tab()
+  other.store(:tab, "game", saved_text.replace(whole, broken))
+  other.visit("/")
+  expect other.is_visible("Round 1 · Dawn")
+}
+
 test "the page rolls afresh for each game and each round, and for both players" {
   set_time_limit(120s)
   is_new_game = each(false, true)

@@ -22,6 +22,8 @@ browser, and doesn't count games that you abandon.
 ## What the preview promises
 
 - **Sugar this round** lists every plant whose harvest the tile changes, including one that it topples.
+- A sunny plant that the tile would shade is said to **go leggy**, unless it would topple before it
+  could draw. A warning of the growing plant's own fall takes that line's place.
 - If harvesting the previewed sill would bring a bloom, the preview names the plants that would bloom,
   and says whether you would win, lose or draw. That comes before any warning about the next sun.
 - **On a round's fourth turn,** the bloom or fall that it tells of is just what happens when you grow
@@ -32,7 +34,7 @@ browser, and doesn't count games that you abandon.
   The peek adds that on the fourth turn too, until you pick a tile. With no bloom in sight, a warning
   has no such condition.
 - A tile that topples your last pot ends the game before the harvest, so its preview tells of no
-  bloom and no later fall.
+  bloom and no later fall. Its sugar changes are still listed, though none would be stored.
 - No pot falls to the sun's step, or to your tile, without a warning. The words are about the plant
   that you're growing, and the tags and pots warn for all six. The computer's tiles aren't previewed,
   and can topple its own pots at once.
@@ -63,43 +65,97 @@ against itself, a game lasted about nine rounds and about one pot fell.
 ## What's proved
 
 These hold for every call that returns. It isn't proved that nothing panics, or that a game ends.
+The proofs stop at the lists, figures and shapes that the page is given. Turning those into SVG and
+words is only tested.
 
+**Light**
+
+- Every leaf of a standing plant throws one shadow, as wide as its square and away from the sun, and
+  nothing else does. Those are the parallelograms that the page is given to draw.
 - A harvest gives each plant one sugar for each of its leaves whose midrib has a point outside all
-  the shadows, and no more. Those shadows are the parallelograms that the page is given to draw.
-  Listing the leaves, and turning the shadows into SVG, are only tested.
-- No standing pot is ever over the strain limit. A tile or a step of the sun topples just the pots
-  that it puts over the limit, and a tile changes no plant but its own. The warnings of a fall, now
-  or at a next sun that can come, follow the same rule. Adding up the strain is only tested.
-- On a round's fourth turn, the ending that's worked out for the preview is what growing the tile
-  brings: the same flowers and winner, an end before the harvest, or else the sun's step. On an
-  earlier turn, a bloom is never taken as certain.
+  the shadows, and no more. The leaves that are listed to sparkle are just those. A leaf with none
+  higher on the sill is always lit.
+
+**Strain**
+
+- The strain adds up as rule 6 says. No standing pot is ever over 24, a seedling starts at 0, and the
+  sun never topples a plant that's all sturdy.
+- A tile or a step of the sun topples just the pots that it puts over the limit, and a tile changes
+  no plant but its own. The warnings of a fall, now or at a next sun that can come, follow the same
+  rule.
 - Once a round's tiles are grown, the warnings of the next sun are off exactly if it won't come, and
   each pot that its step topples was rated as doomed. After the end, every standing pot is rated as
-  steady. Putting these ratings and endings into words, tags, pots and the peek is only tested.
-- The draw after each round gives every standing plant tiles, whoever owns it. They're sturdy exactly
-  when over half of its leaves were lit. Every sturdy tile has a shorter stem than every spindly one.
-- The sill in a preview of this round is the sill that growing the tile makes.
-- The computer's seat, which is what it chooses from, is the same whatever you hold. Its choice is
-  always legal. That the page hands it that seat is only tested.
-- A move is accepted exactly when it's that player's turn, they hold the tile and the sill allows it.
-  A refused move changes nothing. Whose turn it is, and where a tile fits, are only tested.
-- The game goes on exactly while both players have a pot and no plant has 40 sugar. A plant with 40,
-  and more than any rival, wins. A player who still has a pot can lose in no other way.
+  steady.
+
+**Moves and turns**
+
+- A tile fits exactly where rule 1 says, and inside the window. Its pieces go where the table of
+  tiles puts them. That the table's shapes are joined up, and don't overlap themselves, is only tested.
+- The lists of moves, for one tile or a whole hand, hold every legal move and no other. A tile that
+  fits is first tried somewhere that it fits. That every other such place can be aimed at is only tested.
+- A round has four turns, which alternate, and you go first in the odd rounds. A turn is missed exactly
+  when none of that player's tiles fits, so the game never waits for someone who can't move.
+- A move is accepted exactly when it's that player's turn, they hold the tile and it fits. It uses up
+  that plant's two tiles and no others. A refused move changes nothing.
+
+**The draw and the computer**
+
+- Each draw, the first included, gives each player tiles for just their own standing plants. They're
+  sturdy exactly when over half of the plant's leaves were lit. Every sturdy tile has a shorter stem
+  than every spindly one.
+- Whoever owns a pot, each of its tiles is picked by a three-sided roll of its own, and each tile in a
+  bag comes up on one side. The page only deals by such rolls. That the rolls are even, and are seeded
+  afresh each time, is only tested.
+- The computer's seat, which is the sill and its own hand, is the same whatever you hold. Every move
+  that the page makes for it is what one of the three opponents chooses from that seat, and is legal.
+  That it's the opponent you picked is only tested.
+
+What these say of the page rests on Stet's model of a page, which is experimental.
+
+**The ending**
+
+- The plants that bloom are just those with 40 sugar or more, where no other plant has more. Their
+  owner wins, and it's a draw if both players have one.
+- The game goes on exactly while both players have a pot and no plant has 40 sugar. A player who's
+  the only one with a pot wins, and one who still has a pot can only lose to a bloom.
+
+**The preview**
+
+- Its sill is the one that growing the tile makes. A peek's is what the harvest and the sun's step
+  would make of that, if no other tile were grown.
+- The plants that it lists as toppling are just those that can't stand now or, in a peek, under the
+  next sun. The leaves that it darkens are just those in its shade that would be lit without the tile.
+- Its sugar changes are the whole difference between harvesting the sill with the tile and without.
+  The plants that it lists as going leggy are just the sunny ones that the tile leaves shaded, and able
+  to stand under the next sun.
+- It foretells a bloom exactly if the game would go on to a harvest of the previewed sill that brings
+  one, with just those flowers and their owner. On a round's fourth turn, that's what growing the tile
+  brings: the same flowers and winner, an end before the harvest, or else the sun's step. On an earlier
+  turn, a bloom is never taken as certain.
+
+## What's checked as it runs
+
+A saved game is refused, and a new one begins, if it has a pot over the limit, a piece outside the
+window, two plants in a pot, or a harvest before its turns are over. The rest of it is taken on trust.
 
 ## What's only tested
 
-No claim covers what's drawn. One test reads the leaves and the shadows' outline back from the SVG,
-under each of the five suns, and checks the sparkles and tags against its own geometry. Another checks
-that a leaf's blade is too slim to catch light that would miss its midrib. The shadows swing for a
-moment when the sun moves, and the harvest waits longer than that takes.
+No claim covers what's drawn. Tests read the leaves and the shadows' outline back from the SVG, and
+work out the light by their own geometry. They do that in nine games, under all five suns: at rest,
+with a tile previewed, in a peek with and without one, and at a harvest. They compare it with the
+sparkles, the tags, the marks on darkened leaves and toppling plants, the words on sugar and going
+leggy, and the sugar that's stored. The shadows swing for a moment when the sun moves or a peek ends,
+and a test sees that the harvest waits for them. Another checks that a leaf's blade is too slim to
+catch light that would miss its midrib. None reads the colors that the browser paints.
 
-Another reads what the page foretells of a round's last tile, grows it, and compares what bloomed and
-fell. The preview's sugar is checked against the harvest for every legal move in four games.
+Others read what the page foretells of a round's last tile, grow it, and compare what bloomed and
+fell, and the next round's light. The computer's move is compared across three hands of yours, in nine
+positions, and the rolls are counted over 8,100 deals.
 
-Page tests also cover the next sun's marker, previews and peeks, the mouse, touch and keys, falls,
-endings, reloads, four screen sizes, a whole game and random clicking. Others check that the easiest
-opponent beats random play, and that the hardest beats the easiest. No test judges the animations,
-and nobody has listened to the sounds.
+Page tests also cover the next sun's marker, missed turns and "no room", the mouse, touch and keys,
+falls, endings, reloads, four screen sizes, a whole game and random clicking. Others check that the
+easiest opponent beats random play, and that the hardest beats the easiest. No test judges the
+animations, and nobody has listened to the sounds.
 
 ## The code
 

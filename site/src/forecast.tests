@@ -47,6 +47,16 @@ test "a last tile that's one sugar short is warned of until the pot falls" {
   expect tab.is_visible("Round 3 · Noon") and tab.is_visible("The sun moved, and Dot toppled!")
 }
 
+test "a peek leans a pot as the next sun will, and warns of no fall beyond that" {
+  // Dot leans by 14, then 20, and would lean by 26 in the afternoon. But it blooms at noon.
+  tab = open_game(morning_game(with_dot_leaning(33, 0)))
+  tab.click("Pip's stem tile")
+  tab.click("Next sun")
+  expect tab.attribute(css(".in-sun [data-pot=dot] .pot"), "transform")
+    == "translate(408 90) rotate(8 29 0)"
+  expect alarms(tab) == 0 and tab.count(css(".in-sun .pot .trembling")) == 1
+}
+
 test "the preview of a last tile tells of a draw or a loss, and of no fall" {
   drawn = holding_the_knee(35, 39)
   expect forecast(drawn)[2..] == ["Dot and Lurch would bloom, in a draw."] and alarms(drawn) == 0

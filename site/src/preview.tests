@@ -60,6 +60,9 @@ fn tagged(tab: BrowserTab, selector: Str) -> List<Pot> {
 
 fn warned_pots(tab: BrowserTab) -> List<Pot> { tagged(tab, " :is(.doomed, .toppling)") }
 
+// A pot warns by its face, or is drawn as toppling.
+fn warnings_in_window(tab: BrowserTab) -> Int { tab.count(css(".in-sun .pot .doomed, .doom")) }
+
 // The pots that are named in a line of the prompt that has this word.
 fn named_with(tab: BrowserTab, word: Str) -> List<Pot> {
   lines = tab.texts(css(".prompt p")).filter(line => line.contains(word))
@@ -79,9 +82,9 @@ fn expect_preview_to_come_true(tab: BrowserTab, grower: Pot) {
   standing = tagged(tab, ":not(.fallen)")
   bloom = bloom_and_result(tab, "would bloom")
   (in_words, on_tags) = (named_with(tab, "topple"), warned_pots(tab))
-  in_window = tab.count(css(".in-sun .pot .doomed, .doom"))
+  in_window = warnings_in_window(tab)
   tab.press("s")
-  (on_peeked_tags, in_peeked_window) = (warned_pots(tab), tab.count(css(".doom")))
+  (on_peeked_tags, in_peeked_window) = (warned_pots(tab), warnings_in_window(tab))
 
   // This is long enough for the harvest and the sun's step, and too short for another turn.
   tab.press("g")

@@ -37,7 +37,7 @@ browser, and doesn't count games that you abandon.
   bloom and no later fall. Its sugar changes are still listed, though none would be stored.
 - No pot falls to the sun's step, or to your tile, without a warning. The words are about the plant
   that you're growing, and the tags and pots warn for all six. The computer's tiles aren't previewed,
-  and can topple its own pots at once.
+  and can topple its own pots at once. Nothing warns of a sun beyond the next, even in a peek.
 - Once a game is over, or sure to be, no standing pot or its tag warns or trembles.
 
 ## The rules

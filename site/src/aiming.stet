@@ -5,7 +5,6 @@ import ./session
 import ./sill { Move }
 import ./spots { Spot }
 import ./strain { Strain }
-import ./sun { Sun }
 import ./tiles { Tile }
 
 pub var aim: Move? = none
@@ -14,14 +13,23 @@ pub var is_peeking = false
 pub live prospect = session.prospect_with(@aim)
 
 // A peek doesn't go on to a round that will never be played.
-pub live shown = Preview(session.board, @aim, @is_peeking and not @prospect.is_last_sun())
+live shows_next_sun = @is_peeking and not @prospect.is_last_sun()
+
+pub live shown = Preview(session.board, @aim, @shows_next_sun)
 
 pub live options: List<Spot> = match @aim {
   some(move) => spots.for_tile(session.board, move.pot, move.tile)
   none => []
 }
 
-pub fn strain_on(plant: Plant, sun: Sun) -> Strain { Strain(plant, sun, @prospect.is_last_sun()) }
+// Every warning of a fall comes from here, so they're all about the same step of the sun.
+pub fn strain_on(plant: Plant) -> Strain {
+  Strain(plant, session.board.sun, @prospect.is_last_sun())
+}
+
+pub fn strain_in_window(plant: Plant) -> Strain {
+  if @shows_next_sun { strain_on(plant).in_peek() } else { strain_on(plant) }
+}
 
 pub fn is_holding(pot: Pot, tile: Tile) -> Bool { @aim?.pot == pot and @aim?.tile == tile }
 

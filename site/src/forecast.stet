@@ -26,7 +26,7 @@ table result_words(winner: Side?) -> Str {
 
 pub view Forecast(move: Move) {
   grower = session.board.plant(move.pot) else return
-  pull = aiming.strain_on(move.applied_to(grower), session.board.sun)
+  pull = aiming.strain_on(move.applied_to(grower))
   next_strain = if pull.next is some(next) { ", {with_arrow(next)} next" } else { "" }
   effects = preview.effects(session.board, move)
   smothered = effects.filter(effect => effect.is_smothered).map(effect => effect.pot)

@@ -112,7 +112,7 @@ view Plants(sill: Sill) {
   }
   for plant in sill.plants {
     <g class="side-{plant.pot.side.name}" data-pot={plant.pot.name}>
-      pull = aiming.strain_on(plant, sill.sun)
+      pull = aiming.strain_in_window(plant)
       <g class={pull.danger().name}>
         <Stems pieces={plant.pieces}/>
         <Bud plant={plant}/>

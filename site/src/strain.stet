@@ -23,6 +23,13 @@ pub fn Strain.new(plant: Plant, sun: Sun, is_last_sun: Bool) -> Strain {
   Strain { now: plant.lean(sun), next: if is_safe { none } else { plant.lean(sun.next()) } }
 }
 
+// A peek leans a pot as the next sun will, and looks no further than that.
+pub fn Strain.in_peek(self) -> Strain {
+  claim result.danger() != :doomed
+
+  Strain { ..self, now: @next else @now }
+}
+
 pub fn Strain.danger(self) -> Danger {
   if @now.abs() > strain_limit { return :toppling }
   next = @next else return :steady

@@ -31,9 +31,9 @@ pub view Tags() {
         </h3>
         if sill.plant(pot) is some(standing) {
           <Sugar plant={standing} sill={sill}/>
-          <Gauge pull={aiming.strain_on(standing, session.board.sun)}/>
+          <Gauge pull={aiming.strain_on(standing)}/>
         } else if aiming.shown.toppling.first_where(other => other.pot == pot) is some(toppling) {
-          <Toppling pull={aiming.strain_on(toppling, session.board.sun)}/>
+          <Toppling pull={aiming.strain_on(toppling)}/>
         } else {
           <p>"Toppled"</p>
         }

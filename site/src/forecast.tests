@@ -119,6 +119,36 @@ test "a tile that topples your last pot ends the game before any harvest or bloo
   expect forecast(tab)[2..] == ["Dot would topple at once!"] and tab.count(css(".tag.ripe")) == 0
 }
 
+test "a tile that topples your last pot promises no sugar, and says that you would lose" {
+  tab = open_game(morning_game(with_dot_leaning(35, 20).filter(grown => grown.pot != :pip)))
+  tab.click("Dot's stem tile")
+  tab.click("Next spot")
+  expect forecast(tab)[0] == "Sugar this round: none. You would lose first."
+}
+
+test "a peek at a sun that topples a player's last pot promises no next round" {
+  tab = open_game(morning_game(with_dot_leaning(20, 38).filter(grown => grown.pot != :pip)))
+  tab.click("Dot's stem tile")
+  expect tab.count(css(".coming")) == 3
+  tab.click("Next sun")
+  expect tab.count(css(".coming, .tag.ripe")) == 0 and tab.count(css(".doom")) == 1
+  expect tab.texts(css(".peek")) == ["As things stand, the next sun ends the game"]
+}
+
+test "a last tile makes no plant leggy if the sun's step will end the game" {
+  // Vera is the computer's last pot, and can't stand at noon unless it's balanced first.
+  (turn, warnings) = each((2, 1), (4, 0))
+  plants = [
+    plant_with(:pip, :right, [:knee, :post, :post]),
+    seedling(:dot),
+    plant_with(:vera, :right, [:swoon, :swoon, :stub]),
+  ]
+  tab = open_game(morning_game(plants, turn: turn))
+  tab.click("Pip's stem tile")
+  tab.click("Next spot")
+  expect tab.count(css("#tag-dot .shaded")) == 1 and tab.count(css(".leggy")) == warnings
+}
+
 test "no plant is said to go leggy if the game is sure to end before the draw" {
   (turn, warnings) = each((2, 1), (4, 0))
   plants = [plant_with(:dot, :right, [:knee], sugar: 39), seedling(:vera)]

@@ -127,3 +127,38 @@ test "late in a real game, the last tile does just what its preview said" with t
   if each(false, true) { tab.press("right") }
   expect_preview_to_come_true(tab, move.pot)
 }
+
+// For each pot, the sum of these figures on its tag.
+fn figures(tab: BrowserTab, selector: Str) -> List<Int> {
+  Pot.all.map(pot => {
+    tab.texts(css("#tag-{pot.name} {selector}")).sum(text => text.to_int() else panic("no figure"))
+  })
+}
+
+test "however a round ends, the sugar and the next round that were promised are what comes"
+    with test_tabs {
+  set_time_limit(120s)
+
+  // Dot falls now or at noon, unless it blooms, and Vera at noon. Either may be a last pot.
+  var plants = with_dot_leaning(each(20, 35), 20)
+  plants[2] = plant_with(:vera, :right, [:swoon, :swoon, :stub])
+  if each(false, true) { plants.retain(grown => grown.pot != :pip) }
+  if each(false, true) { plants.retain(grown => grown.pot != :lurch) }
+  tab = open_game(morning_game(plants))
+  tab.set_frame_rate(2)
+  tab.click("Dot's stem tile")
+  if each(false, true) { tab.press("right") }
+  expect named_with(tab, "Sugar this round").is_empty() == (tab.count(css(".coming")) == 0)
+
+  tab.press("s")
+  (stored, coming) = (figures(tab, ".sugar > span > b"), figures(tab, ".coming"))
+  has_next_round = tab.has_text(css(".peek"), "A peek at next round")
+  tab.press("g")
+  wait(3s)
+  expect has_next_round == (tab.count(css(".result")) == 0)
+  if has_next_round {
+    expect figures(tab, ".sugar > span > b") == stored and figures(tab, ".coming") == coming
+  } else {
+    expect figures(tab, ".sugar > span > b") == List.filled_by(6, i => stored[i] + coming[i])
+  }
+}

@@ -23,7 +23,8 @@ browser, and doesn't count games that you abandon.
 
 - **Sugar this round** lists every plant whose harvest the tile changes, including one that it topples.
 - A sunny plant that the tile would shade is said to **go leggy**, unless it would topple before it
-  could draw. A warning of the growing plant's own fall takes that line's place.
+  could draw, or the game is sure to end first. A warning of the growing plant's own fall takes that
+  line's place.
 - If harvesting the previewed sill would bring a bloom, the preview names the plants that would bloom,
   and says whether you would win, lose or draw. That comes before any warning about the next sun.
 - **On a round's fourth turn,** the bloom or fall that it tells of is just what happens when you grow
@@ -34,11 +35,13 @@ browser, and doesn't count games that you abandon.
   The peek adds that on the fourth turn too, until you pick a tile. With no bloom in sight, a warning
   has no such condition.
 - A tile that topples your last pot ends the game before the harvest, so its preview tells of no
-  bloom and no later fall. Its sugar changes are still listed, though none would be stored.
+  sugar, bloom or later fall, and says that you would lose.
+- A peek at a sun that would topple a player's last pot says that the game would end, and shows no
+  more sugar to come.
 - No pot falls to the sun's step, or to your tile, without a warning. The words are about the plant
   that you're growing, and the tags and pots warn for all six. The computer's tiles aren't previewed,
   and can topple its own pots at once. Nothing warns of a sun beyond the next, even in a peek.
-- Once a game is over, or sure to be, no standing pot or its tag warns or trembles.
+- Once a game is over, or sure to end under this sun, no standing pot or its tag warns or trembles.
 
 ## The rules
 

@@ -1,4 +1,5 @@
 // The tile that you've picked up and not yet committed to.
+import ./outcome
 import ./plant { Plant, Pot }
 import ./preview { Preview }
 import ./session
@@ -16,6 +17,9 @@ pub live prospect = session.prospect_with(@aim)
 live shows_next_sun = @is_peeking and not @prospect.is_last_sun()
 
 pub live shown = Preview(session.board, @aim, @shows_next_sun)
+
+// A sill on which a player has no pots left is never harvested.
+pub live shows_last_fall = outcome.judge(@shown.sill)?.cause == :no_pots_left
 
 pub live options: List<Spot> = match @aim {
   some(move) => spots.for_tile(session.board, move.pot, move.tile)

@@ -29,10 +29,16 @@ pub view Forecast(move: Move) {
   pull = aiming.strain_on(move.applied_to(grower))
   next_strain = if pull.next is some(next) { ", {with_arrow(next)} next" } else { "" }
   effects = preview.effects(session.board, move)
+  sugar = if aiming.prospect == :over {
+    "none. You would lose first."
+  } else {
+    sugar_changes(effects)
+  }
+
   smothered = effects.filter(effect => effect.is_smothered).map(effect => effect.pot)
   is_in_doubt = aiming.prospect is :possible_bloom(_)
 
-  <p><b>"Sugar this round: "</b>{sugar_changes(effects)}</p>
+  <p><b>"Sugar this round: "</b>{sugar}</p>
   <p><b>"Strain: "</b>"{with_arrow(pull.now)} now{next_strain} (limit {strain_limit})"</p>
   if pull.danger() == :toppling {
     <p class="peril">"{move.pot.label} would topple at once!"</p>
@@ -49,7 +55,7 @@ pub view Forecast(move: Move) {
       "{move.pot.label} would topple when the sun moves"
       if is_in_doubt { ", if nobody blooms first." } else { "!" }
     </p>
-    :steady | :trembling => if not smothered.is_empty() and not aiming.prospect.is_last_sun() {
+    :steady | :trembling => if not smothered.is_empty() and not session.is_last_round_with(move) {
       <p class="leggy">"{news.names(smothered)} would be shaded, and go leggy."</p>
     }
   }

@@ -12,7 +12,7 @@ test "the peek's banner clears the noon sun" {
   expect not tab.bounding_box(css(".peek")).overlaps(tab.bounding_box(css(".sun")))
 }
 
-test "under any sun, the widest banner holds its words, and covers no sun, leaf or tag" {
+test "under any sun, a wide banner holds its words, and covers no sun, leaf or tag" {
   set_time_limit(120s)
 
   // Dot reaches the top row, and Lurch is about to bloom.
@@ -25,4 +25,14 @@ test "under any sun, the widest banner holds its words, and covers no sun, leaf 
   expect tab.bounding_box(css(".peek text")).width < banner.width
   expect not tab.bounding_boxes(css(".sun, .next-sun, .leaf, .tag"))
     .any(box => box.overlaps(banner))
+}
+
+test "the banners for a sun that ends the game hold their words" {
+  set_time_limit(120s)
+  (sugar, words) = each((0, "As things stand"), (39, "would end the game, if nobody blooms first"))
+  doomed = plant_with(:vera, :right, [:swoon, :swoon, :stub])
+  tab = open_with([plant_with(:pip, :left, [], sugar: sugar), doomed], :morning)
+  tab.click("Next sun")
+  expect tab.has_text(css(".peek"), words)
+  expect tab.bounding_box(css(".peek text")).width < tab.bounding_box(css(".peek rect")).width
 }

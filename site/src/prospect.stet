@@ -43,6 +43,13 @@ pub fn Prospect.new(game: Game, aim: Move?) -> Prospect {
   if turns_taken < turns_per_round { :possible_bloom(bloom) } else { :certain_bloom(bloom) }
 }
 
+// Whether the game is sure to end in this round, either under this sun or by its step.
+pub fn is_last_round(game: Game, aim: Move) -> Bool {
+  Prospect(game, aim).is_last_sun()
+    or (game.turns_taken + 1 == turns_per_round
+      and outcome.judge(game.sill.after_move(aim).under_next_sun()) is not none)
+}
+
 pub fn Prospect.is_last_sun(self) -> Bool { self is :certain_bloom(_) | :over }
 
 pub fn Prospect.bloom(self) -> Bloom? {

@@ -45,6 +45,8 @@ pub live is_your_turn = @stage == :turn(:you)
 
 pub fn prospect_with(aim: Move?) -> Prospect { Prospect(@current, aim) }
 
+pub fn is_last_round_with(aim: Move) -> Bool { prospect.is_last_round(@current, aim) }
+
 fn fresh_luck() -> Luck {
   var rng = random.new(Random.below(1 << 48))
   hand.roll_luck(edit rng)

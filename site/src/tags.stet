@@ -8,7 +8,7 @@ import ./sill { Sill }
 import ./strain { Strain, with_arrow }
 
 // Once the round's sugar is stored, or the game is over, there's no more to come from this sun.
-live is_harvest_to_come = session.stage is :turn(_) | :harvest and aiming.prospect is not :over
+live is_harvest_to_come = session.stage is :turn(_) | :harvest and not aiming.shows_last_fall
 
 pub view Tags() {
   sill = aiming.shown.sill

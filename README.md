@@ -167,7 +167,7 @@ It's all in site/src, with each file's tests and styles beside it.
 | Part | Files |
 |-|-|
 | The rules | grid, sun, light, tiles, plant, sill, hand, outcome, game |
-| Plain functions on top of them | computer, preview, prospect, spots, strain, news, outlines |
+| Plain functions on top of them | computer, preview, prospect, spots, pointer, strain, news, outlines |
 | The page's state | session, aiming, record, keyboard, sound |
 | The window, in SVG | scene, sky, foliage, pottery, flower, marks |
 | The HTML around it | app, tags, prompt, forecast, tray, ending, help |

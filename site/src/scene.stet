@@ -6,6 +6,7 @@ import ./marks
 import ./outcome
 import ./outlines { view_height, view_left, view_top, view_width }
 import ./plant { Pot }
+import ./pointer { Gesture, Pointer }
 import ./pottery { Fall, Flowerpot, Shards }
 import ./session
 import ./sill { Sill }
@@ -37,17 +38,29 @@ fn aim_with(event: PointerEvent) {
   aiming.point_at(F64(view_left) + event.x * scale, F64(view_top) + event.y * scale)
 }
 
+fn pointer_of(event: PointerEvent) -> Pointer {
+  if event.touch { :finger } else if event.pen { :pen } else { :mouse }
+}
+
+fn respond(used: Pointer, gesture: Gesture, event: PointerEvent) {
+  match pointer.response(used, gesture) {
+    :aim => aim_with(event)
+    :grow => aiming.commit()
+    :nothing => {}
+  }
+}
+
 // The pointer is one way to aim. The buttons and the keys do all that it does.
 pub view Scene() {
-  // A finger can't hover, so its tap only aims, or it would commit to a tile with no preview.
-  var can_hover = true
+  // Not every browser's click says which pointer made it.
+  var pressed = Pointer.mouse
 
   <div
     role="presentation"
     class.aiming={aiming.aim is not none}
-    on.pointerdown={@can_hover = not (event.touch or event.pen)}
-    on.pointermove={if not event.touch { aim_with(event) }}
-    on.click={if @can_hover { aiming.commit() } else { aim_with(event) }}
+    on.pointerdown={@pressed = pointer_of(event)}
+    on.pointermove={respond(pointer_of(event), :move, event)}
+    on.click={respond(@pressed, :click, event)}
   >
     <svg
       class="scene"

@@ -10,3 +10,14 @@ pub table response(pointer: Pointer, gesture: Gesture) -> Response {
   :finger         | :move  => :nothing
   :pen or :finger | :click => :aim
 }
+
+// A tile grows where you aimed it. So a pointer that has to cross the window to press Grow can't
+// aim as it moves, and one that grows by a click has to have shown a preview as it moved.
+claim every pointer: Pointer {
+  (response(pointer, :move) == :aim) == (response(pointer, :click) == :grow)
+}
+
+// Moving never grows a tile, and a click is never ignored.
+claim every pointer: Pointer {
+  response(pointer, :move) != :grow and response(pointer, :click) != :nothing
+}

@@ -13,7 +13,7 @@ It's written in Stet, whose pages are experimental. It has only been tried in Ch
 ## How to play
 
 The orange pots are yours. Pick a tile, point in the window to preview its shadow and strain, and
-click to grow it. On a touch screen, tap to aim and then press **Grow**. **Next sun** shows next
+click to grow it. With a finger or a pen, tap to aim and then press **Grow**. **Next sun** shows next
 round's light. The **?** button has the rules and the keys, and **New game** offers three opponents.
 
 A game outlasts a reload, but belongs to its tab. Your record against each opponent is kept in the

@@ -5,9 +5,9 @@ pub type Gesture = move | click
 pub type Response = aim | grow | nothing
 
 pub table response(pointer: Pointer, gesture: Gesture) -> Response {
-  :mouse or :pen  | :move  => :aim
+  :mouse          | :move  => :aim
   :mouse          | :click => :grow
-  :finger         | :move  => :nothing
+  :pen or :finger | :move  => :nothing
   :pen or :finger | :click => :aim
 }
 

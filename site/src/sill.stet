@@ -176,6 +176,8 @@ spec fn Sill.are_listed(
 
 // The plants with the tile added, before any pot has had time to fall.
 pub fn Sill.plants_with(self, move: Move) -> List<Plant> {
+  claim result.size == @plants.size
+  claim every i, plant in @plants { result[i] == move.applied_to(plant) }
   claim if move.pieces().all(piece => piece.at.is_in_window()) { result.all(is_in_window) }
 
   @plants.map(plant => move.applied_to(plant))

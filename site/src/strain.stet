@@ -13,6 +13,13 @@ pub type Danger = steady | trembling | doomed | toppling
 pub data Strain { now: Int, next: Int? }
 
 pub fn Strain.new(plant: Plant, sun: Sun, is_last_sun: Bool) -> Strain {
+  // The figures are the plant's own lean, in size and in direction.
+  claim result.now == plant.lean(sun)
+  claim match result.next {
+    some(next) => next == plant.lean(sun.next())
+    none => is_last_sun and plant.can_stand(sun)
+  }
+
   // The warnings agree with the rule that topples pots.
   claim (result.danger() == :toppling) == not plant.can_stand(sun)
   claim (result.danger() == :doomed)
@@ -25,6 +32,7 @@ pub fn Strain.new(plant: Plant, sun: Sun, is_last_sun: Bool) -> Strain {
 
 // A peek leans a pot as the next sun will, and looks no further than that.
 pub fn Strain.in_peek(self) -> Strain {
+  claim if @next is some(next) { result.now == next }
   claim result.danger() != :doomed
 
   Strain { ..self, now: @next else @now }

@@ -10,11 +10,25 @@ It's written in Stet, whose pages are experimental. It has only been tried in Ch
     stet prove          # proves the claims
     stet release        # writes the site to site/dist
 
+## Questions for the owner
+
+The spec doesn't settle these.
+
+- **Should a game outlast its tab?** Closing the tab loses it. Keeping it in the browser would need a
+  rule for two tabs at once.
+- **Should an abandoned game count as lost?** It isn't counted, so **New game** can dodge a defeat.
+- **Should a tile count as the round's last if the turns after it will be missed?** Its bloom is then
+  certain, but is told "as things stand", with any warning of a fall "if nobody blooms first".
+- **Should the computer's missed turns be announced?** Only yours are.
+- **Should "can bloom in this light" name just the plants that would win?** It names all that would
+  reach 40, though only the one with most blooms. The preview of a tile names just the winners.
+
 ## How to play
 
 The orange pots are yours. Pick a tile, point in the window to preview its shadow and strain, and
-click to grow it. With a finger or a pen, tap to aim and then press **Grow**. **Next sun** shows next
-round's light. The **?** button has the rules and the keys, and **New game** offers three opponents.
+click to grow it. With a finger or a pen, tap to aim and then press **Grow**. **Next sun** shows
+next round's light. The **?** button has the rules and the keys, and **New game** offers three
+opponents.
 
 A game outlasts a reload, but belongs to its tab. Your record against each opponent is kept in the
 browser, and doesn't count games that you abandon.
@@ -68,8 +82,8 @@ against itself, a game lasted about nine rounds and about one pot fell.
 ## What's proved
 
 These hold for every call that returns. It isn't proved that nothing panics, or that a game ends.
-The proofs stop at the lists, figures and shapes that the page is given. Turning those into SVG and
-words is only tested.
+The proofs stop at the functions that work out lists, figures and shapes. That the page asks them about
+the right sill and sun, and how it turns their answers into SVG and words, is only tested.
 
 **Light**
 
@@ -82,10 +96,10 @@ words is only tested.
 **Strain**
 
 - The strain adds up as rule 6 says. No standing pot is ever over 24, a seedling starts at 0, and the
-  sun never topples a plant that's all sturdy.
-- A tile or a step of the sun topples just the pots that it puts over the limit, and a tile changes
-  no plant but its own. The warnings of a fall, now or at a next sun that can come, follow the same
-  rule.
+  sun never topples a plant that's all sturdy. The figures for "now" and "next" are that sum.
+- A tile adds its pieces to its own plant, and changes no other. A tile or a step of the sun topples
+  just the pots that it puts over the limit. The warnings of a fall, now or at a next sun that can
+  come, follow the same rule.
 - Once a round's tiles are grown, the warnings of the next sun are off exactly if it won't come, and
   each pot that its step topples was rated as doomed. After the end, every standing pot is rated as
   steady.
@@ -152,13 +166,15 @@ and a test sees that the harvest waits for them. Another checks that a leaf's bl
 catch light that would miss its midrib. None reads the colors that the browser paints.
 
 Others read what the page foretells of a round's last tile, grow it, and compare what bloomed and
-fell, and the next round's light. The computer's move is compared across three hands of yours, in nine
-positions, and the rolls are counted over 8,100 deals.
+fell, the sugar, whether there's a next round, and its light. That the page promises no sugar or leggy
+draw after a last pot's fall is only tested. The computer's move is compared across three hands of
+yours, in nine positions, and the rolls are counted over 8,100 deals.
 
 Page tests also cover the next sun's marker, missed turns and "no room", the mouse, touch and keys,
 falls, endings, reloads, four screen sizes, a whole game and random clicking. Others check that the
 easiest opponent beats random play, and that the hardest beats the easiest. No test judges the
-animations, and nobody has listened to the sounds.
+animations, and nobody has listened to the sounds. No page test can hold a pen, so only its rule is
+tested.
 
 ## The code
 

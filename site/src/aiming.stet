@@ -13,7 +13,7 @@ pub var is_peeking = false
 
 pub live prospect = session.prospect_with(@aim)
 
-// A peek doesn't go on to a round that will never be played.
+// A peek doesn't go on to a sun that will never come.
 live shows_next_sun = @is_peeking and not @prospect.is_last_sun()
 
 pub live shown = Preview(session.board, @aim, @shows_next_sun)

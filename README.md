@@ -10,28 +10,12 @@ It's written in Stet, whose pages are experimental. It has only been tried in Ch
     stet prove          # proves the claims
     stet release        # writes the site to site/dist
 
-## Questions for the owner
-
-The spec doesn't settle these.
-
-- **Should a game outlast its tab?** Closing the tab loses it. Keeping it in the browser would need a
-  rule for two tabs at once.
-- **Should an abandoned game count as lost?** It isn't counted, so **New game** can dodge a defeat.
-- **Should a tile count as the round's last if the turns after it will be missed?** Its bloom is then
-  certain, but is told "as things stand", with any warning of a fall "if nobody blooms first".
-- **Should the computer's missed turns be announced?** Only yours are.
-- **Should "can bloom in this light" name just the plants that would win?** It names all that would
-  reach 40, though only the one with most blooms. The preview of a tile names just the winners.
-
 ## How to play
 
 The orange pots are yours. Pick a tile, point in the window to preview its shadow and strain, and
 click to grow it. With a finger or a pen, tap to aim and then press **Grow**. **Next sun** shows
 next round's light. The **?** button has the rules and the keys, and **New game** offers three
 opponents.
-
-A game outlasts a reload, but belongs to its tab. Your record against each opponent is kept in the
-browser, and doesn't count games that you abandon.
 
 ## What the preview promises
 
@@ -78,6 +62,22 @@ browser, and doesn't count games that you abandon.
 
 The brief left the numbers, the tiles and the order of play open. In 200 games of the middle opponent
 against itself, a game lasted about nine rounds and about one pot fell.
+
+The owner has settled these too.
+
+- **A game belongs to its tab.** It outlasts a reload, and is lost when the tab is closed.
+- **An abandoned game isn't counted** in your record against each opponent, which the browser keeps.
+- **Every threat is named.** On your turn, "can bloom in this light" names each plant that would reach
+  40. If it names more than one, the next line tells just what harvesting that sill would bring: "As
+  things stand, Lurch would bloom, and the computer would win." It begins that way even on the fourth
+  turn, since your tile is still to come. Once you pick a tile, the preview takes the place of both.
+- **Only a round's fourth turn tells a bloom as certain,** in its preview, even if the turns after an
+  earlier one will be missed.
+- **The news tells of either player's missed turn,** exactly when it's missed: after a tile or the
+  sun's step, and never once the game is over. If you both miss turns in a row, each of you gets one
+  line, in the order of the turns.
+- **Those lines show in full,** and cover nothing, on a phone or a desktop.
+- **The computer may topple its own pot** with no warning.
 
 ## What's proved
 

@@ -1,7 +1,7 @@
 p { margin: 0 }
 .leggy { color: var(--shadow) }
 
-/* It takes the place of the prompt's heading. */
+/* It goes ahead of the news, or in a preview, takes the place of the prompt's heading. */
 .bloom {
   order: -1;
   font-weight: 700;

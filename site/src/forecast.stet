@@ -4,6 +4,7 @@ import ./aiming
 import ./news
 import ./plant { Side, strain_limit }
 import ./preview { Effect }
+import ./prospect { Bloom }
 import ./session
 import ./sill { Move }
 import ./strain { with_arrow }
@@ -22,6 +23,13 @@ table result_words(winner: Side?) -> Str {
   some(:you)      => "and you would win!"
   some(:computer) => "and the computer would win."
   none            => "in a draw."
+}
+
+pub view BloomLine(bloom: Bloom, is_in_doubt: Bool) {
+  <p class="bloom" class.won={bloom.winner == :you}>
+    if is_in_doubt { "As things stand, " }
+    "{news.names(bloom.flowers.map(plant => plant.pot))} would bloom, {result_words(bloom.winner)}"
+  </p>
 }
 
 pub view Forecast(move: Move) {
@@ -44,10 +52,7 @@ pub view Forecast(move: Move) {
     <p class="peril">"{move.pot.label} would topple at once!"</p>
   }
   if aiming.prospect.bloom() is some(bloom) {
-    <p class="bloom" class.won={bloom.winner == :you}>
-      if is_in_doubt { "As things stand, " }
-      "{news.names(bloom.flowers.map(plant => plant.pot))} would bloom, {result_words(bloom.winner)}"
-    </p>
+    <BloomLine bloom={bloom} is_in_doubt={is_in_doubt}/>
   }
   match pull.danger() {
     :toppling => {}

@@ -1,7 +1,7 @@
 // Says what's happening, and what to do next.
 import ./aiming
 import ./ending
-import ./forecast { Forecast }
+import ./forecast { BloomLine, Forecast }
 import ./game { Stage }
 import ./outcome { flower_price }
 import ./session
@@ -37,6 +37,9 @@ pub view Prompt() {
       for i, line in session.latest key i { <p>{line}</p> }
       if not @ripe.is_empty() and session.is_your_turn {
         <p class="ripe">"{news.names(@ripe)} can bloom in this light!"</p>
+        if @ripe.size > 1 and aiming.prospect is :possible_bloom(bloom) {
+          <BloomLine bloom={bloom} is_in_doubt={true}/>
+        }
       } else if session.latest.is_empty() {
         <p>
           "Each sunlit leaf stores one sugar a round. The first plant to store {flower_price} "

@@ -1,7 +1,7 @@
 import test_tabs { BrowserTab, css, wait }
 import ./browsing { grow, open_game, open_with }
-import ./fixtures { at, morning_game, plant_with }
-import ./plant { seedling }
+import ./fixtures { at, morning_game, plant_with, with_dot_leaning }
+import ./plant { Plant, Pot, seedling }
 import ./tiles { Piece }
 
 with test_tabs
@@ -64,4 +64,82 @@ test "you're warned of a rival that's about to bloom, and can see a tile prevent
   expect tab.attribute(css(".tag.ripe"), "id") == "tag-spike"
   tab.click("Dot's stem tile")
   expect tab.count(css(".tag.ripe")) == 0
+}
+
+// Seedlings with this much sugar, each of which has two lit leaves.
+fn seedlings(sugars: [(Pot, Int)]) -> List<Plant> {
+  sugars.map(((pot, sugar)) => plant_with(pot, :left, [], sugar: sugar))
+}
+
+test "when two plants can bloom, you're told who would win, on the second turn or the fourth" {
+  tab = open_game(morning_game(seedlings([(:pip, 38), (:lurch, 39)]), turn: each(2, 4)))
+  expect prompt(tab) == [
+    "Your turn: pick a tile",
+    "Pip and Lurch can bloom in this light!",
+    "As things stand, Lurch would bloom, and the computer would win.",
+  ]
+}
+
+test "every plant that can bloom is named, and then the one that would" {
+  tab = open_game(morning_game(seedlings([(:pip, 39), (:dot, 38), (:lurch, 38)])))
+  expect prompt(tab)[1..] == [
+    "Pip, Dot and Lurch can bloom in this light!",
+    "As things stand, Pip would bloom, and you would win!",
+  ]
+}
+
+test "a dead heat is told as a draw" {
+  tab = open_game(morning_game(seedlings([(:pip, 38), (:lurch, 38)])))
+  expect prompt(tab)[1..] == [
+    "Pip and Lurch can bloom in this light!",
+    "As things stand, Pip and Lurch would bloom, in a draw.",
+  ]
+}
+
+test "a dead heat between one player's plants is told as that player's win" {
+  tab = open_game(morning_game(seedlings([(:pip, 37), (:vera, 38), (:lurch, 38)])))
+  expect prompt(tab)[1..] == [
+    "Vera and Lurch can bloom in this light!",
+    "As things stand, Vera and Lurch would bloom, and the computer would win.",
+  ]
+}
+
+test "nothing follows the warning of a lone plant that can bloom" {
+  tab = open_game(morning_game(seedlings([(:spike, 38), (:dot, 0)])))
+  expect prompt(tab) == ["Your turn: pick a tile", "Spike can bloom in this light!"]
+}
+
+test "the race stays through a peek, and gives way to the preview while you hold a tile" {
+  tab = open_game(morning_game(seedlings([(:pip, 38), (:lurch, 39)])))
+  race = prompt(tab)
+  tab.click("Pip's stem tile")
+  expect prompt(tab) == [
+    "Sugar this round: Pip +1",
+    "Strain: ←3 now (limit 24)",
+    "Pip and Lurch would bloom, in a draw.",
+  ]
+  tab.click("Pip's stem tile")
+  expect prompt(tab) == race
+  tab.click("Next sun")
+  expect prompt(tab) == race
+}
+
+test "the race is told just as harvesting that sill ends it" {
+  set_time_limit(120s)
+
+  // Pip has two lit leaves, Dot four and Lurch one, so the most sugar now doesn't settle it.
+  var plants = with_dot_leaning(each(36, 37), 39)
+  plants[0].sugar = each(37, 38, 39)
+  told = prompt(open_game(morning_game(plants)))[2]
+  harvested = open_game(morning_game(plants, turn: 5))
+  wait(1s)
+  [headline, reason] = prompt(harvested) else panic("the game didn't end")
+  words = match headline {
+    "You win!" => "and you would win!"
+    "The computer wins" => "and the computer would win."
+    "It's a draw" => "in a draw."
+    else => panic("no such result")
+  }
+
+  expect told == "As things stand, {reason.cut_text(" bloomed").0} would bloom, {words}"
 }

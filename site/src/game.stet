@@ -85,6 +85,18 @@ spec fn Game.is_at_first_playable_turn(self, from: Int) -> Bool {
     and (@turns_taken == 4 or @is_playable(@turns_taken))
 }
 
+// Who has missed a turn, where `from` is the one that was due after the latest tile or sun's step.
+// Once the game is over, there are no turns left to miss.
+pub fn Game.sides_skipped(self, from: Int) -> List<Side> {
+  if @stage() is :over(_) { return [] }
+  var sides = List<Side>()
+  for turn in from..@turns_taken {
+    if not sides.has(@side_at(turn)) { sides.push(@side_at(turn)) }
+  }
+
+  sides
+}
+
 pub fn Game.seat(self, side: Side) -> Seat {
   claim result.sill == @sill
   claim result.hand == (match side {

@@ -59,6 +59,19 @@ test "a player with one pot left misses their second turn" {
   expect play_turns(edit game) == [:you, :computer, :computer]
 }
 
+test "no turn is missed once a tile or the sun has toppled a last pot" {
+  var by_tile = Game(
+    Sill([plant_with(:dot, :right, [:swoon, :swoon]), seedling(:lurch)], :noon),
+    same_luck(2, 0),
+  )
+  var by_sun = Game { ..by_tile, round: 2, turns_taken: 4, is_harvested: true }
+  by_tile.computer_hand = []
+  expect by_tile.play(:you, Move { pot: :dot, tile: :knee, joint: at(12, 7), facing: :right })
+  expect by_tile.turns_taken == 4 and by_tile.sides_skipped(1).is_empty()
+  by_sun.step_sun(same_luck(0, 0))
+  expect by_sun.turns_taken == 1 and by_sun.sides_skipped(0).is_empty()
+}
+
 test "a game of random moves ends, and never puts two leaves or two stems in a square" {
   var rng = random.new(each(0..40))
   var game = Game(opening(), hand.roll_luck(edit rng))

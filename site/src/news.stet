@@ -1,6 +1,6 @@
 // Puts what has just happened into sentences.
 import ./hand { Seat }
-import ./plant { Pot }
+import ./plant { Pot, Side }
 import ./preview
 import ./sill { Move, Sill }
 import ./tiles
@@ -36,6 +36,11 @@ pub fn of_sun_step(before: Sill, yours: Seat) -> List<Text> {
   if not fallen.is_empty() { lines.push("The sun moved, and {names(fallen)} toppled!") }
   if not leggy.is_empty() { lines.push("Shade gave {names(leggy)} spindly tiles.") }
   lines
+}
+
+pub table of_missed_turn(side: Side) -> Str {
+  :you      => "You have no tile that fits, so you miss a turn."
+  :computer => "The computer has no tile that fits, so it misses a turn."
 }
 
 expect names([:pip, :dot, :bea]) == "Pip, Dot and Bea"

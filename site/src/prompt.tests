@@ -6,6 +6,9 @@ import ./tiles { Piece }
 
 with test_tabs
 
+const you_miss = "You have no tile that fits, so you miss a turn."
+const computer_misses = "The computer has no tile that fits, so it misses a turn."
+
 fn prompt(tab: BrowserTab) -> List<Text> { tab.texts(css(".prompt > *")) }
 
 test "the harvest pays what the tags promised, and a missed turn is explained" {
@@ -14,38 +17,66 @@ test "the harvest pays what the tags promised, and a missed turn is explained" {
   expect prompt(tab) == ["The computer is choosing…", "Pip inched up."]
   expect tab.count(css(".taken.side-you")) == 1 and tab.count(css(".taken")) == 1
   wait(1200ms)
-  expect prompt(tab).last() == "You have no tile that fits, so you miss a turn."
+  expect prompt(tab)[2..] == ["Lurch inched up.", you_miss, computer_misses]
   expect tab.texts(css(".sugar")) == ["5/40 sugar +3", "0/40 sugar +3"]
   wait(1s)
   expect tab.texts(css(".sugar")) == ["8/40 sugar", "3/40 sugar"] and tab.count(css(".gain")) == 6
 }
 
-test "if nothing that you draw fits, you miss the round's first turn, and are told why" {
-  // Spike has a leaf in every free square that Pip could reach, so only Lurch can grow.
-  var thicket = seedling(:spike)
-  for column in 0..=10 {
+// A plant whose leaves fill every free square that it or its neighbor could grow into.
+fn thicket(pot: Pot, neighbor: Pot) -> Plant {
+  var grown = seedling(pot)
+  spread = min(pot.column, 19 - pot.column)
+  for column in (pot.column - spread)..=(pot.column + spread) {
     for row in 0..6 {
-      if (thicket.pieces + seedling(:pip).pieces).any(piece => piece.at == at(column, row)) {
-        continue
-      }
-
-      thicket.pieces.push(Piece {
-        part: :leaf,
-        build: :sturdy,
-        from: at(5, 1),
-        at: at(column, row),
-      })
+      cell = at(column, row)
+      if (grown.pieces + seedling(neighbor).pieces).any(piece => piece.at == cell) { continue }
+      grown.pieces.push(Piece { part: :leaf, build: :sturdy, from: at(pot.column, 1), at: cell })
     }
   }
 
-  tab = open_game(morning_game([seedling(:pip), thicket, seedling(:lurch)], turn: 5))
+  grown
+}
+
+test "if nothing that you draw fits, you miss the round's first turn, and are told why" {
+  tab = open_game(morning_game([seedling(:pip), thicket(:spike, :pip), seedling(:lurch)], turn: 5))
   wait(2500ms)
   expect tab.is_visible("Round 3 · Noon") and tab.texts(css(".tile")) == ["no room", "no room"]
-  expect prompt(tab) == [
-    "The computer is choosing…",
-    "Shade gave Pip spindly tiles.",
-    "You have no tile that fits, so you miss a turn.",
-  ]
+  expect prompt(tab) == ["The computer is choosing…", "Shade gave Pip spindly tiles.", you_miss]
+}
+
+test "you're told why you have two turns running, until you take the second" {
+  tab = open_game(morning_game([seedling(:pip), seedling(:dot), seedling(:lurch)], turn: 1))
+  wait(1200ms)
+  expect prompt(tab) == ["Your turn: pick a tile", "Lurch inched up."]
+  grow(tab, "Pip's stem tile")
+  expect prompt(tab) == ["Your turn: pick a tile", "Pip inched up.", computer_misses]
+  grow(tab, "Dot's stem tile")
+  expect prompt(tab) == ["Lit leaves store sugar", "Dot inched up."]
+}
+
+test "when you both miss a turn, you're told in the order of the turns" {
+  tab = open_game(morning_game([seedling(:pip), seedling(:lurch)], turn: 1))
+  wait(1200ms)
+  grow(tab, "Pip's stem tile")
+  expect prompt(tab) == ["Lit leaves store sugar", "Pip inched up.", computer_misses, you_miss]
+}
+
+test "if nothing that the computer draws fits, you're told after the sun's step" {
+  tab = open_with([seedling(:pip), thicket(:bea, :lurch), seedling(:lurch)], :morning)
+  grow(tab, "Pip's stem tile")
+
+  // It misses two turns here, on either side of yours.
+  expect prompt(tab)[1..] == ["Pip inched up.", computer_misses, you_miss]
+  wait(2500ms)
+  expect tab.is_visible("Round 2 · Noon")
+  expect prompt(tab) == ["Your turn: pick a tile", "Shade gave Bea spindly tiles.", computer_misses]
+}
+
+test "a round in which nobody can grow has one line for each player" {
+  tab = open_game(morning_game([seedling(:pip), thicket(:spike, :pip)], turn: 5))
+  wait(2500ms)
+  expect prompt(tab)[1..] == ["Shade gave Pip spindly tiles.", you_miss, computer_misses]
 }
 
 test "a plant that ends the round shaded draws spindly tiles, and you're told why" {

@@ -75,7 +75,7 @@ fn play_as(side: Side, move: Move) {
   @last_move = move
   if side == :you { @latest.clear() }
   @latest.push(news.of_move(before.sill, move))
-  report_missed_turn(before.turns_taken + 1)
+  report_missed_turns(before.turns_taken + 1)
   record_if_over()
 }
 
@@ -92,7 +92,7 @@ fn step_sun() {
   drop_missing(before.plants)
   @last_move = none
   @latest = news.of_sun_step(before, @your_seat)
-  report_missed_turn(0)
+  report_missed_turns(0)
   record_if_over()
 }
 
@@ -100,11 +100,9 @@ fn record_if_over() {
   if @stage is :over(ending) { record.add(@level, ending.winner == :you) }
 }
 
-// The rules skip a blocked turn at once, so it takes a word to explain where yours went.
-fn report_missed_turn(expected_turn: Int) {
-  if @stage is not :over(_) and @turn_order[expected_turn..@turns_taken].has(:you) {
-    @latest.push("You have no tile that fits, so you miss a turn.")
-  }
+// The rules skip a blocked turn at once, so it takes a word to explain where it went.
+fn report_missed_turns(expected_turn: Int) {
+  for side in @current.sides_skipped(expected_turn) { @latest.push(news.of_missed_turn(side)) }
 }
 
 fn drop_missing(plants: [Plant]) {

@@ -32,15 +32,15 @@ pub fn with_dot_leaning(dot_sugar: Int, lurch_sugar: Int) -> List<Plant> {
   ]
 }
 
-// Round 2, in which the second and fourth turns are yours. Every plant holds a knee.
+// By default round 2, in which the second and fourth turns are yours. Every plant holds a knee.
 // A `turn` of 5 is the harvest.
-pub fn morning_game(plants: [Plant], turn: Int = 4) -> Game {
+pub fn morning_game(plants: [Plant], turn: Int = 4, round: Int = 2) -> Game {
   // Only the rules can set a Game's round and turn, so this edits a saved one.
   fresh = Game(Sill(plants, :morning), same_luck(2, 0))
   json.decode<Game>(
     json.encode(fresh).replace(
       "\"round\":1,\"turns_taken\":{fresh.turns_taken}",
-      "\"round\":2,\"turns_taken\":{turn - 1}",
+      "\"round\":{round},\"turns_taken\":{turn - 1}",
     )
   )
 }

@@ -2,7 +2,7 @@
 .prompt {
   display: flex;
   flex-direction: column;
-  height: 10.1rem;
+  height: var(--usual-height);
   padding: 0.55rem 0.75rem;
   overflow: auto;
   border-radius: var(--radius);
@@ -10,6 +10,28 @@
   box-shadow: 0 1px 0 1px #e4d8b4;
   font-size: 0.88rem;
   line-height: 1.45;
+  --usual-height: 10.1rem;
+}
+
+/* A race or a lot of news is set closer, and short sentences share a row. */
+.news:has(.ripe + :global(.bloom), p:nth-of-type(4)) {
+  flex-flow: row wrap;
+  align-content: start;
+  column-gap: 0.3em;
+  line-height: 1.15;
+
+  h2,
+  .ripe,
+  :global(.bloom) {
+    width: 100%;
+    margin: 0;
+  }
+}
+
+/* If it still doesn't fit, the buttons give way until you pick a tile. */
+.news {
+  height: auto;
+  min-height: var(--usual-height);
 }
 
 h2 {
@@ -21,7 +43,7 @@ h2 {
 h2.result { font: italic 700 2.1rem var(--font-heading) }
 p { margin: 0 }
 
-/* This goes first, in case there's more news than fits. */
+/* A threat matters more than the news, so it goes first. */
 .ripe {
   order: -1;
   color: #b04a00;
@@ -64,7 +86,7 @@ p { margin: 0 }
 
 @media (max-width: 52rem) {
   .prompt {
-    height: 6rem;
+    --usual-height: 6rem;
     padding-block: 0.35rem;
     line-height: 1.35;
   }
@@ -75,7 +97,7 @@ p { margin: 0 }
 /* As beside the window, the longest forecast wraps to seven lines. */
 @media (max-width: 36rem) {
   .prompt {
-    height: 8.1rem;
+    --usual-height: 8.1rem;
     line-height: 1.2;
   }
 }

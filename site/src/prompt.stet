@@ -19,7 +19,7 @@ live ripe = session.board.plants
   .map(plant => plant.pot)
 
 pub view Prompt() {
-  <div class="prompt" role="status">
+  <div class="prompt" class.news={aiming.aim is none} role="status">
     if aiming.aim is some(move) {
       // A forecast of a bloom needs the heading's room.
       if aiming.prospect.bloom() is none {

@@ -174,3 +174,84 @@ test "the race is told just as harvesting that sill ends it" {
 
   expect told == "As things stand, {reason.cut_text(" bloomed").0} would bloom, {words}"
 }
+
+const screens: List<(Int, Int)> = [(360, 740), (390, 800), (768, 1024), (1024, 768), (1366, 650)]
+
+// Expects every line to be inside the prompt and clear of the others, and the prompt to cover
+// nothing.
+fn expect_all_in_view(tab: BrowserTab) {
+  frame = tab.bounding_box(css(".prompt"))
+  lines = tab.bounding_boxes(css(".prompt > *"))
+  for i, line in lines {
+    expect frame.y <= line.y and line.y + line.height <= frame.y + frame.height
+    expect not lines[..i].any(other => other.overlaps(line))
+  }
+
+  for part in ["html", ".prompt"] { expect not tab.overflows_horizontally(css(part)) }
+  expect not tab.bounding_boxes(css(".window, .round, .tray")).any(box => box.overlaps(frame))
+  (page, buttons) = (tab.bounding_box(css("main")), tab.bounding_box(css(".placing")))
+  expect buttons.y + buttons.height <= page.y + page.height
+}
+
+test "the result of a race is shown straight below its threats, and above the news" {
+  tab = open_game(morning_game(seedlings([(:pip, 38), (:lurch, 39)]), turn: 1))
+  wait(1200ms)
+  [moved, threats, result] = tab.bounding_boxes(css(".prompt p")) else panic("a line is missing")
+  expect threats.y < result.y < moved.y
+}
+
+test "a race and missed turns show in full on any screen, and move no button" {
+  set_time_limit(120s)
+
+  // The first ends in a race and the computer's missed turn, and the second in one each.
+  (plants, round) = each(
+    (seedlings([(:pip, 38), (:dot, 38), (:lurch, 39)]), 2),
+    (seedlings([(:pip, 0), (:lurch, 0)]), 1),
+  )
+
+  tab = open_game(morning_game(plants, turn: 1, round: round))
+  tab.set_frame_rate(2)
+  wait(1200ms)
+  grow(tab, "Pip's stem tile")
+  wait(1200ms)
+  expect prompt(tab).size == 5 and prompt(tab).has(computer_misses)
+  quiet = open_with([seedling(:pip), seedling(:lurch)], :noon)
+  for (width, height) in screens {
+    tab.resize(width, height)
+    quiet.resize(width, height)
+    expect_all_in_view(tab)
+    expect tab.bounding_box("Grow") == quiet.bounding_box("Grow")
+  }
+}
+
+test "the prompt stretches for a very long race and news, until you pick a tile" {
+  set_time_limit(120s)
+  plants = [
+    plant_with(:pip, :left, [], sugar: 36),
+    plant_with(:spike, :right, [:swoon, :swoon, :stub]),
+    Plant { ..thicket(:bea, :lurch), sugar: 20 },
+    seedling(:lurch),
+  ]
+
+  tab = open_game(morning_game(plants, turn: 5, round: 1))
+  tab.resize(320, 640)
+  usual = tab.bounding_box(css(".prompt")).height
+  tab.set_frame_rate(2)
+  wait(2500ms)
+  expect prompt(tab)[1..] == [
+    "The sun moved, and Spike toppled!",
+    "Shade gave Bea spindly tiles.",
+    computer_misses,
+    "Pip and Bea can bloom in this light!",
+    "As things stand, Bea would bloom, and you would win!",
+  ]
+
+  for (width, height) in screens + [(320, 640)] {
+    tab.resize(width, height)
+    expect_all_in_view(tab)
+  }
+
+  expect tab.bounding_box(css(".prompt")).height > usual
+  tab.click("Pip's stem tile")
+  expect tab.bounding_box(css(".prompt")).height == usual
+}

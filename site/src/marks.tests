@@ -1,9 +1,48 @@
-import test_tabs { css, wait }
+import test_tabs { BoundingBox, BrowserTab, css, open_tab, wait }
 import ./browsing { open_with }
 import ./fixtures { plant_with }
+import ./grid
 import ./plant { seedling }
 
 with test_tabs
+
+// Where the browser shows each match, measured in the grid's squares. A hidden one isn't listed.
+fn shown_in_squares(tab: BrowserTab, selector: Str) -> List<BoundingBox> {
+  side = tab.bounding_box(css(".scene")).width * F64(grid.cell_size) / F64(outlines.view_width)
+  tab.bounding_boxes(css(selector)).map(box => {
+    BoundingBox {
+      x: box.x / side,
+      y: box.y / side,
+      width: box.width / side,
+      height: box.height / side,
+    }
+  })
+}
+
+fn middle_x(box: BoundingBox) -> F64 { box.x + box.width / 2.0 }
+
+fn is_about(squares: F64, expected: F64) -> Bool { (squares - expected).abs() < 0.05 }
+
+test "a picked tile's striped shadow shows, from its new leaf down to the sill" {
+  tab = open_with([seedling(:dot), seedling(:lurch)], :noon)
+  tab.click("Dot's stem tile")
+  [_, _, leaf] = shown_in_squares(tab, ".in-sun [data-leaves=dot] .leaf") else panic("no new leaf")
+  [shadow] = shown_in_squares(tab, ".trial-shadow") else panic("not one shadow")
+  expect is_about(shadow.width, 1.0) and is_about(shadow.height, 4.0)
+  expect is_about(middle_x(shadow), middle_x(leaf))
+  expect is_about(shadow.y, leaf.y + leaf.height / 2.0)
+  expect tab.attribute(css(".trial-shadow"), "fill") == "url(#stripes)"
+}
+
+test "a new game shows twelve sparkles, one at each leaf" {
+  tab = open_tab("/")
+  sparkles = shown_in_squares(tab, ".sparkle")
+  leaves = shown_in_squares(tab, ".in-sun .leaf")
+  expect sparkles.size == 12 and leaves.size == 12
+  for i, leaf in leaves {
+    expect sparkles[i].overlaps(leaf) and is_about(middle_x(sparkles[i]), middle_x(leaf))
+  }
+}
 
 test "the peek's banner clears the noon sun" {
   tab = open_with([seedling(:dot), seedling(:lurch)], :morning)

@@ -88,6 +88,23 @@ spec fn Game.is_at_first_playable_turn(self, from: Int) -> Bool {
 // Who has missed a turn, where `from` is the one that was due after the latest tile or sun's step.
 // Once the game is over, there are no turns left to miss.
 pub fn Game.sides_skipped(self, from: Int) -> List<Side> {
+  spec goes_on = outcome.judge(@sill) is none
+  claim every side: Side {
+    result.has(side) == (goes_on and any turn in from..@turns_taken { @side_at(turn) == side })
+  }
+
+  // Each is listed once, in the order of the turns.
+  claim result == []
+    or result == [@side_at(from)]
+    or result == [@side_at(from), @side_at(from).other()]
+
+  // After a tile or the sun's step, nobody who has a tile that fits is said to have none.
+  claim if @is_at_first_playable_turn(from) {
+    every side in result {
+      every move: Move { not @seat(side).allows(move) }
+    }
+  }
+
   if @stage() is :over(_) { return [] }
   var sides = List<Side>()
   for turn in from..@turns_taken {

@@ -43,6 +43,26 @@ pub fn Prospect.new(game: Game, aim: Move?) -> Prospect {
   if turns_taken < turns_per_round { :possible_bloom(bloom) } else { :certain_bloom(bloom) }
 }
 
+// Until a tile is picked, a plant can bloom in this light exactly if there's a result to tell.
+// That's never certain, and has no flower that wasn't named as a threat.
+pub proof fn a_race_has_a_result(game: Game) {
+  require game.stage() is :turn(_)
+  require Prospect(game, none) returns _
+  require every plant in game.sill.plants { outcome.is_ripe(plant, game.sill) returns _ }
+
+  spec told = Prospect(game, none)
+  claim (told is :possible_bloom(_))
+    == (any plant in game.sill.plants { outcome.is_ripe(plant, game.sill) })
+
+  claim if told is :possible_bloom(bloom) {
+    every flower in bloom.flowers {
+      any plant in game.sill.plants {
+        plant.pot == flower.pot and outcome.is_ripe(plant, game.sill)
+      }
+    }
+  }
+}
+
 // Whether the game is sure to end in this round, either under this sun or by its step.
 pub fn is_last_round(game: Game, aim: Move) -> Bool {
   Prospect(game, aim).is_last_sun()

@@ -8,6 +8,8 @@ with test_tabs
 
 // Where the browser shows each match, measured in the grid's squares. A hidden one isn't listed.
 fn shown_in_squares(tab: BrowserTab, selector: Str) -> List<BoundingBox> {
+  // Otherwise a leaf might still be unfurling.
+  tab.set_reduced_motion(true)
   side = tab.bounding_box(css(".scene")).width * F64(grid.cell_size) / F64(outlines.view_width)
   tab.bounding_boxes(css(selector)).map(box => {
     BoundingBox {

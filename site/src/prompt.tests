@@ -255,3 +255,14 @@ test "the prompt stretches for a very long race and news, until you pick a tile"
   tab.click("Pip's stem tile")
   expect tab.bounding_box(css(".prompt")).height == usual
 }
+
+test "a dead heat of all six plants shows in full" {
+  set_time_limit(120s)
+  tab = open_game(morning_game(seedlings(Pot.all.map(pot => (pot, 38)))))
+  expect prompt(tab)[2]
+    == "As things stand, Pip, Spike, Dot, Vera, Bea and Lurch would bloom, in a draw."
+  for (width, height) in screens + [(320, 640)] {
+    tab.resize(width, height)
+    expect_all_in_view(tab)
+  }
+}

@@ -76,7 +76,8 @@ The owner has settled these too.
 - **The news tells of either player's missed turn,** exactly when it's missed: after a tile or the
   sun's step, and never once the game is over. If you both miss turns in a row, each of you gets one
   line, in the order of the turns.
-- **Those lines show in full,** and cover nothing, on a phone or a desktop.
+- **Those lines show in full,** and cover nothing, on a phone or a desktop. Crowded news is set closer.
+  If it still doesn't fit, its box stretches, and the buttons sit lower until you pick a tile.
 - **The computer may topple its own pot** with no warning.
 
 ## What's proved
@@ -112,7 +113,10 @@ the right sill and sun, and how it turns their answers into SVG and words, is on
   fits is first tried somewhere that it fits. That every other such place can be aimed at is only tested.
 - A round has four turns, which alternate, and you go first in the odd rounds. A turn is missed exactly
   when none of that player's tiles fits, so the game never waits for someone who can't move.
-- A move is accepted exactly when it's that player's turn, they hold the tile and it fits. It uses up
+- The players who are listed as missing a turn are just those whose turns were skipped, once each and
+  in order, and nobody once the game is over. None of them has a tile that fits. That the page counts
+  from the right turn, and puts each in the news, is only tested.
+ exactly when it's that player's turn, they hold the tile and it fits. It uses up
   that plant's two tiles and no others. A refused move changes nothing.
 
 **The draw and the computer**
@@ -149,6 +153,9 @@ What these say of the page rests on Stet's model of a page, which is experimenta
   one, with just those flowers and their owner. On a round's fourth turn, that's what growing the tile
   brings: the same flowers and winner, an end before the harvest, or else the sun's step. On an earlier
   turn, a bloom is never taken as certain.
+- Before a tile is picked, there's a result to tell exactly if some plant would reach 40. It's never
+  taken as certain, and has just the flowers and the winner that harvesting that sill would bring.
+  That it's shown just when several plants would reach 40 is only tested.
 
 ## What's checked as it runs
 
@@ -163,7 +170,9 @@ with a tile previewed, in a peek with and without one, and at a harvest. They co
 sparkles, the tags, the marks on darkened leaves and toppling plants, the words on sugar and going
 leggy, and the sugar that's stored. The shadows swing for a moment when the sun moves or a peek ends,
 and a test sees that the harvest waits for them. Another checks that a leaf's blade is too slim to
-catch light that would miss its midrib. None reads the colors that the browser paints.
+catch light that would miss its midrib. None reads the colors that the browser paints, but two measure
+in Chromium that a picked tile's striped shadow and a new game's sparkles show where they should.
+Others measure that a race and the news show in full, at widths from 320 to 1366.
 
 Others read what the page foretells of a round's last tile, grow it, and compare what bloomed and
 fell, the sugar, whether there's a next round, and its light. That the page promises no sugar or leggy

@@ -17,7 +17,27 @@ click to grow it. With a finger or a pen, tap to aim and then press **Grow**. **
 next round's light. The **?** button has the rules and the keys, and **New game** offers three
 opponents.
 
+To prune, pick up the shears beside a plant's name, and aim them as you would a tile. **Grow** then
+reads **Cut**. The line under the round says whether each player still has their cut.
+
+Point at a standing pot's tag, tap it or reach it with Tab, and its whole plant is outlined. So is the
+plant whose tile or shears you're holding. One plant is outlined at a time: the one you chose last.
+
+| Keys | What they do |
+|-|-|
+| 1, 2, 3 | Pick the stem tile of Pip, Dot or Bea |
+| Q, W, E | Pick its leaf tile |
+| Z, X, C | Pick up the shears for it |
+| ←, → | Aim |
+| G | Grow, or cut |
+| Esc | Put the tile or the shears back |
+| P | Pass, when you may |
+| S | Peek at the next sun |
+
 ## What the preview promises
+
+All that's said here of a tile holds for a cut too. A cut's preview marks what would come off, and
+shows the light without it. The first cut offered doesn't topple the pot at once, if there's such a cut.
 
 - **Sugar this round** lists every plant whose harvest the tile changes, including one that it topples.
 - A sunny plant that the tile would shade is said to **go leggy**, unless it would topple before it
@@ -45,8 +65,8 @@ opponents.
 
 1. **Grow.** Each round, the players take turns to grow two of their three plants, and they swap who
    goes first. A stem tile goes on the stalk's tip, and a leaf tile on any of its joints. A stem can
-   slip behind a leaf, but a leaf needs an empty square. You must grow if you can, even into a fall,
-   and you miss a turn if nothing fits.
+   slip behind a leaf, but a leaf needs an empty square. If a tile fits, you must grow or prune, even
+   into a fall. If you can do neither, you miss the turn.
 2. **Store sugar.** A leaf stores one sugar exactly when the drawn sunlight touches it, even partly.
    Only leaves throw shadows.
 3. **Bloom.** The first plant with 40 sugar wins. If several get there at once, the one with most
@@ -59,13 +79,22 @@ opponents.
    each length of spindly stem also pulls toward the sun, by up to 2. As soon as the total passes 24
    either way, the pot falls for good. A player with no pots left loses, and if both lose their last
    at once, it's a draw.
+7. **Prune.** Each player has one cut a game. Instead of growing, you may prune a standing plant of yours
+   that hasn't grown this round, which uses the turn and both of its tiles. Any one leaf or length of stem
+   but the seedling's first four pieces comes off, with all that grows from it. The plant keeps its sugar,
+   its bud moves to the top of the stalk that's left, and the space is free again. Light and strain change
+   at once, so a cut can topple the pot.
+8. **Pass.** If no tile fits but you could prune, the game waits for you to prune or pass. A pass keeps
+   your cut and your tiles, and nobody may pass at any other time.
 
 The brief left the numbers, the tiles and the order of play open. In 200 games of the middle opponent
 against itself, a game lasted about nine rounds and about one pot fell.
 
 The owner has settled these too.
 
-- **A game belongs to its tab.** It outlasts a reload, and is lost when the tab is closed.
+- **A game belongs to its tab.** It outlasts a reload, and is lost when the tab is closed. A spent cut
+  stays spent until a new game. A game that was saved before there were cuts opens with both unspent.
+- **The computer keeps its cut** unless a cut is strictly best. It weighs cuts and passing as it does tiles.
 - **An abandoned game isn't counted** in your record against each opponent, which the browser keeps.
 - **Every threat is named.** On your turn, "can bloom in this light" names each plant that would reach
   40. If it names more than one, the next line tells just what harvesting that sill would bring: "As
@@ -73,7 +102,7 @@ The owner has settled these too.
   turn, since your tile is still to come. Once you pick a tile, the preview takes the place of both.
 - **Only a round's fourth turn tells a bloom as certain,** in its preview, even if the turns after an
   earlier one will be missed.
-- **The news tells of either player's missed turn,** exactly when it's missed: after a tile or the
+- **The news tells of either player's missed turn,** exactly when it's missed: after a turn or the
   sun's step, and never once the game is over. If you both miss turns in a row, each of you gets one
   line, in the order of the turns.
 - **Those lines show in full,** and cover nothing, on a phone or a desktop. Crowded news is set closer.
@@ -116,7 +145,7 @@ the right sill and sun, and how it turns their answers into SVG and words, is on
 - The players who are listed as missing a turn are just those whose turns were skipped, once each and
   in order, and nobody once the game is over. None of them has a tile that fits. That the page counts
   from the right turn, and puts each in the news, is only tested.
- exactly when it's that player's turn, they hold the tile and it fits. It uses up
+- A move is accepted exactly when it's that player's turn, they hold the tile and it fits. It uses up
   that plant's two tiles and no others. A refused move changes nothing.
 
 **The draw and the computer**

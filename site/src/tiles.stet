@@ -63,6 +63,9 @@ pub data Piece { part: Part, build: Build, from: Cell, at: Cell }
 
 Piece is Json
 
+// Nothing grows from a leaf, even one that shares its square with a stem.
+pub fn Piece.bears(self, other: Piece) -> Bool { @part != :leaf and @at == other.from }
+
 pub table Facing | sign: Int {
   left           | -1
   right          | 1

@@ -1,12 +1,11 @@
-// The tile that you've picked up and not yet committed to.
+// The tile or the shears that you've picked up and not yet committed to.
 import ./outcome
 import ./plant { Plant, Pot }
 import ./preview { Preview }
 import ./session
-import ./sill { Move }
+import ./sill { Move, Tool }
 import ./spots { Spot }
 import ./strain { Strain }
-import ./tiles { Tile }
 
 pub var aim: Move? = none
 pub var is_peeking = false
@@ -22,7 +21,7 @@ pub live shown = Preview(session.board, @aim, @shows_next_sun)
 pub live shows_last_fall = outcome.judge(@shown.sill)?.cause == :no_pots_left
 
 pub live options: List<Spot> = match @aim {
-  some(move) => spots.for_tile(session.board, move.pot, move.tile)
+  some(move) => spots.for_tool(session.board, move.pot, move.tool())
   none => []
 }
 
@@ -35,12 +34,12 @@ pub fn strain_in_window(plant: Plant) -> Strain {
   if @shows_next_sun { strain_on(plant).in_peek() } else { strain_on(plant) }
 }
 
-pub fn is_holding(pot: Pot, tile: Tile) -> Bool { @aim?.pot == pot and @aim?.tile == tile }
+pub fn is_holding(pot: Pot, tool: Tool) -> Bool { @aim?.pot == pot and @aim?.tool() == tool }
 
-// Picks a tile up, or puts it back if it's held already.
-pub fn toggle(pot: Pot, tile: Tile) {
+// Picks a tool up, or puts it back if it's held already.
+pub fn toggle(pot: Pot, tool: Tool) {
   if not session.is_your_turn { return }
-  @aim = if is_holding(pot, tile) { none } else { spots.suggested(session.board, pot, tile) }
+  @aim = if is_holding(pot, tool) { none } else { spots.suggested(session.board, pot, tool) }
 }
 
 pub fn toggle_peek() { @is_peeking = session.is_your_turn and not @is_peeking }

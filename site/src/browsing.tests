@@ -6,7 +6,7 @@ import ./fixtures { same_luck }
 import ./game { Game }
 import ./plant { Plant }
 import ./session
-import ./sill { Sill }
+import ./sill { Move, Sill }
 import ./sun { Sun }
 import ./tiles { Roll }
 
@@ -22,6 +22,12 @@ pub fn open_game(saved: Game, level: Level = :hasty) -> BrowserTab {
   tab.store(:local, "muted", "true")
   tab.visit("/")
   tab
+}
+
+// Picks up the tile or the shears that this move is made with.
+pub fn pick_up(tab: BrowserTab, move: Move) {
+  tool = if move.tool() is :tile(tile) { "{tile.kind.name} tile" } else { "shears" }
+  tab.click("{move.pot.label}'s {tool}")
 }
 
 pub fn grow(tab: BrowserTab, tile: Str) {

@@ -7,7 +7,7 @@ import ./plant { seedling }
 test "it shades a leaf that would win you the game" (level: Level) {
   sill = Sill([seedling(:spike), plant_with(:dot, :left, [], sugar: 38)], :noon)
   move = choose(Seat { sill, hand: [Draw { pot: :spike, stem: :knee, leaf: :pair }] }, level)
-  expect move is some(Move { tile: :knee, facing: :right, .. })
+  expect move is some(Move { deed: :grow(:knee, _, :right), .. })
 }
 
 test "it doesn't topple its own pot when it has a safe move" (level: Level) {

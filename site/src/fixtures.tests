@@ -32,6 +32,13 @@ pub fn with_dot_leaning(dot_sugar: Int, lurch_sugar: Int) -> List<Plant> {
   ]
 }
 
+// That Dot, held up in the afternoon by a reach to the left, whose first length is piece 12.
+pub fn with_counterweight() -> List<Plant> {
+  var plants = with_dot_leaning(0, 0)
+  plants[1] = plants[1].with_pieces(Tile.reach.pieces(at(8, 1), :left))
+  plants
+}
+
 // By default round 2, in which the second and fourth turns are yours. Every plant holds a knee.
 // A `turn` of 5 is the harvest.
 pub fn morning_game(plants: [Plant], turn: Int = 4, round: Int = 2) -> Game {

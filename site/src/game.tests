@@ -1,6 +1,7 @@
 import random
 import ./fixtures { at, plant_with, same_luck }
 import ./plant { seedling }
+import ./sill { growing }
 
 // Plays the first move on offer until the round's turns are over, and returns who moved.
 fn play_turns(edit game: Game) -> List<Side> {
@@ -25,11 +26,11 @@ test "each player grows two plants a round, and they take it in turns to go firs
 
 test "a move is refused out of turn, on a rival's plant, or with a tile that isn't held" {
   var game = Game(opening(), same_luck(0, 0))
-  on_spike = Move { pot: :spike, tile: :stub, joint: at(5, 1), facing: :left }
+  on_spike = growing(:spike, :stub, at(5, 1), :left)
   expect not game.play(:computer, on_spike)
   expect not game.play(:you, on_spike)
-  expect not game.play(:you, Move { pot: :dot, tile: :bolt, joint: at(8, 1), facing: :left })
-  expect game.play(:you, Move { pot: :dot, tile: :stub, joint: at(8, 1), facing: :left })
+  expect not game.play(:you, growing(:dot, :bolt, at(8, 1), :left))
+  expect game.play(:you, growing(:dot, :stub, at(8, 1), :left))
   expect game.play(:computer, on_spike)
 }
 
@@ -66,7 +67,7 @@ test "no turn is missed once a tile or the sun has toppled a last pot" {
   )
   var by_sun = Game { ..by_tile, round: 2, turns_taken: 4, is_harvested: true }
   by_tile.computer_hand = []
-  expect by_tile.play(:you, Move { pot: :dot, tile: :knee, joint: at(12, 7), facing: :right })
+  expect by_tile.play(:you, growing(:dot, :knee, at(12, 7), :right))
   expect by_tile.turns_taken == 4 and by_tile.sides_skipped(1).is_empty()
   by_sun.step_sun(same_luck(0, 0))
   expect by_sun.turns_taken == 1 and by_sun.sides_skipped(0).is_empty()

@@ -75,12 +75,13 @@ pub data Seat { sill: Sill, hand: List<Draw> }
 
 pub fn Seat.allows(self, move: Move) -> Bool {
   spec is_held = any drawn in @hand {
-    drawn.pot == move.pot and [drawn.stem, drawn.leaf].has(move.tile)
+    drawn.pot == move.pot and move.tool() is :tile(held) and [drawn.stem, drawn.leaf].has(held)
   }
 
   claim result == (is_held and @sill.allows(move))
 
-  @hand.any(drawn => drawn.pot == move.pot and (drawn.stem == move.tile or drawn.leaf == move.tile))
+  :tile(tile) = move.tool() else return false
+  @hand.any(drawn => drawn.pot == move.pot and (drawn.stem == tile or drawn.leaf == tile))
     and @sill.allows(move)
 }
 

@@ -41,5 +41,5 @@ pub fn press(event: KeyEvent) {
 
 fn pick(pot: Pot, kind: Kind) {
   drawn = session.your_seat.hand.first_where(drawn => drawn.pot == pot) else return
-  aiming.toggle(pot, if kind == :stem { drawn.stem } else { drawn.leaf })
+  aiming.toggle(pot, :tile(if kind == :stem { drawn.stem } else { drawn.leaf }))
 }

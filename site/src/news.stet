@@ -14,8 +14,13 @@ pub fn names(pots: [Pot]) -> Text {
 
 pub fn of_move(before: Sill, move: Move) -> Text {
   name = move.pot.label
-  if not before.after_move(move).has(move.pot) { return "{name} reached too far, and toppled!" }
-  grew = "{name} {verb(move.tile.build, move.tile.kind)}"
+  is_standing = before.after_move(move).has(move.pot)
+  :tile(tile) = move.tool() else {
+    return if is_standing { "{name} was pruned." } else { "{name} lost its balance, and toppled!" }
+  }
+
+  if not is_standing { return "{name} reached too far, and toppled!" }
+  grew = "{name} {verb(tile.build, tile.kind)}"
   shaded =
     preview.effects(before, move).filter(effect => effect.sugar < 0 and effect.pot != move.pot)
   if shaded.is_empty() { return "{grew}." }

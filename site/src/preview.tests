@@ -1,5 +1,5 @@
 import test_tabs { BrowserTab, css, wait }
-import ./browsing { open_game }
+import ./browsing { open_game, pick_up }
 import ./computer
 import ./fixtures { morning_game, plant_with, same_luck, self_play, with_dot_leaning }
 import ./game { Game }
@@ -123,7 +123,7 @@ test "late in a real game, the last tile does just what its preview said" with t
   played = last_fourth_turn(each(0..12))
   move = computer.choose(played.seat(:you), :wary) else panic("no move")
   tab = open_game(played)
-  tab.click("{move.pot.label}'s {move.tile.kind.name} tile")
+  pick_up(tab, move)
   if each(false, true) { tab.press("right") }
   expect_preview_to_come_true(tab, move.pot)
 }

@@ -1,10 +1,10 @@
 import test_tabs { BrowserTab, css, wait }
-import ./browsing { open_game }
+import ./browsing { open_game, pick_up }
 import ./computer
 import ./fixtures { at, morning_game, played_until, self_play, with_dot_leaning }
 import ./game { Game }
 import ./preview { Preview }
-import ./sill { Move }
+import ./sill { Move, growing }
 import ./spots
 import ./tiles { Facing }
 
@@ -99,9 +99,9 @@ fn expect_sugar_changes(tab: BrowserTab, without_tile: [Seen], with_tile: [Seen]
 }
 
 fn aim(tab: BrowserTab, sill: Sill, move: Move) {
-  tab.click("{move.pot.label}'s {move.tile.kind.name} tile")
-  moves = spots.for_tile(sill, move.pot, move.tile).map(spot => spot.move)
-  first = spots.suggested(sill, move.pot, move.tile) else panic("no room")
+  pick_up(tab, move)
+  moves = spots.for_tool(sill, move.pot, move.tool()).map(spot => spot.move)
+  first = spots.suggested(sill, move.pot, move.tool()) else panic("no room")
   (some(from), some(to)) = (moves.find(first), moves.find(move)) else panic("no such spot")
   for _ in 0..(to - from).floor_mod(moves.size) { tab.press("right") }
 }
@@ -151,7 +151,7 @@ test "under every sun, a shady tile's preview and its peek tell what their drawn
 
 test "a plant that's previewed as toppling, now or at the next sun, throws no shadow" {
   set_time_limit(120s)
-  move = Move { pot: :dot, tile: :knee, joint: at(12, 7), facing: Facing.all[each(0..2)] }
+  move = growing(:dot, :knee, at(12, 7), Facing.all[each(0..2)])
   expect_true_previews(morning_game(with_dot_leaning(0, 0)), move)
 }
 

@@ -2,20 +2,48 @@
 import json { Json }
 import ./grid { Cell }
 import ./light
-import ./plant { Plant, Pot }
+import ./plant { Plant, Pot, seedling }
+import ./pruning
 import ./sun { Sun }
 import ./tiles { Build, Facing, Piece, Tile }
 
-pub data Move { pot: Pot, tile: Tile, joint: Cell, facing: Facing }
+// A move changes one plant, by growing a tile on it or by cutting a piece off.
+pub data Move { pot: Pot, deed: Deed }
 
-pub fn Move.pieces(self) -> List<Piece> { @tile.pieces(@joint, @facing) }
+pub type Deed = grow(tile: Tile, joint: Cell, facing: Facing) | cut(Piece)
+
+pub fn growing(pot: Pot, tile: Tile, joint: Cell, facing: Facing) -> Move {
+  Move { pot, deed: :grow(tile, joint, facing) }
+}
+
+pub fn cutting(pot: Pot, piece: Piece) -> Move { Move { pot, deed: :cut(piece) } }
+
+pub fn Move.is_cut(self) -> Bool { @deed is :cut(_) }
+
+// What a player picks up to make a move.
+pub type Tool = tile(Tile) | shears
+
+pub fn Move.tool(self) -> Tool {
+  if @deed is :grow(tile, _, _) { :tile(tile) } else { :shears }
+}
+
+// The pieces that it adds.
+pub fn Move.pieces(self) -> List<Piece> {
+  if @deed is :grow(tile, joint, facing) { tile.pieces(joint, facing) } else { [] }
+}
 
 pub fn Move.applied_to(self, plant: Plant) -> Plant {
-  // A tile adds its pieces to its own plant, and takes nothing away.
   claim result.pot == plant.pot and result.sugar == plant.sugar
-  claim if plant.pot == @pot { result.pieces == plant.pieces + @pieces() } else { result == plant }
+  claim plant.pot == @pot or result == plant
 
-  if plant.pot == @pot { plant.with_pieces(@pieces()) } else { plant }
+  // A tile adds its pieces to its own plant, and takes nothing away.
+  claim if plant.pot == @pot and not @is_cut() { result.pieces == plant.pieces + @pieces() }
+
+  if plant.pot != @pot { return plant }
+  match @deed {
+    :grow(_, _, _) => plant.with_pieces(@pieces())
+    :cut(piece) => Plant { ..plant, pieces: pruning.cut(plant.pieces, piece).kept }
+  }
 }
 
 pub type Sill { pub readonly plants: List<Plant>, pub readonly sun: Sun }
@@ -124,22 +152,45 @@ pub spec fn Sill.fits(self, piece: Piece) -> Bool {
 }
 
 pub fn Sill.allows(self, move: Move) -> Bool {
-  spec is_on_joint = any plant in @plants {
-    plant.pot == move.pot and plant.is_joint(move.joint, move.tile.kind)
+  spec is_on_plant = any plant in @plants {
+    plant.pot == move.pot
+      and (match move.deed {
+        :grow(tile, joint, _) => plant.is_joint(joint, tile.kind)
+        :cut(piece) => plant.pieces.has(piece) and not seedling(plant.pot).pieces.has(piece)
+      })
   }
 
-  claim result == (is_on_joint and every piece in move.pieces() { @fits(piece) })
+  claim result == (is_on_plant and every piece in move.pieces() { @fits(piece) })
   claim if result { move.pieces().all(piece => piece.at.is_in_window()) }
 
   plant = @plant(move.pot) else return false
-  plant.joints(move.tile.kind).has(move.joint) and move.pieces().all(piece => @has_room_for(piece))
+  match move.deed {
+    :grow(tile, joint, _) =>
+      plant.joints(tile.kind).has(joint) and move.pieces().all(piece => @has_room_for(piece))
+    :cut(piece) => pruning.choices(plant).has(piece)
+  }
+}
+
+// Every way to prune this plant, including those that would topple it.
+pub fn Sill.cuts(self, pot: Pot) -> List<Move> {
+  plant = @plant(pot) else return []
+  pruning.choices(plant).map(piece => cutting(pot, piece))
+}
+
+// The pieces that the move takes off.
+pub fn Sill.cuttings(self, move: Move) -> List<Piece> {
+  (some(plant), :cut(piece)) = (@plant(move.pot), move.deed) else return []
+  pruning.cut(plant.pieces, piece).cuttings
 }
 
 // Every way to add this tile to this plant, including those that would topple it.
 pub fn Sill.moves(self, pot: Pot, tile: Tile) -> List<Move> {
-  claim every move in result { @allows(move) and move.pot == pot and move.tile == tile }
+  claim every move in result {
+    @allows(move) and move.pot == pot and move.tool() == :tile(tile)
+  }
+
   claim every move: Move {
-    if move.pot == pot and move.tile == tile and @allows(move) { result.has(move) }
+    if move.pot == pot and move.tool() == :tile(tile) and @allows(move) { result.has(move) }
   }
 
   plant = @plant(pot) else return []
@@ -151,7 +202,7 @@ pub fn Sill.moves(self, pot: Pot, tile: Tile) -> List<Move> {
     for j, joint in joints {
       invariant @are_listed(moves, pot, tile, joints[..j], facing)
 
-      move = Move { pot, tile, joint, facing }
+      move = growing(pot, tile, joint, facing)
       if @allows(move) { moves.push(move) }
     }
   }
@@ -169,12 +220,12 @@ spec fn Sill.are_listed(
   facing: Facing,
 ) -> Bool {
   every joint in joints {
-    move = Move { pot, tile, joint, facing }
+    move = growing(pot, tile, joint, facing)
     if @allows(move) { moves.has(move) }
   }
 }
 
-// The plants with the tile added, before any pot has had time to fall.
+// The plants with the move made, before any pot has had time to fall.
 pub fn Sill.plants_with(self, move: Move) -> List<Plant> {
   claim result.size == @plants.size
   claim every i, plant in @plants { result[i] == move.applied_to(plant) }
@@ -188,7 +239,7 @@ pub fn Sill.after_move(self, move: Move) -> Sill {
   spec grown = @plants_with(move)
   claim result.plants == grown.filter(plant => plant.can_stand(@sun)) and result.sun == @sun
 
-  // A tile never topples or changes any plant but its own.
+  // A move never topples or changes any plant but its own.
   claim every plant in @plants { plant.pot == move.pot or result.plants.has(plant) }
 
   Sill(@plants_with(move), @sun)

@@ -18,26 +18,25 @@ test "a plant with just half of its leaves lit counts as shaded" {
 }
 
 test "a stem can pass behind a leaf, but not through a stem" {
-  expect neighbors(:noon).allows(Move { pot: :dot, tile: :crane, joint: at(8, 1), facing: :left })
-  expect not neighbors(:noon)
-    .allows(Move { pot: :dot, tile: :reach, joint: at(8, 1), facing: :left })
+  expect neighbors(:noon).allows(growing(:dot, :crane, at(8, 1), :left))
+  expect not neighbors(:noon).allows(growing(:dot, :reach, at(8, 1), :left))
 }
 
 test "a leaf needs an empty square inside the window" {
   expect neighbors(:noon).moves(:dot, :pair).is_empty()
-  expect neighbors(:noon).moves(:dot, :knee).map(move => move.facing) == [:right]
-  expect Sill([seedling(:pip)], :noon).moves(:pip, :swoon).map(move => move.facing) == [:right]
+  expect neighbors(:noon).moves(:dot, :knee) == [growing(:dot, :knee, at(8, 1), :right)]
+  expect Sill([seedling(:pip)], :noon).moves(:pip, :swoon)
+    == [growing(:pip, :swoon, at(2, 1), :right)]
 }
 
 test "a tile can't grow in thin air, or on a plant that has fallen" {
-  expect not neighbors(:noon)
-    .allows(Move { pot: :dot, tile: :post, joint: at(8, 5), facing: :left })
+  expect not neighbors(:noon).allows(growing(:dot, :post, at(8, 5), :left))
   expect neighbors(:noon).moves(:pip, :post).is_empty()
 }
 
 test "a plant that reaches too far topples, and takes its shadows with it" {
   before = Sill([seedling(:spike), plant_with(:dot, :right, [:swoon, :swoon])], :noon)
-  after = before.after_move(Move { pot: :dot, tile: :knee, joint: at(12, 7), facing: :right })
+  after = before.after_move(growing(:dot, :knee, at(12, 7), :right))
   expect before.shadows().size == 6
   expect after.plants == [seedling(:spike)] and after.shadows().size == 2
 }
@@ -46,4 +45,23 @@ test "the sun can pull a leggy plant over as it moves" {
   noon = Sill([plant_with(:dot, :right, [:swoon, :swoon])], :morning).under_next_sun()
   expect noon.sun == :noon and noon.has(:dot)
   expect not noon.under_next_sun().has(:dot)
+}
+
+test "a pruned plant keeps its sugar, and grows on from the top of the stalk that's left" {
+  dot = plant_with(:dot, :right, [:swoon, :swoon], sugar: 12)
+  (before, move) = (Sill([seedling(:pip), dot], :noon), cutting(:dot, dot.pieces[8]))
+  expect before.cuttings(move).map(piece => piece.part) == [:stalk, :stalk, :stalk, :leaf]
+  after = before.after_move(move)
+  expect after.plants == [seedling(:pip), plant_with(:dot, :right, [:swoon], sugar: 12)]
+  expect after.after_move(growing(:dot, :swoon, at(10, 4), :right)) == before
+}
+
+test "a cut is refused on a seedling's piece, another plant's piece, or a fallen plant" {
+  spike = neighbors(:noon).plants[0]
+  expect spike.pieces.map(piece => neighbors(:noon).allows(cutting(:spike, piece)))
+    == [false, false, false, false, true, true]
+  for pot in [Pot.dot, Pot.pip] {
+    expect not neighbors(:noon).allows(cutting(pot, spike.pieces[4]))
+    expect neighbors(:noon).cuts(pot).is_empty()
+  }
 }

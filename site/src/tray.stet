@@ -36,9 +36,9 @@ view TileButton(pot: Pot, tile: Tile) {
   <button
     class="plain tile {tile.build.name}"
     aria-label="{pot.label}'s {tile.kind.name} tile"
-    aria-pressed={aiming.is_holding(pot, tile)}
+    aria-pressed={aiming.is_holding(pot, :tile(tile))}
     disabled={not session.is_your_turn or not @fits}
-    on.click={aiming.toggle(pot, tile)}
+    on.click={aiming.toggle(pot, :tile(tile))}
   >
     <TilePicture key={session.round} tile={tile}/>
     <span>

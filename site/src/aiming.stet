@@ -64,3 +64,9 @@ pub fn commit() {
   cancel()
   session.play(move)
 }
+
+pub fn pass() {
+  if not session.may_pass { return }
+  cancel()
+  session.pass()
+}

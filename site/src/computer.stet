@@ -20,14 +20,31 @@ const pot_worth = 10
 // A win outweighs anything else.
 const win_worth = 100_000
 
+// Returns none to pass.
 pub fn choose(seat: Seat, level: Level) -> Move? {
-  claim (result is none) == seat.moves().is_empty()
+  claim if result is none { seat.may_pass() or seat.moves().is_empty() }
   claim if result is some(move) { seat.allows(move) }
 
-  seat.moves().max_by(move => outlook(seat.sill.after_move(move), move.pot.side, level))
+  growth = best_of(seat.growths(), seat.sill, level)
+  cut = best_of(seat.cuts(), seat.sill, level) else return growth
+  uncut = if growth is some(move) {
+    rating(move, seat.sill, level)
+  } else {
+    outlook(seat.sill, cut.pot.side, level)
+  }
+
+  if rating(cut, seat.sill, level) > uncut { cut } else { growth }
 }
 
-// Adds up the sill's worth after each of the next few harvests, as if nobody added another tile.
+fn best_of(moves: [Move], sill: Sill, level: Level) -> Move? {
+  moves.max_by(move => rating(move, sill, level))
+}
+
+fn rating(move: Move, sill: Sill, level: Level) -> Int {
+  outlook(sill.after_move(move), move.pot.side, level)
+}
+
+// Adds up the sill's worth after each of the next few harvests, as if nobody made another move.
 // Each of them counts, so a loss that's put off is better than a loss now.
 fn outlook(sill: Sill, side: Side, level: Level) -> Int {
   var future = sill.after_harvest()

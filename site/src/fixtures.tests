@@ -5,9 +5,10 @@ import ./computer
 import ./game { Game }
 import ./grid { Cell }
 import ./hand { Draw, Luck }
-import ./plant { Plant, Pot, seedling }
-import ./sill { Sill }
-import ./tiles { Facing, Roll, Tile }
+import ./plant { Plant, Pot, Side, seedling }
+import ./sill { Move, Sill }
+import ./sun { Sun }
+import ./tiles { Facing, Piece, Roll, Tile }
 
 pub fn at(column: Int, row: Int) -> Cell { Cell { column, row } }
 
@@ -42,8 +43,12 @@ pub fn with_counterweight() -> List<Plant> {
 // By default round 2, in which the second and fourth turns are yours. Every plant holds a knee.
 // A `turn` of 5 is the harvest.
 pub fn morning_game(plants: [Plant], turn: Int = 4, round: Int = 2) -> Game {
+  game_at(:morning, plants, turn: turn, round: round)
+}
+
+pub fn game_at(sun: Sun, plants: [Plant], turn: Int = 4, round: Int = 2) -> Game {
   // Only the rules can set a Game's round and turn, so this edits a saved one.
-  fresh = Game(Sill(plants, :morning), same_luck(2, 0))
+  fresh = Game(Sill(plants, sun), same_luck(2, 0))
   json.decode<Game>(
     json.encode(fresh).replace(
       "\"round\":1,\"turns_taken\":{fresh.turns_taken}",
@@ -52,13 +57,42 @@ pub fn morning_game(plants: [Plant], turn: Int = 4, round: Int = 2) -> Game {
   )
 }
 
-// The same game, except that you hold these tiles.
-pub fn with_your_hand(played: Game, held: List<Draw>) -> Game {
-  field = `"your_hand":`
+// Dot is your only plant with tiles left, and neither fits: it's too tall for a crane, and a pair
+// finds a leaf in its way at every joint.
+pub fn with_no_room(turn: Int = 4) -> Game {
+  dot = plant_with(:dot, :right, [:post; 8])
+    .with_pieces([Piece { part: :leaf, build: :sturdy, from: at(8, 1), at: at(7, 2) }])
+  with_hand(
+    game_at(:noon, [seedling(:pip), dot, seedling(:vera), seedling(:lurch)], turn: turn),
+    :you,
+    [Draw { pot: :dot, stem: :crane, leaf: :pair }],
+  )
+}
+
+// The same game, except that this side holds these tiles.
+pub fn with_hand(played: Game, side: Side, held: List<Draw>) -> Game {
+  field = if side == :you { `"your_hand":` } else { `"computer_hand":` }
   json.decode<Game>(
     json.encode(played)
-      .replace(field + json.encode(played.seat(:you).hand), field + json.encode(held))
+      .replace(field + json.encode(played.seat(side).hand), field + json.encode(held))
   )
+}
+
+// The same game, except that this side spent its cut in some earlier round.
+pub fn with_cut_spent(played: Game, side: Side) -> Game {
+  (owner, pot) = if side == :you { ("your", "bea") } else { ("computer", "spike") }
+  hand_field = "\"{owner}_hand\":"
+  json.decode<Game>(
+    json.encode(played)
+      .replace(",\"{owner}_cut\":null", "")
+      .replace(hand_field, "\"{owner}_cut\":\{\"pot\":\"{pot}\",\"round\":0},{hand_field}")
+  )
+}
+
+// Makes the move, or passes if there's none.
+pub fn take_turn(edit played: Game, side: Side, choice: Move?) {
+  is_accepted = if choice is some(move) { played.play(side, move) } else { played.pass(side) }
+  if not is_accepted { panic("the turn was refused") }
 }
 
 // Every position of a game in which the computer plays both sides.
@@ -69,10 +103,7 @@ pub fn self_play(seed: Int) -> List<Game> {
   loop {
     positions.push(played)
     match played.stage() {
-      :turn(side) => {
-        move = computer.choose(played.seat(side), :wary) else panic("no move")
-        _ = played.play(side, move)
-      }
+      :turn(side) => take_turn(edit played, side, computer.choose(played.seat(side), :wary))
       :harvest => played.harvest()
       :sun_step => played.step_sun(hand.roll_luck(edit rng))
       :over(_) => return positions

@@ -32,3 +32,10 @@ button[aria-pressed="true"] {
 }
 
 #grow { flex: 1 }
+#pass { background: #ffe680 }
+
+/* Five buttons have to share the row. */
+.placing:has(#pass) button {
+  padding-inline: 0.25rem;
+  white-space: nowrap;
+}

@@ -11,6 +11,9 @@ pub const turns_per_round = 4
 
 pub type Stage = turn(Side) | harvest | sun_step | over(Outcome)
 
+// Where and when a player spent their one cut.
+pub data SpentCut is Json { pot: Pot, round: Int }
+
 // The hands are private, so other modules can only get at them one Seat at a time.
 pub type Game {
   pub readonly sill: Sill,
@@ -19,6 +22,8 @@ pub type Game {
   is_harvested: Bool = false,
   your_hand: List<Draw>,
   computer_hand: List<Draw>,
+  your_cut: SpentCut? = none,
+  computer_cut: SpentCut? = none,
 }
   claim if @is_harvested { @turns_taken >= turns_per_round }
 
@@ -72,7 +77,7 @@ pub proof fn turns_are_shared(game: Game, next: Game, side: Side) {
   claim game.side_at(3) != next.side_at(3)
 }
 
-// Whether the player whose turn this would be holds a tile that fits somewhere.
+// Whether the player whose turn this would be could grow or prune.
 spec fn Game.is_playable(self, turn: Int) -> Bool {
   any move: Move { @seat(@side_at(turn)).allows(move) }
 }
@@ -85,7 +90,7 @@ spec fn Game.is_at_first_playable_turn(self, from: Int) -> Bool {
     and (@turns_taken == 4 or @is_playable(@turns_taken))
 }
 
-// Who has missed a turn, where `from` is the one that was due after the latest tile or sun's step.
+// Who has missed a turn, where `from` is the one that was due after the latest turn or sun's step.
 // Once the game is over, there are no turns left to miss.
 pub fn Game.sides_skipped(self, from: Int) -> List<Side> {
   spec goes_on = outcome.judge(@sill) is none
@@ -98,7 +103,7 @@ pub fn Game.sides_skipped(self, from: Int) -> List<Side> {
     or result == [@side_at(from)]
     or result == [@side_at(from), @side_at(from).other()]
 
-  // After a tile or the sun's step, nobody who has a tile that fits is said to have none.
+  // After a turn or the sun's step, nobody who could grow or prune is listed.
   claim if @is_at_first_playable_turn(from) {
     every side in result {
       every move: Move { not @seat(side).allows(move) }
@@ -121,7 +126,15 @@ pub fn Game.seat(self, side: Side) -> Seat {
     :computer => @computer_hand
   })
 
-  Seat { sill: @sill, hand: if side == :you { @your_hand } else { @computer_hand } }
+  Seat {
+    sill: @sill,
+    hand: if side == :you { @your_hand } else { @computer_hand },
+    has_cut: @spent_cut(side) is none,
+  }
+}
+
+pub fn Game.spent_cut(self, side: Side) -> SpentCut? {
+  if side == :you { @your_cut } else { @computer_cut }
 }
 
 // Whether each player holds tiles for just their own standing plants, earned in this light and
@@ -161,7 +174,7 @@ pub fn Game.play(edit self, side: Side, move: Move) -> Bool {
 
   claim @seat(side.other()).hand == old @seat(side.other()).hand
 
-  // Growing a round's fourth tile leaves just the prospect that it was previewed with.
+  // A round's fourth move leaves just the prospect that it was previewed with.
   claim if result and old @turns_taken == 3 {
     foretold = Prospect(old self, move)
     Prospect(self, none) == foretold
@@ -172,6 +185,19 @@ pub fn Game.play(edit self, side: Side, move: Move) -> Bool {
   @sill = @sill.after_move(move)
   edit held = if side == :you { @your_hand } else { @computer_hand }
   held.retain(drawn => drawn.pot != move.pot)
+  if move.is_cut() {
+    spent = SpentCut { pot: move.pot, round: @round }
+    if side == :you { @your_cut = spent } else { @computer_cut = spent }
+  }
+
+  @turns_taken += 1
+  @skip_blocked_turns()
+  true
+}
+
+// Returns false, and changes nothing, if this side can't pass now.
+pub fn Game.pass(edit self, side: Side) -> Bool {
+  if @stage() != :turn(side) or not @seat(side).may_pass() { return false }
   @turns_taken += 1
   @skip_blocked_turns()
   true
@@ -221,12 +247,14 @@ pub fn Game.step_sun(edit self, luck: Luck) {
     round: @round + 1,
     your_hand: hand.deal(@sill, :you, luck).filter(drawn => next.has(drawn.pot)),
     computer_hand: hand.deal(@sill, :computer, luck).filter(drawn => next.has(drawn.pot)),
+    your_cut: @your_cut,
+    computer_cut: @computer_cut,
   }
 
   @skip_blocked_turns()
 }
 
-// A player has to grow if they can, and only misses a turn if none of their tiles fits anywhere.
+// A player only misses a turn if they can neither grow nor prune.
 fn Game.skip_blocked_turns(edit self) {
   claim if old @turns_taken <= 4 { @is_at_first_playable_turn(old @turns_taken) }
 

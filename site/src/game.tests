@@ -1,7 +1,9 @@
 import random
-import ./fixtures { at, plant_with, same_luck }
+import ./fixtures {
+  at, game_at, plant_with, same_luck, with_cut_spent, with_dot_leaning, with_no_room,
+}
 import ./plant { seedling }
-import ./sill { growing }
+import ./sill { cutting, growing }
 
 // Plays the first move on offer until the round's turns are over, and returns who moved.
 fn play_turns(edit game: Game) -> List<Side> {
@@ -88,4 +90,48 @@ test "a game of random moves ends, and never puts two leaves or two stems in a s
     pieces = game.sill.plants.flat_map(grown => grown.pieces)
     expect Set.of(pieces.map(piece => (piece.at, piece.part == :leaf))).size == pieces.size
   }
+}
+
+test "a cut uses the turn, that plant's tiles, and its player's one cut of the game" {
+  plants = with_dot_leaning(0, 0) + [plant_with(:bea, :left, [:post])]
+  var game = game_at(:noon, plants)
+  expect game.play(:you, cutting(:dot, plants[1].pieces[11]))
+  expect game.stage() == :harvest and game.your_hand.map(drawn => drawn.pot) == [:pip, :bea]
+  game.harvest()
+  game.step_sun(same_luck(0, 0))
+  on_bea = cutting(:bea, plants[4].pieces[5])
+  expect game.stage() == :turn(:you) and game.sill.allows(on_bea)
+  expect not game.play(:you, on_bea)
+  expect game.seat(:you).cuts().is_empty() and game.seat(:computer).has_cut
+}
+
+test "a cut is refused out of turn, on a rival's plant, or on one that has grown this round" {
+  (dot, vera) = (plant_with(:dot, :left, [:post]), plant_with(:vera, :right, [:post]))
+  var game = game_at(:noon, [seedling(:pip), dot, vera], turn: 1, round: 1)
+  expect not game.play(:computer, cutting(:vera, vera.pieces[5]))
+  expect not game.play(:you, cutting(:vera, vera.pieces[5]))
+  expect game.play(:you, growing(:dot, :knee, at(8, 2), :right))
+  expect game.play(:computer, cutting(:vera, vera.pieces[5]))
+  expect game.stage() == :turn(:you)
+  expect not game.play(:you, cutting(:dot, dot.pieces[5]))
+}
+
+test "a player may pass only on a turn when they could prune and not grow" {
+  var stuck = with_no_room(turn: 2)
+  before = copy stuck
+  expect not stuck.pass(:computer)
+  expect stuck.pass(:you)
+  expect stuck == Game { ..before, turns_taken: 2 }
+  expect not stuck.pass(:you)
+
+  var free = game_at(:noon, with_dot_leaning(0, 0))
+  expect not free.pass(:you)
+}
+
+test "when no tile fits, the turn is missed only if the cut is spent" {
+  is_spent = each(false, true)
+  var game = with_no_room(turn: 3)
+  if is_spent { game = with_cut_spent(game, :you) }
+  expect game.play(:computer, game.seat(:computer).moves()[0])
+  expect game.stage() == (if is_spent { :harvest } else { :turn(:you) })
 }

@@ -2,7 +2,7 @@
 import json { Json }
 import random
 import ./plant { Plant, Pot, Side }
-import ./sill { Move, Sill }
+import ./sill { Move, Sill, Tool }
 import ./tiles { Roll, Tile }
 
 // The two tiles that a plant has earned for this round, of which it can grow one.
@@ -70,19 +70,26 @@ fn draw_for(plant: Plant, sill: Sill, luck: Luck) -> Draw {
   }
 }
 
-// All that one player knows: the sill, and their own hand.
-pub data Seat { sill: Sill, hand: List<Draw> }
+// All that one player goes by: the sill, their own hand, and whether their cut is unspent.
+pub data Seat { sill: Sill, hand: List<Draw>, has_cut: Bool }
 
+// A plant has tiles in the hand until it has grown, or been pruned, this round.
 pub fn Seat.allows(self, move: Move) -> Bool {
   spec is_held = any drawn in @hand {
-    drawn.pot == move.pot and move.tool() is :tile(held) and [drawn.stem, drawn.leaf].has(held)
+    drawn.pot == move.pot
+      and (if move.tool() is :tile(held) { [drawn.stem, drawn.leaf].has(held) } else { @has_cut })
   }
 
   claim result == (is_held and @sill.allows(move))
 
-  :tile(tile) = move.tool() else return false
-  @hand.any(drawn => drawn.pot == move.pot and (drawn.stem == tile or drawn.leaf == tile))
-    and @sill.allows(move)
+  @hand.any(drawn => drawn.pot == move.pot and @offers(drawn, move.tool())) and @sill.allows(move)
+}
+
+fn Seat.offers(self, drawn: Draw, tool: Tool) -> Bool {
+  match tool {
+    :tile(tile) => drawn.stem == tile or drawn.leaf == tile
+    :shears => @has_cut
+  }
 }
 
 pub fn Seat.moves(self) -> List<Move> {
@@ -91,5 +98,16 @@ pub fn Seat.moves(self) -> List<Move> {
     if @allows(move) { result.has(move) }
   }
 
+  @growths() + @cuts()
+}
+
+pub fn Seat.growths(self) -> List<Move> {
   @hand.flat_map(drawn => @sill.moves(drawn.pot, drawn.stem) + @sill.moves(drawn.pot, drawn.leaf))
 }
+
+pub fn Seat.cuts(self) -> List<Move> {
+  if @has_cut { @hand.flat_map(drawn => @sill.cuts(drawn.pot)) } else { [] }
+}
+
+// So that nobody is made to cut, a player whose only moves are cuts may pass.
+pub fn Seat.may_pass(self) -> Bool { @growths().is_empty() and not @cuts().is_empty() }

@@ -6,7 +6,7 @@ import ./plant { Pot }
 import ./session
 import ./tiles { Kind }
 
-pub type Shortcut = pick(Pot, Kind) | step(Int) | grow | peek | cancel | help
+pub type Shortcut = pick(Pot, Kind) | step(Int) | grow | pass | peek | cancel | help
 
 // As a constant, this would block app.stet's claims, since the prover can't check a shortcut's
 // spelling.
@@ -20,6 +20,7 @@ pub live commands: List<Command<Shortcut>> = [
   Command { id: :step(-1), label: "Previous spot", keys: "left" },
   Command { id: :step(1), label: "Next spot", keys: "right" },
   Command { id: :grow, label: "Grow the tile", keys: "g" },
+  Command { id: :pass, label: "Pass, if no tile fits", keys: "p" },
   Command { id: :peek, label: "Peek at the next sun", keys: "s" },
   Command { id: :cancel, label: "Put the tile back", keys: "escape" },
   Command { id: :help, label: "Open this help", keys: "?" },
@@ -33,6 +34,7 @@ pub fn press(event: KeyEvent) {
     :pick(pot, kind) => pick(pot, kind)
     :step(by) => aiming.step(by)
     :grow => aiming.commit()
+    :pass => aiming.pass()
     :peek => aiming.toggle_peek()
     :cancel => aiming.cancel()
     :help => help.open()

@@ -43,6 +43,11 @@ pub fn of_sun_step(before: Sill, yours: Seat) -> List<Text> {
   lines
 }
 
+pub table of_pass(side: Side) -> Str {
+  :you      => "You passed."
+  :computer => "The computer passed."
+}
+
 pub table of_missed_turn(side: Side) -> Str {
   :you      => "You have no tile that fits, so you miss a turn."
   :computer => "The computer has no tile that fits, so it misses a turn."

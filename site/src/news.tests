@@ -12,7 +12,7 @@ test "a fall's news says what caused it" {
   before = Sill([plant_with(:dot, :right, [:swoon, :swoon])], :noon)
   move = growing(:dot, :knee, at(12, 7), :right)
   expect of_move(before, move) == "Dot reached too far, and toppled!"
-  expect of_sun_step(before, Seat { sill: before.under_next_sun(), hand: [] })
+  expect of_sun_step(before, Seat { sill: before.under_next_sun(), hand: [], has_cut: true })
     == ["The sun moved, and Dot toppled!"]
 }
 

@@ -112,10 +112,13 @@ test "near the limits, the last tile does just what its preview said" with test_
   expect_preview_to_come_true(tab, :dot)
 }
 
-// The last position in which the round's fourth turn was yours, in a game of Wary against itself.
+// The last position in which the round's fourth turn was yours, and wasn't passed, in a game of
+// Wary against itself.
 fn last_fourth_turn(seed: Int) -> Game {
   positions = self_play(seed).filter(played => played.stage() == :turn(:you))
-  positions.last_where(played => played.turns_taken == 3) else panic("the game was too short")
+  positions.last_where(played => {
+    played.turns_taken == 3 and computer.choose(played.seat(:you), :wary) is not none
+  }) else panic("the game was too short")
 }
 
 test "late in a real game, the last tile does just what its preview said" with test_tabs {

@@ -33,7 +33,9 @@ pub view Prompt() {
       <h2 class="result">{heading(session.stage)}</h2>
       <p>{ending.reason(over)}</p>
     } else {
-      <h2>{heading(session.stage)}</h2>
+      <h2>
+        {if session.may_pass { "No tile fits: prune or pass" } else { heading(session.stage) }}
+      </h2>
       for i, line in session.latest key i { <p>{line}</p> }
       if not @ripe.is_empty() and session.is_your_turn {
         <p class="ripe">"{news.names(@ripe)} can bloom in this light!"</p>

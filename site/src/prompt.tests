@@ -1,7 +1,8 @@
 import test_tabs { BrowserTab, css, wait }
-import ./browsing { grow, open_game, open_with }
-import ./fixtures { at, morning_game, plant_with, with_dot_leaning }
+import ./browsing { grow, open_game, open_with, saved_game }
+import ./fixtures { at, morning_game, plant_with, with_cut_spent, with_dot_leaning, with_no_room }
 import ./plant { Plant, Pot, seedling }
+import ./sill { Sill }
 import ./tiles { Piece }
 
 with test_tabs
@@ -63,7 +64,8 @@ test "when you both miss a turn, you're told in the order of the turns" {
 }
 
 test "if nothing that the computer draws fits, you're told after the sun's step" {
-  tab = open_with([seedling(:pip), thicket(:bea, :lurch), seedling(:lurch)], :morning)
+  board = Sill([seedling(:pip), thicket(:bea, :lurch), seedling(:lurch)], :morning)
+  tab = open_game(with_cut_spent(game.Game(board, fixtures.same_luck(0, 0)), :you))
   grow(tab, "Pip's stem tile")
 
   // It misses two turns here, on either side of yours.
@@ -73,10 +75,26 @@ test "if nothing that the computer draws fits, you're told after the sun's step"
   expect prompt(tab) == ["Your turn: pick a tile", "Shade gave Bea spindly tiles.", computer_misses]
 }
 
-test "a round in which nobody can grow has one line for each player" {
-  tab = open_game(morning_game([seedling(:pip), thicket(:spike, :pip)], turn: 5))
+test "a round in which nobody can grow or prune has one line for each player" {
+  played = morning_game([seedling(:pip), thicket(:spike, :pip)], turn: 5)
+  tab = open_game(with_cut_spent(played, :computer))
   wait(2500ms)
   expect prompt(tab)[1..] == ["Shade gave Pip spindly tiles.", you_miss, computer_misses]
+}
+
+test "when no tile fits but you could prune, the game waits until you pass" {
+  tab = open_game(with_no_room(turn: 3))
+  wait(20s)
+  expect prompt(tab)[0] == "No tile fits: prune or pass" and not prompt(tab).has(you_miss)
+  if each(false, true) { tab.click("Pass") } else { tab.press("p") }
+  expect prompt(tab) == ["Lit leaves store sugar", "You passed."] and not tab.is_visible("Pass")
+  expect saved_game(tab).seat(:you).has_cut and tab.texts(css(".tile")) == ["no room", "no room"]
+}
+
+test "when no tile fits and your cut is spent, there's no wait" {
+  tab = open_game(with_cut_spent(with_no_room(turn: 3), :you))
+  wait(1200ms)
+  expect prompt(tab)[0] == "Lit leaves store sugar" and prompt(tab)[2..] == [you_miss]
 }
 
 test "a plant that ends the round shaded draws spindly tiles, and you're told why" {

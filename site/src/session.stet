@@ -42,6 +42,7 @@ pub live turns_taken = @current.turns_taken
 pub live turn_order = List.filled_by(game.turns_per_round, turn => @current.side_at(turn))
 pub live stage = @current.stage()
 pub live is_your_turn = @stage == :turn(:you)
+pub live may_pass = @is_your_turn and @your_seat.may_pass()
 
 pub fn prospect_with(aim: Move?) -> Prospect { Prospect(@current, aim) }
 
@@ -73,10 +74,23 @@ fn play_as(side: Side, move: Move) {
   drop_missing(before.sill.plants_with(move))
   sound.growth(move.pieces())
   @last_move = move
-  if side == :you { @latest.clear() }
-  @latest.push(news.of_move(before.sill, move))
-  report_missed_turns(before.turns_taken + 1)
+  report_turn(side, before.turns_taken, news.of_move(before.sill, move))
   record_if_over()
+}
+
+pub fn pass() { pass_as(:you) }
+
+fn pass_as(side: Side) {
+  turn = @current.turns_taken
+  if not @current.pass(side) { panic("a pass is only offered when it's legal") }
+  @last_move = none
+  report_turn(side, turn, news.of_pass(side))
+}
+
+fn report_turn(side: Side, turn: Int, line: Str) {
+  if side == :you { @latest.clear() }
+  @latest.push(line)
+  report_missed_turns(turn + 1)
 }
 
 fn harvest() {
@@ -147,6 +161,8 @@ task move_on {
 }
 
 fn play_for_computer() {
-  move = computer.choose(@current.seat(:computer), @level) else panic("a blocked turn is skipped")
-  play_as(:computer, move)
+  match computer.choose(@current.seat(:computer), @level) {
+    some(move) => play_as(:computer, move)
+    none => pass_as(:computer)
+  }
 }

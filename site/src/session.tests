@@ -1,6 +1,8 @@
 import test_tabs { css, open_blank_tab, open_tab, wait }
 import ./browsing { grow, open_game, open_with, saved_game }
-import ./fixtures { morning_game, played_until, self_play, with_your_hand }
+import ./fixtures {
+  game_at, morning_game, plant_with, played_until, self_play, with_cut_spent, with_hand,
+}
 import ./plant { Pot, seedling }
 import ./tiles { Kind, Tile }
 
@@ -104,7 +106,7 @@ test "at any level and in any round, the computer's move is the same whatever yo
   held = played.seat(:you).hand
   move = computer.choose(played.seat(:computer), chosen) else panic("no move")
   for other in [held, held.map(drawn => hand.Draw { ..drawn, stem: :crane, leaf: :pair }), []] {
-    tab = open_game(with_your_hand(played, other), level: chosen)
+    tab = open_game(with_hand(played, :you, other), level: chosen)
     wait(1200ms)
     expect saved_game(tab).seat(:you).hand == other
     expect saved_game(tab).sill == played.sill.after_move(move)
@@ -121,4 +123,39 @@ test "the computer plays at the level that was chosen" {
   })
 
   expect replies[0] != replies[1]
+}
+
+// It's the computer's turn at noon, and neither Vera's knee nor its pair can save it.
+fn with_vera_doomed() -> Game {
+  game_at(:noon, [seedling(:pip), plant_with(:vera, :right, [:swoon, :swoon])], round: 1)
+}
+
+test "Wary and Wily each prune a plant that no tile can save" {
+  tab = open_game(with_vera_doomed(), level: each(Level.wary, Level.wily))
+  wait(1200ms)
+  expect tab.is_visible("Vera was pruned.") and not saved_game(tab).seat(:computer).has_cut
+  wait(2500ms)
+  expect tab.is_visible("Round 2 · Afternoon") and tab.count(css(".in-sun [data-pot=vera]")) == 1
+}
+
+test "with its cut spent, the computer has to grow that plant, and loses it" {
+  tab = open_game(
+    with_cut_spent(with_vera_doomed(), :computer),
+    level: each(Level.wary, Level.wily),
+  )
+  wait(1200ms)
+  expect saved_game(tab).seat(:computer).hand.is_empty() and not tab.is_visible("Vera was pruned.")
+  wait(2500ms)
+  expect tab.is_visible("You win!") and tab.count(css("#tag-vera.fallen")) == 1
+}
+
+test "you're told when the computer passes, and it keeps its cut" {
+  // Vera has reached the top of the window, and has a leaf beside every joint.
+  played = game_at(:noon, [seedling(:pip), plant_with(:vera, :right, [:stub; 10])], round: 1)
+  tab = open_game(with_hand(played, :computer, [
+    hand.Draw { pot: :vera, stem: :knee, leaf: :pair },
+  ]))
+  wait(1200ms)
+  expect tab.texts(css(".prompt > *")) == ["Lit leaves store sugar", "The computer passed."]
+  expect saved_game(tab).seat(:computer).has_cut
 }

@@ -17,13 +17,16 @@ test "a tile is first tried on the side that won't topple its pot" {
   expect suggested(leaning_left, :dot, :tile(:knee))?.deed is some(:grow(_, _, :right))
 }
 
-test "every legal move can be aimed at, by just one spot that adds the same pieces" {
+test "every legal move can be aimed at, by just one spot that adds or cuts the same pieces" {
   set_time_limit(120s)
   for played in self_play(each(0..4)) {
     :turn(side) = played.stage() else continue
     for move in played.seat(side).moves() {
       found = for_tool(played.sill, move.pot, move.tool())
-      expect found.count(spot => spot.move.pieces().all(piece => move.pieces().has(piece))) == 1
+      expect found.count(spot => {
+        spot.move.pieces().all(piece => move.pieces().has(piece))
+          and played.sill.cuttings(spot.move) == played.sill.cuttings(move)
+      }) == 1
     }
   }
 }

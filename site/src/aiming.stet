@@ -10,6 +10,7 @@ import ./strain { Strain }
 pub var aim: Move? = none
 pub var is_peeking = false
 
+pub live is_cutting = @aim is some(move) and move.is_cut()
 pub live prospect = session.prospect_with(@aim)
 
 // A peek doesn't go on to a sun that will never come.
@@ -38,7 +39,7 @@ pub fn is_holding(pot: Pot, tool: Tool) -> Bool { @aim?.pot == pot and @aim?.too
 
 // Picks a tool up, or puts it back if it's held already.
 pub fn toggle(pot: Pot, tool: Tool) {
-  if not session.is_your_turn { return }
+  if not session.is_your_turn or (tool == :shears and not session.has_cut(:you)) { return }
   @aim = if is_holding(pot, tool) { none } else { spots.suggested(session.board, pot, tool) }
 }
 

@@ -62,7 +62,7 @@ header button {
     padding: 0.2rem 0.4rem 1rem;
   }
 
-  .controls { gap: 0.5rem }
+  .controls { gap: 0.4rem }
   header { gap: 0 }
   h1 { font-size: 1.7rem }
 

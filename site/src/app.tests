@@ -55,7 +55,12 @@ test "a whole game can be played to its end, and the next sun always shows" {
     expect title.ends_with(suns[(round - 1) % 5]) and tab.is_visible("{suns[round % 5]} is next")
     expect tab.attribute(css(".sun"), "transform") == "translate({places[(round - 1) % 5]})"
     expect tab.attribute(css(".next-sun"), "transform") == "translate({places[round % 5]})"
-    grow(tab, css(".column:nth-child(1 of :has(:enabled)) .tile:nth-child(1 of :enabled)"))
+    if tab.is_visible("Pass") {
+      tab.click("Pass")
+    } else {
+      grow(tab, css(".column:nth-child(1 of :has(.tile:enabled)) :nth-child(1 of .tile:enabled)"))
+    }
+
     wait(30s)
   }
 

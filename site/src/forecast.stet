@@ -1,4 +1,4 @@
-// Says in words what the tile that you're holding would do, and has the buttons to place it.
+// Says in words what the tile or the cut that you're aiming would do, and has the buttons for it.
 import icons { Icon }
 import ./aiming
 import ./news
@@ -87,7 +87,7 @@ pub view PlacingButtons() {
       <Icon name={icons.chevron_right}/>
     </button>
     <button id="grow" class="primary" disabled={aiming.aim is none} on.click={aiming.commit()}>
-      "Grow"
+      if aiming.is_cutting { "Cut" } else { "Grow" }
     </button>
     <button
       aria-pressed={aiming.is_peeking}

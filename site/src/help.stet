@@ -48,7 +48,20 @@ view Rules() {
   <p>
     "Each round, you and the computer take turns to grow two of your three plants. A stem tile "
     "goes on the tip, and a leaf tile on any joint of the stalk. Stems can slip behind leaves, "
-    "but nothing else may share a spot. If you can grow, you must."
+    "but nothing else may share a spot. If a tile fits, you must grow or prune."
+  </p>
+  <h3>"Prune"</h3>
+  <p>
+    "You and the computer each have one cut a game. Instead of growing, pick up the shears for a "
+    "plant that hasn't grown this round, and choose any leaf or length of stem but the seedling's "
+    "first four pieces. It comes off, with all that grows from it. That uses your turn and the "
+    "plant's tiles, but it keeps its sugar. Light and strain change at once, so cutting off a "
+    "counterweight can topple the pot."
+  </p>
+  <h3>"Pass"</h3>
+  <p>
+    "If no tile fits but you could prune, you may pass, and keep your cut and your tiles. If you "
+    "can neither grow nor prune, you miss the turn."
   </p>
   <h3>"Store sugar"</h3>
   <p>

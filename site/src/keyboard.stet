@@ -6,7 +6,7 @@ import ./plant { Pot }
 import ./session
 import ./tiles { Kind }
 
-pub type Shortcut = pick(Pot, Kind) | step(Int) | grow | pass | peek | cancel | help
+pub type Shortcut = pick(Pot, Kind) | prune(Pot) | step(Int) | grow | pass | peek | cancel | help
 
 // As a constant, this would block app.stet's claims, since the prover can't check a shortcut's
 // spelling.
@@ -17,12 +17,15 @@ pub live commands: List<Command<Shortcut>> = [
   Command { id: :pick(:pip, :leaf), label: "Pip's leaf", keys: "q" },
   Command { id: :pick(:dot, :leaf), label: "Dot's leaf", keys: "w" },
   Command { id: :pick(:bea, :leaf), label: "Bea's leaf", keys: "e" },
+  Command { id: :prune(:pip), label: "Pip's shears", keys: "z" },
+  Command { id: :prune(:dot), label: "Dot's shears", keys: "x" },
+  Command { id: :prune(:bea), label: "Bea's shears", keys: "c" },
   Command { id: :step(-1), label: "Previous spot", keys: "left" },
   Command { id: :step(1), label: "Next spot", keys: "right" },
-  Command { id: :grow, label: "Grow the tile", keys: "g" },
+  Command { id: :grow, label: "Grow the tile, or cut", keys: "g" },
   Command { id: :pass, label: "Pass, if no tile fits", keys: "p" },
   Command { id: :peek, label: "Peek at the next sun", keys: "s" },
-  Command { id: :cancel, label: "Put the tile back", keys: "escape" },
+  Command { id: :cancel, label: "Put the tile or shears back", keys: "escape" },
   Command { id: :help, label: "Open this help", keys: "?" },
 ]
 
@@ -32,6 +35,7 @@ pub fn press(event: KeyEvent) {
   shortcut = @listener.press(event, @commands) else return
   match shortcut {
     :pick(pot, kind) => pick(pot, kind)
+    :prune(pot) => prune(pot)
     :step(by) => aiming.step(by)
     :grow => aiming.commit()
     :pass => aiming.pass()
@@ -44,4 +48,8 @@ pub fn press(event: KeyEvent) {
 fn pick(pot: Pot, kind: Kind) {
   drawn = session.your_seat.hand.first_where(drawn => drawn.pot == pot) else return
   aiming.toggle(pot, :tile(if kind == :stem { drawn.stem } else { drawn.leaf }))
+}
+
+fn prune(pot: Pot) {
+  if session.your_seat.hand.any(drawn => drawn.pot == pot) { aiming.toggle(pot, :shears) }
 }

@@ -58,9 +58,11 @@ p { margin: 0 }
 }
 
 .round {
-  display: flex;
+  display: grid;
+  grid-template-columns: auto auto 1fr;
   align-items: baseline;
-  gap: 0.5rem;
+  gap: 0 0.5rem;
+  line-height: 1.25;
   white-space: nowrap;
 }
 
@@ -83,6 +85,27 @@ p { margin: 0 }
 }
 
 .turns .taken { background: var(--rim) }
+
+.cuts {
+  grid-column: 1 / -1;
+  display: flex;
+  justify-content: space-between;
+  margin: 0;
+  padding: 0;
+  font-size: 0.75rem;
+  list-style: none;
+}
+
+.cuts li {
+  margin: 0;
+  color: var(--accent);
+  font-weight: 700;
+}
+
+.cuts .spent {
+  color: var(--soft-ink);
+  font-weight: 400;
+}
 
 @media (max-width: 52rem) {
   .prompt {

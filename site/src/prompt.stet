@@ -1,9 +1,11 @@
 // Says what's happening, and what to do next.
+import icons { Icon }
 import ./aiming
 import ./ending
 import ./forecast { BloomLine, Forecast }
 import ./game { Stage }
 import ./outcome { flower_price }
+import ./plant { Side }
 import ./session
 import ./news
 
@@ -25,7 +27,9 @@ pub view Prompt() {
       if aiming.prospect.bloom() is none {
         <h2>
           <span class="with-mouse">"Point in the window, and click"</span>
-          <span class="with-finger">"Tap a spot, then press Grow"</span>
+          <span class="with-finger">
+            "Tap a spot, then press {if move.is_cut() { "Cut" } else { "Grow" }}"
+          </span>
         </h2>
       }
       <Forecast move={move}/>
@@ -52,7 +56,7 @@ pub view Prompt() {
   </div>
 }
 
-// The round, and a dot for each of its turns in its player's color.
+// The round, a dot for each of its turns in its player's color, and who still has their cut.
 pub view RoundLine() {
   <div class="round">
     <b>"Round {session.round} · {session.board.sun.label}"</b>
@@ -62,5 +66,18 @@ pub view RoundLine() {
         <i class="side-{side.name}" class.taken={turn < session.turns_taken}></i>
       }
     </div>
+    <Cuts/>
   </div>
+}
+
+view Cuts() {
+  <ul class="cuts">
+    for side in Side.all {
+      <li class="side-{side.name}" class.spent={not session.has_cut(side)}>
+        <Icon name={if session.has_cut(side) { icons.scissors } else { icons.ban }}/>
+        if side == :you { " Your cut: " } else { " Computer's cut: " }
+        if session.has_cut(side) { "unspent" } else { "spent" }
+      </li>
+    }
+  </ul>
 }

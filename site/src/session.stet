@@ -6,7 +6,7 @@ import ./computer { Level }
 import ./game { Game }
 import ./hand { Luck }
 import ./news
-import ./plant { Plant, Side }
+import ./plant { Plant, Pot, Side }
 import ./prospect { Prospect }
 import ./record
 import ./sill { Move }
@@ -43,6 +43,12 @@ pub live turn_order = List.filled_by(game.turns_per_round, turn => @current.side
 pub live stage = @current.stage()
 pub live is_your_turn = @stage == :turn(:you)
 pub live may_pass = @is_your_turn and @your_seat.may_pass()
+
+pub fn has_cut(side: Side) -> Bool { @current.spent_cut(side) is none }
+
+pub fn was_just_pruned(pot: Pot) -> Bool {
+  @current.spent_cut(pot.side) == game.SpentCut { pot, round: @round }
+}
 
 pub fn prospect_with(aim: Move?) -> Prospect { Prospect(@current, aim) }
 

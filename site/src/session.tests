@@ -133,7 +133,7 @@ fn with_vera_doomed() -> Game {
 test "Wary and Wily each prune a plant that no tile can save" {
   tab = open_game(with_vera_doomed(), level: each(Level.wary, Level.wily))
   wait(1200ms)
-  expect tab.is_visible("Vera was pruned.") and not saved_game(tab).seat(:computer).has_cut
+  expect tab.is_visible("Vera was pruned.") and tab.is_visible("Computer's cut: spent")
   wait(2500ms)
   expect tab.is_visible("Round 2 · Afternoon") and tab.count(css(".in-sun [data-pot=vera]")) == 1
 }

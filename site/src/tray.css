@@ -7,29 +7,28 @@
 
 .column {
   display: grid;
-  grid-template: 1.4rem var(--tile-height) var(--tile-height) / minmax(0, 1fr);
+  grid-template: 2rem var(--tile-height) var(--tile-height) / repeat(2, minmax(0, 1fr));
   gap: 0.55rem;
 }
 
 h3 {
   display: flex;
-  align-items: baseline;
-  justify-content: space-between;
-  margin: 0 0.15rem;
+  flex-direction: column;
+  margin: 0 0 0 0.15rem;
   color: var(--accent);
   font-size: 1.1rem;
+  line-height: 1.1;
 }
 
 h3 small {
   color: #7d5200;
-  font: 600 0.78rem var(--font-sans);
+  font: 600 0.75rem/1 var(--font-sans);
 }
 
 h3 small.spindly { color: var(--shadow) }
 
-.tile {
+button {
   display: grid;
-  grid-template: minmax(0, 1fr) auto / minmax(0, 1fr);
   gap: 0;
   padding: 0.2rem;
   border: 2px solid var(--ink);
@@ -42,21 +41,33 @@ h3 small.spindly { color: var(--shadow) }
   transition: translate 0.12s, box-shadow 0.12s, opacity 0.2s;
 }
 
-.tile.spindly { background: #d9e3ff }
+.shears {
+  place-items: center;
+  min-height: 0;
+  background: var(--paper);
+  font-size: 1.1rem;
+}
 
-.tile:enabled:hover,
-.tile[aria-pressed="true"] {
+.tile {
+  grid-column: span 2;
+  grid-template: minmax(0, 1fr) auto / minmax(0, 1fr);
+}
+
+.tile:where(.spindly) { background: #d9e3ff }
+
+button:enabled:hover,
+button[aria-pressed="true"] {
   translate: -2px -2px;
   box-shadow: 5px 5px 0 var(--shadow);
 }
 
-.tile[aria-pressed="true"] {
+button[aria-pressed="true"] {
   border-color: var(--accent);
   outline: 2px solid var(--accent);
   background: white;
 }
 
-.tile:disabled {
+button:disabled {
   box-shadow: none;
   opacity: 0.5;
 }
@@ -74,7 +85,7 @@ svg {
 
 .gap {
   display: grid;
-  grid-row: span 2;
+  grid-area: span 2 / span 2;
   place-items: center;
   margin: 0;
   padding: 0.5rem;
@@ -87,12 +98,14 @@ svg {
 
 @media (max-width: 52rem) {
   .column {
-    grid-template: 1.4rem 4.4rem / repeat(2, minmax(0, 1fr));
+    grid-template-rows: 2rem 3.5rem;
     gap: 0.3rem;
   }
 
-  h3,
   .gap { grid-area: auto / span 2 }
 
-  .tile { padding: 0.1rem 0 }
+  .tile {
+    grid-column: auto;
+    padding: 0.1rem 0;
+  }
 }

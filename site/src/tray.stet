@@ -1,4 +1,5 @@
-// Your hand: a column for each of your plants, with the two tiles that it drew.
+// Your hand: a column for each of your plants, with the two tiles that it drew, and the shears.
+import icons { Icon }
 import ./aiming
 import ./foliage { Leaves, Stems }
 import ./grid { Cell }
@@ -21,13 +22,28 @@ view Column(pot: Pot) {
       <p class="gap">"Toppled"</p>
     } else if session.your_seat.hand.first_where(drawn => drawn.pot == pot) is some(drawn) {
       <h3>"{pot.label} " <small class={drawn.stem.build.name}>{drawn.stem.build.name}</small></h3>
+      <ShearsButton pot={pot}/>
       <TileButton pot={pot} tile={drawn.stem}/>
       <TileButton pot={pot} tile={drawn.leaf}/>
     } else {
       <h3>{pot.label}</h3>
-      <p class="gap">"Grown this round"</p>
+      <p class="gap">
+        if session.was_just_pruned(pot) { "Pruned this round" } else { "Grown this round" }
+      </p>
     }
   </div>
+}
+
+view ShearsButton(pot: Pot) {
+  <button
+    class="plain shears"
+    aria-label="{pot.label}'s shears"
+    aria-pressed={aiming.is_holding(pot, :shears)}
+    disabled={not session.is_your_turn or not session.your_seat.cuts().any(cut => cut.pot == pot)}
+    on.click={aiming.toggle(pot, :shears)}
+  >
+    <Icon name={icons.scissors}/>
+  </button>
 }
 
 view TileButton(pot: Pot, tile: Tile) {

@@ -15,8 +15,7 @@ pub view Stems(pieces: [Piece]) {
 }
 
 pub view Leaves(pieces: [Piece]) {
-  for i, piece in pieces key i {
-    if piece.part != :leaf { continue }
+  for i, piece in pieces.filter(piece => piece.part == :leaf) key i {
     <g class="leaf" transform={outlines.leaf_position(piece)}>
       <path class="blade" d={outlines.leaf}/>
       <path class="veins" d="M -18 0 H 15 M -4 -7 L -11 0 L -4 7 M 6 -5 L 0 0 L 6 5"/>

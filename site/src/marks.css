@@ -7,6 +7,9 @@
 .stripe { fill: #9db4ff }
 
 .halo,
+.cut-rim,
+.cut-line,
+.snip,
 .doom-rim,
 .doom-line {
   fill: none;
@@ -25,7 +28,20 @@
   stroke-dasharray: 5 6;
 }
 
+.cut-rim { stroke-width: 12 }
+.cut-rim .blade { stroke-width: 9 }
+.snip { stroke-width: 3.5 }
+
+.cut-line {
+  stroke: var(--alarm);
+  stroke-width: 5;
+}
+
+.dropping { animation: drop 2.4s both }
+.dropping .cut-line .blade { fill: var(--paper) }
+
 .doom rect,
+.snip circle,
 .loss circle {
   fill: var(--alarm);
   stroke: white;
@@ -65,6 +81,12 @@ text {
 @keyframes linger {
   0% { opacity: 0 }
   10%, 70% { opacity: 1 }
+}
+
+@keyframes drop {
+  35% { translate: 0 0; animation-timing-function: ease-in }
+  75% { opacity: 1 }
+  100% { opacity: 0; translate: 0 260px }
 }
 
 @keyframes float-up {

@@ -64,6 +64,21 @@ pub view Doom(plant: Plant) {
   </g>
 }
 
+// What a cut would take throws no shadow either. Its leaves are hollow, so the light shows through.
+pub view TrialCut(pieces: [Piece]) {
+  <g class="trial-cut"><Cuttings pieces={pieces}/></g>
+}
+
+// Cuttings hang where they grew for a moment, so that you can find them, and then drop.
+pub view Dropping(pieces: [Piece]) {
+  <g class="dropping"><Cuttings pieces={pieces}/></g>
+}
+
+view Cuttings(pieces: [Piece]) {
+  <g class="cut-rim"><Silhouette pieces={pieces}/></g>
+  <g class="cut-line"><Silhouette pieces={pieces}/></g>
+}
+
 view Silhouette(pieces: [Piece]) {
   for i, piece in pieces key i {
     <path d={outlines.stem(piece)}/>
@@ -82,10 +97,17 @@ pub view Losses(leaves: [Cell]) {
   }
 }
 
-// The other places where the tile could go.
+// The other places where the tile or the shears could go, and a cross where the shears are.
 pub view Spots() {
   for i, spot in aiming.options key i {
-    if spot.move != aiming.aim { <circle class="spot" cx={spot.x} cy={spot.y} r="7"/> }
+    if spot.move != aiming.aim {
+      <circle class="spot" cx={spot.x} cy={spot.y} r={if aiming.is_cutting { 5 } else { 7 }}/>
+    } else if aiming.is_cutting {
+      <g class="snip" transform="translate({spot.x} {spot.y})">
+        <circle r="12"/>
+        <path d="M -5 -5 L 5 5 M -5 5 L 5 -5"/>
+      </g>
+    }
   }
 }
 

@@ -1,4 +1,4 @@
-// What the window shows while you try a tile out, or peek at the next sun.
+// What the window shows while you try a tile or a cut out, or peek at the next sun.
 import ./grid { Cell }
 import ./light
 import ./plant { Plant, Pot }
@@ -6,16 +6,17 @@ import ./sill { Move, Sill }
 import ./tiles { Piece }
 
 // `toppling` has the plants that would fall, and so aren't on `sill`. `darkened` has the leaves
-// that the tile would put in the shade.
+// that the move would put in the shade.
 pub data Preview {
   sill: Sill,
   added: List<Piece> = [],
+  cuttings: List<Piece> = [],
   toppling: List<Plant>,
   darkened: List<Cell> = [],
 }
 
 pub fn Preview.new(board: Sill, aim: Move?, is_peeking: Bool) -> Preview {
-  // It shows just the sill that committing to the tile would make, or in a peek, what the harvest
+  // It shows just the sill that committing to the move would make, or in a peek, what the harvest
   // and the sun's step would then make of that.
   spec committed = if aim is some(move) { board.after_move(move) } else { board }
   claim if not is_peeking { result.sill == committed }
@@ -34,7 +35,7 @@ pub fn Preview.new(board: Sill, aim: Move?, is_peeking: Bool) -> Preview {
     result.added.is_empty()
   }
 
-  // A leaf is darkened exactly if it's shown in the shade, and would be lit without the tile.
+  // A leaf is darkened exactly if it's shown in the shade, and would be lit without the move.
   spec without = if is_peeking { board.after_harvest().under_next_sun() } else { board }
   claim every leaf: Cell {
     result.darkened.has(leaf)
@@ -58,6 +59,7 @@ pub fn Preview.new(board: Sill, aim: Move?, is_peeking: Bool) -> Preview {
   Preview {
     sill: after,
     added: if after.has(move.pot) { move.pieces() } else { [] },
+    cuttings: board.cuttings(move),
     toppling: after.missing(board.plants_with(move)),
     darkened: after.canopy().filter(leaf => was_lit.has(leaf) and not still_lit.has(leaf)),
   }
@@ -75,11 +77,11 @@ fn as_seen(board: Sill, is_peeking: Bool) -> Sill {
   if is_peeking { board.after_harvest().under_next_sun() } else { board }
 }
 
-// What a tile would do to one plant's harvest this round. A smothered plant would go leggy.
+// What a move would do to one plant's harvest this round. A smothered plant would go leggy.
 pub data Effect { key pot: Pot, sugar: Int, is_smothered: Bool }
 
 pub fn effects(board: Sill, move: Move) -> List<Effect> {
-  // Each figure is the whole difference that the tile makes to that pot's harvest.
+  // Each figure is the whole difference that the move makes to that pot's harvest.
   spec committed = board.after_move(move)
   claim every effect in result {
     effect.sugar == harvest_of(effect.pot, committed) - harvest_of(effect.pot, board)

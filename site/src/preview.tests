@@ -165,3 +165,21 @@ test "however a round ends, the sugar and the next round that were promised are 
     expect figures(tab, ".sugar > span > b") == List.filled_by(6, i => stored[i] + coming[i])
   }
 }
+
+test "near the limits, a last cut does just what its preview said" with test_tabs {
+  set_time_limit(120s)
+
+  // Without Pip, Dot is your last pot. The cuts save it, doom it and topple it.
+  var plants = fixtures.with_counterweight()
+  plants[1].sugar = each(20, 36)
+  if each(false, true) { plants.retain(grown => grown.pot != :pip) }
+  pull = each("14→ now", "23→ now", "26→ now")
+  tab = open_game(fixtures.game_at(:afternoon, plants))
+  tab.click("Dot's shears")
+  for _ in 0..12 {
+    if not tab.has_text(css(".prompt"), pull) { tab.press("right") }
+  }
+
+  expect tab.has_text(css(".prompt"), pull)
+  expect_preview_to_come_true(tab, :dot)
+}

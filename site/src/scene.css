@@ -16,6 +16,10 @@
 
 .pane-edge { fill: none }
 .aiming { cursor: pointer }
+
+/* Pieces that come back as the shears move on aren't growing. */
+.cutting { --growing-time: 0s }
+
 .trembling { animation: quiver 0.22s infinite alternate }
 .doomed { animation: quiver 0.08s infinite alternate }
 

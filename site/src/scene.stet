@@ -58,6 +58,7 @@ pub view Scene() {
   <div
     role="presentation"
     class.aiming={aiming.aim is not none}
+    class.cutting={aiming.is_cutting}
     on.pointerdown={@pressed = pointer_of(event)}
     on.pointermove={respond(pointer_of(event), :move, event)}
     on.click={respond(@pressed, :click, event)}
@@ -106,11 +107,13 @@ view Foreground() {
   <marks.Sparkles leaves={lit}/>
   if session.stage == :sun_step { <marks.Gains leaves={lit}/> }
   for plant in aiming.shown.toppling { <marks.Doom plant={plant}/> }
+  if aiming.is_cutting { <marks.TrialCut pieces={aiming.shown.cuttings}/> }
   <marks.Losses leaves={aiming.shown.darkened}/>
   <marks.Spots/>
   if aiming.is_peeking { <marks.PeekLabel sun={aiming.shown.sill.sun}/> }
   for plant in outcome.flowers(session.board) { <Flower plant={plant}/> }
   for fall in session.falls key fall.plant.pot { <Fall plant={fall.plant} sun={fall.sun}/> }
+  for dropped in session.cuttings { <marks.Dropping pieces={dropped.pieces}/> }
 }
 
 // The leaves go on top, so that no stem or bud hides the light on one. They also keep still

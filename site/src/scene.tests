@@ -1,10 +1,13 @@
 import test_tabs { BrowserTab, css, wait }
 import ./browsing { open_game, pick_up }
 import ./computer
-import ./fixtures { at, morning_game, played_until, self_play, with_dot_leaning }
+import ./fixtures {
+  at, game_at, morning_game, plant_with, played_until, self_play, with_counterweight,
+  with_dot_leaning,
+}
 import ./game { Game }
 import ./preview { Preview }
-import ./sill { Move, growing }
+import ./sill { Move, cutting, growing }
 import ./spots
 import ./tiles { Facing }
 
@@ -80,10 +83,25 @@ fn expect_losses(tab: BrowserTab, without_tile: [Seen], with_tile: [Seen]) {
   })
 }
 
+// Those of this plant's leaves that are marked as coming off.
+fn cut_leaves(tab: BrowserTab, seen: Seen) -> List<(F64, F64)> {
+  positions(tab, ".trial-cut .cut-line", ".blade").filter(leaf => seen.leaves.has(leaf))
+}
+
 fn expect_topplings(tab: BrowserTab, standing: [Seen], shown: [Seen]) {
-  gone = Pot.all.filter(pot => shown[Int(pot)].leaves.size < standing[Int(pot)].leaves.size)
+  gone = Pot.all.filter(pot => {
+    shown[Int(pot)].leaves.size + cut_leaves(tab, standing[Int(pot)]).size
+      < standing[Int(pot)].leaves.size
+  })
+
   expect Pot.all.filter(pot => tab.count(css("#tag-{pot.name} .fate")) > 0) == gone
   expect tab.count(css(".doom")) == gone.size
+
+  // A plant that stands is missing just the leaves that are marked.
+  for seen in standing.filter(seen => not gone.has(seen.pot)) {
+    expect cut_leaves(tab, seen)
+      == seen.leaves.filter(leaf => not shown[Int(seen.pot)].leaves.has(leaf))
+  }
 }
 
 fn expect_sugar_changes(tab: BrowserTab, without_tile: [Seen], with_tile: [Seen]) {
@@ -153,6 +171,56 @@ test "a plant that's previewed as toppling, now or at the next sun, throws no sh
   set_time_limit(120s)
   move = growing(:dot, :knee, at(12, 7), Facing.all[each(0..2)])
   expect_true_previews(morning_game(with_dot_leaning(0, 0)), move)
+}
+
+test "under every sun, a deep cut's preview and its peek tell what their drawn sunlight does" {
+  set_time_limit(120s)
+  round = each(3..=7)
+  board = played_until(round, round).sill
+  played = game_at(board.sun, board.plants, turn: 2)
+  move = played.seat(:you).cuts().max_by(move => preview.effects(board, move).size)
+  expect_true_previews(played, move else panic("no cut"))
+}
+
+test "a cut that saves its pot, dooms it or topples it is previewed in the light that it leaves" {
+  set_time_limit(120s)
+  plants = with_counterweight()
+  expect_true_previews(
+    game_at(:afternoon, plants),
+    cutting(:dot, plants[1].pieces[each(8, 15, 12)]),
+  )
+}
+
+test "the cuttings that were marked drop away, and leave the light that was previewed" {
+  plants = with_dot_leaning(0, 0)
+  played = game_at(:noon, plants)
+  tab = open_game(played)
+  aim(tab, played.sill, cutting(:dot, plants[1].pieces[8]))
+  expect tab.count(css(".trial-cut .cut-line :not(.blade)")) == 4
+  expect positions(tab, ".scene", ".snip") == [(504.0, -222.0)]
+  previewed = checked_light(tab)
+  toggle_peek(tab)
+  peeked = checked_light(tab)
+
+  tab.press("g")
+  wait(1s)
+  expect tab.count(css(".trial-cut")) == 0
+    and tab.count(css(".dropping .cut-line :not(.blade)")) == 4
+  expect checked_light(tab) == previewed
+  expect stored_sugar(tab) == plants.map(grown => previewed[Int(grown.pot)].touched.size)
+  wait(2500ms)
+  expect tab.count(css(".dropping")) == 0 and checked_light(tab) == peeked
+}
+
+test "the computer's cuttings show where they grew" {
+  plants = [plant.seedling(:pip), plant_with(:vera, :right, [:swoon, :swoon])]
+  tab = open_game(game_at(:noon, plants, round: 1), level: :wary)
+  before = checked_light(tab)[Int(Pot.vera)].leaves
+  wait(1200ms)
+  after = checked_light(tab)[Int(Pot.vera)].leaves
+  expect after.size < before.size
+  expect positions(tab, ".dropping .cut-line", ".blade")
+    == before.filter(leaf => not after.has(leaf))
 }
 
 fn stored_sugar(tab: BrowserTab) -> List<Int> {

@@ -12,6 +12,7 @@ import ./record
 import ./sill { Move }
 import ./sound
 import ./sun { Sun }
+import ./tiles { Piece }
 
 const thinking_time = 1100ms
 const settling_time = 900ms
@@ -19,6 +20,7 @@ const harvest_time = 1500ms
 const falling_time = 2600ms
 
 pub data Fall { plant: Plant, sun: Sun }
+pub data Cuttings { key pot: Pot, pieces: List<Piece> }
 
 pub data Saved is Json { game: Game, level: Level = :hasty }
 
@@ -28,8 +30,9 @@ live saved = storage.slot<Saved?>("game", none, area: :tab)
 var current = @saved.value?.game else new_game()
 pub var level = @saved.value?.level else Level.hasty
 
-// The plants that have just left the sill, and are still on their way down.
+// The plants and cuttings that have just left the sill, and are still on their way down.
 pub var falls = List<Fall>()
+pub var cuttings = List<Cuttings>()
 
 // What has happened since your last move, or since the sun's if that came later.
 pub var latest = List<Text>()
@@ -65,6 +68,7 @@ pub fn start(opponent: Level) {
   @current = new_game()
   @level = opponent
   @falls.clear()
+  @cuttings.clear()
   @latest.clear()
   @last_move = none
 }
@@ -79,6 +83,10 @@ fn play_as(side: Side, move: Move) {
   if not @current.play(side, move) { panic("only legal moves are offered") }
   drop_missing(before.sill.plants_with(move))
   sound.growth(move.pieces())
+  if move.is_cut() {
+    drop_cuttings(Cuttings { pot: move.pot, pieces: before.sill.cuttings(move) })
+  }
+
   @last_move = move
   report_turn(side, before.turns_taken, news.of_move(before.sill, move))
   record_if_over()
@@ -136,6 +144,15 @@ action show_fall(plant: Plant) {
   @falls.push(Fall { plant, sun: @board.sun })
   await sleep(falling_time)
   @falls.retain(fall => fall.plant != plant)
+}
+
+action drop_cuttings(dropped: Cuttings) {
+  overlap if running
+
+  sound.snip()
+  @cuttings.push(dropped)
+  await sleep(falling_time)
+  @cuttings.retain(other => other != dropped)
 }
 
 task save {

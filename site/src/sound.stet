@@ -20,6 +20,10 @@ pub fn growth(pieces: [Piece]) {
   for i, piece in pieces { tone(pentatonic(piece.at.row), delay: 0.06 * F64(i)) }
 }
 
+pub fn snip() {
+  for i, pitch in [2600.0, 1900.0] { tone(pitch, delay: 0.07 * F64(i), length: 0.06, bend: 0.5) }
+}
+
 pub fn sugar() {
   for i in 0..4 {
     tone(pentatonic(10 + i), delay: 0.08 * F64(i), loudness: 0.04)

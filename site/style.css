@@ -10,6 +10,7 @@
   --sunlight: #ffd93b;
   --shadow: #3358d4;
   --alarm: #c9182b;
+  --spotlight: #ff5cb8;
   --radius: 10px;
   --font-heading: "Iowan Old Style", "Palatino Linotype", Palatino, Georgia, serif;
 }

@@ -4,6 +4,7 @@ import ./plant { Plant, Pot }
 import ./preview { Preview }
 import ./session
 import ./sill { Move, Tool }
+import ./spotlight
 import ./spots { Spot }
 import ./strain { Strain }
 
@@ -17,6 +18,13 @@ pub live prospect = session.prospect_with(@aim)
 live shows_next_sun = @is_peeking and not @prospect.is_last_sun()
 
 pub live shown = Preview(session.board, @aim, @shows_next_sun)
+
+// One plant is picked out at a time, since two would be as hard to tell apart as ever.
+pub live picked_out: Pot? = if spotlight.chosen is some(pot) and session.board.has(pot) {
+  pot
+} else {
+  @aim?.pot
+}
 
 // A sill on which a player has no pots left is never harvested.
 pub live shows_last_fall = outcome.judge(@shown.sill)?.cause == :no_pots_left
@@ -40,6 +48,7 @@ pub fn is_holding(pot: Pot, tool: Tool) -> Bool { @aim?.pot == pot and @aim?.too
 // Picks a tool up, or puts it back if it's held already.
 pub fn toggle(pot: Pot, tool: Tool) {
   if not session.is_your_turn or (tool == :shears and not session.has_cut(:you)) { return }
+  spotlight.clear()
   @aim = if is_holding(pot, tool) { none } else { spots.suggested(session.board, pot, tool) }
 }
 

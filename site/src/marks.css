@@ -7,6 +7,7 @@
 .stripe { fill: #9db4ff }
 
 .halo,
+.picked-out,
 .cut-rim,
 .cut-line,
 .snip,
@@ -21,6 +22,13 @@
 .halo { stroke-width: 17 }
 .halo .blade { stroke-width: 9 }
 .doom-rim { stroke-width: 7 }
+
+.picked-out {
+  stroke: var(--spotlight);
+  stroke-width: 19;
+}
+
+.picked-out .blade { stroke-width: 13 }
 
 .doom-line {
   stroke: var(--alarm);

@@ -34,6 +34,15 @@ pub view Halo(pieces: [Piece]) {
   <g class="halo"><Silhouette pieces={pieces}/></g>
 }
 
+// A rim around one whole plant. It goes behind every leaf, so it hides the light on none.
+pub view PickedOut() {
+  for plant in aiming.shown.sill.plants + aiming.shown.toppling {
+    if plant.pot == aiming.picked_out {
+      <g class="picked-out"><Silhouette pieces={plant.pieces}/></g>
+    }
+  }
+}
+
 // The computer's tile glows for a moment, so that you can find it.
 pub view LastMove() {
   move = session.last_move else return

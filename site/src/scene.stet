@@ -119,6 +119,7 @@ view Foreground() {
 // The leaves go on top, so that no stem or bud hides the light on one. They also keep still
 // while their stems tremble, so that none strays into the light.
 view Plants(sill: Sill) {
+  <marks.PickedOut/>
   <marks.LastMove/>
   <marks.Halo pieces={aiming.shown.added}/>
   for pot in Pot.all {

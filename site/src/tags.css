@@ -31,6 +31,11 @@
   box-shadow: 0 0 0 2px var(--accent);
 }
 
+.tag.picked {
+  outline: 3px solid var(--spotlight);
+  outline-offset: -1px;
+}
+
 .tag.fallen {
   align-content: start;
   border-color: #cfc3a0;

@@ -5,6 +5,7 @@ import ./outcome { flower_price }
 import ./plant { Plant, Pot, strain_limit }
 import ./session
 import ./sill { Sill }
+import ./spotlight
 import ./strain { Strain, with_arrow }
 
 // Once the round's sugar is stored, or the game is over, there's no more to come from this sun.
@@ -21,7 +22,14 @@ pub view Tags() {
           sill.plant(pot) is some(found) and outcome.is_ripe(found, sill) and @is_harvest_to_come
         }
         class.fallen={not session.board.has(pot)}
+        class.picked={aiming.picked_out == pot}
         id="tag-{pot.name}"
+        tabindex={if session.board.has(pot) { some(0) } else { none }}
+        on.pointerenter={spotlight.point_at(pot)}
+        on.pointerleave={spotlight.point_away(pot)}
+        on.click={spotlight.reach(pot)}
+        on.focus={spotlight.reach(pot)}
+        on.blur={spotlight.leave(pot)}
       >
         <h3>
           "{pot.label} "

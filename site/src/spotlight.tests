@@ -1,0 +1,75 @@
+import test_tabs { BrowserTab, css }
+import ./browsing { open_game }
+import ./fixtures { at, game_at, with_dot_leaning }
+import ./outlines
+import ./plant { seedling }
+import ./tiles { Piece, Tile }
+
+with test_tabs
+
+fn open_at_noon() -> BrowserTab { open_game(game_at(:noon, with_dot_leaning(0, 0))) }
+
+// Whether just these pieces have the rim.
+fn shows_only(tab: BrowserTab, pieces: [Piece]) -> Bool {
+  leaves = pieces.filter(piece => piece.part == :leaf)
+  tab.count(css(".in-sun .picked-out path")) == pieces.size + leaves.size
+    and pieces.all(piece => tab.count(css(".picked-out [d='{outlines.stem(piece)}']")) == 2)
+    and leaves.all(leaf => {
+      tab.count(css(".picked-out [transform='{outlines.leaf_position(leaf)}']")) == 2
+    })
+}
+
+fn light_and_figures(tab: BrowserTab) -> (Text?, Int, List<Text>) {
+  (tab.attribute(css("#shadows path"), "d"), tab.count(css(".sparkle")), tab.texts(css(".tag")))
+}
+
+test "pointing at a tag picks out just its plant, until you point away, and changes nothing else" {
+  tab = open_at_noon()
+  before = light_and_figures(tab)
+  tab.hover(css("#tag-vera"))
+  if each(false, true) { tab.click(css("#tag-vera")) }
+  expect shows_only(tab, seedling(:vera).pieces) and light_and_figures(tab) == before
+  tab.hover(css(each("h1", "#tag-bea")))
+  expect shows_only(tab, [])
+}
+
+test "a tapped tag's plant stays picked out until you tap something else" {
+  tab = open_at_noon()
+  for pot in [Pot.vera, Pot.vera, Pot.pip] {
+    tab.tap(css("#tag-{pot.name}"))
+    expect shows_only(tab, seedling(pot).pieces)
+  }
+
+  tab.tap(css("h1"))
+  expect shows_only(tab, [])
+}
+
+test "the keyboard reaches each standing pot's tag in turn" {
+  tab = open_at_noon()
+  tab.focus("How to play")
+  for standing in with_dot_leaning(0, 0) {
+    tab.press("tab")
+    expect shows_only(tab, standing.pieces)
+  }
+
+  tab.press("tab")
+  expect shows_only(tab, [])
+}
+
+test "holding a tile or the shears picks out their plant, except while you point at another" {
+  (key, pieces) = each(
+    ("q", seedling(:pip).pieces + Tile.pair.pieces(at(2, 1), :left)),
+    ("x", with_dot_leaning(0, 0)[1].pieces.filter(piece => piece.at != at(13, 7))),
+  )
+
+  tab = open_at_noon()
+  tab.focus(css("#tag-lurch"))
+  tab.press(key)
+  expect shows_only(tab, pieces)
+  tab.hover(css("#tag-vera"))
+  expect shows_only(tab, seedling(:vera).pieces)
+  tab.hover(css(".prompt"))
+  expect shows_only(tab, pieces)
+  tab.press("escape")
+  expect shows_only(tab, [])
+}

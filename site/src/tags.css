@@ -32,6 +32,7 @@
 }
 
 .tag.picked {
+  z-index: 1;
   outline: 3px solid var(--spotlight);
   outline-offset: -1px;
 }
@@ -152,4 +153,14 @@ h3 small { font: 0.7rem var(--font-sans) }
     height: 7.8rem;
     padding-inline: 0.25rem;
   }
+}
+
+@media (max-width: 24rem) {
+  .tag {
+    margin-inline: 1px;
+    padding-inline: 2px;
+    letter-spacing: -0.03em;
+  }
+
+  h3 { font-size: 0.85rem }
 }

@@ -49,3 +49,20 @@ test "at any width, each row is at one height in all the tags, and fits its tag"
     expect not tab.overflows_horizontally(css(".tag"))
   }
 }
+
+test "on the narrowest phones, a two-digit next strain stays inside its tag, even in bold" {
+  set_time_limit(120s)
+  tab = open_with(
+    [
+      plant_with(:dot, :left, [:bolt, :bolt], sugar: 30),
+      plant_with(:lurch, :left, [:bolt, :swoon], sugar: 30),
+    ],
+    :evening,
+  )
+
+  expect tab.texts(css(".strain > span")) == ["next ←22", "next ←25"]
+  for width in [320, 340, 360, 375, 390] {
+    tab.resize(width, 640)
+    expect not tab.overflows_horizontally(css(".tag, .tag h3, .tag p"))
+  }
+}

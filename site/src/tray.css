@@ -107,5 +107,8 @@ svg {
   .tile {
     grid-column: auto;
     padding: 0.1rem 0;
+    font-size: 0.68rem;
+    line-height: 1.1;
+    white-space: nowrap;
   }
 }

@@ -10,10 +10,10 @@ pub live chosen: Pot? = if @pointed is none { @reached } else { @pointed }
 
 pub fn point_at(pot: Pot) { @pointed = pot }
 
-// A click reaches the tag too, and mustn't outlast the pointing. A tap's click comes after this.
-pub fn point_away(pot: Pot) {
+// A tap or a click focuses the tag. A tap lasts, but a mouse's click ends with its pointing.
+pub fn point_away(pot: Pot, is_mouse: Bool) {
   @pointed = none
-  leave(pot)
+  if is_mouse { leave(pot) }
 }
 
 pub fn reach(pot: Pot) {

@@ -26,8 +26,7 @@ pub view Tags() {
         id="tag-{pot.name}"
         tabindex={if session.board.has(pot) { some(0) } else { none }}
         on.pointerenter={spotlight.point_at(pot)}
-        on.pointerleave={spotlight.point_away(pot)}
-        on.click={spotlight.reach(pot)}
+        on.pointerleave={spotlight.point_away(pot, is_mouse: not (event.touch or event.pen))}
         on.focus={spotlight.reach(pot)}
         on.blur={spotlight.leave(pot)}
       >

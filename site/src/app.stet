@@ -15,9 +15,13 @@ import ./sound
 import ./tags { Tags }
 import ./tray { Tray }
 
-// Every move that's made for the computer is the one that it chooses from its own seat alone.
+// Every move or pass that's made for the computer is what it chooses from its own seat alone.
 claim before Game.play(position, side, move) {
   side == :you or any level: Level { computer.choose(position.seat(:computer), level) == move }
+}
+
+claim before Game.pass(position, side) {
+  side == :you or any level: Level { computer.choose(position.seat(:computer), level) is none }
 }
 
 // Both players' tiles always come from fair rolls.

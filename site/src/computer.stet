@@ -25,6 +25,26 @@ pub fn choose(seat: Seat, level: Level) -> Move? {
   claim if result is none { seat.may_pass() or seat.moves().is_empty() }
   claim if result is some(move) { seat.allows(move) }
 
+  // It keeps its cut unless that beats every tile, or passing if it may.
+  claim if result is some(cut) and cut.is_cut() {
+    gain = rating(cut, seat.sill, level)
+    (every move in seat.growths() { gain > rating(move, seat.sill, level) })
+      and (not seat.may_pass() or gain > outlook(seat.sill, cut.pot.side, level))
+  }
+
+  // No tile or cut is better than its move, or than its pass. A hand is all one side's.
+  claim if result is some(move) {
+    every other in seat.moves() {
+      rating(other, seat.sill, level) <= rating(move, seat.sill, level)
+    }
+  }
+
+  claim every cut in seat.cuts() {
+    if result is none and (every drawn in seat.hand { drawn.pot.side == cut.pot.side }) {
+      rating(cut, seat.sill, level) <= outlook(seat.sill, cut.pot.side, level)
+    }
+  }
+
   growth = best_of(seat.growths(), seat.sill, level)
   cut = best_of(seat.cuts(), seat.sill, level) else return growth
   uncut = if growth is some(move) {

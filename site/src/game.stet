@@ -35,6 +35,7 @@ pub fn Game.new(sill: Sill, luck: Luck) -> Game {
   claim result.sill == sill and result.round == 1 and not result.is_harvested
   claim result.is_at_first_playable_turn(0)
   claim result.is_dealt(sill, luck)
+  claim every side: Side { result.seat(side).has_cut }
 
   var game = Game {
     sill,
@@ -120,7 +121,7 @@ pub fn Game.sides_skipped(self, from: Int) -> List<Side> {
 }
 
 pub fn Game.seat(self, side: Side) -> Seat {
-  claim result.sill == @sill
+  claim result.sill == @sill and result.has_cut == (@spent_cut(side) is none)
   claim result.hand == (match side {
     :you => @your_hand
     :computer => @computer_hand
@@ -135,6 +136,11 @@ pub fn Game.seat(self, side: Side) -> Seat {
 
 pub fn Game.spent_cut(self, side: Side) -> SpentCut? {
   if side == :you { @your_cut } else { @computer_cut }
+}
+
+// Whether no cut has been spent or given back since then.
+spec fn Game.has_cuts_of(self, earlier: Game) -> Bool {
+  every side: Side { @spent_cut(side) == earlier.spent_cut(side) }
 }
 
 // Whether each player holds tiles for just their own standing plants, earned in this light and
@@ -174,6 +180,15 @@ pub fn Game.play(edit self, side: Side, move: Move) -> Bool {
 
   claim @seat(side.other()).hand == old @seat(side.other()).hand
 
+  // Nobody cuts twice: a cut needs its player's own, and spends it. Nothing else does.
+  claim if result and move.is_cut() {
+    old @seat(side).has_cut and not @seat(side).has_cut
+  } else {
+    @has_cuts_of(old self)
+  }
+
+  claim @spent_cut(side.other()) == old @spent_cut(side.other())
+
   // A round's fourth move leaves just the prospect that it was previewed with.
   claim if result and old @turns_taken == 3 {
     foretold = Prospect(old self, move)
@@ -197,16 +212,33 @@ pub fn Game.play(edit self, side: Side, move: Move) -> Bool {
 
 // Returns false, and changes nothing, if this side can't pass now.
 pub fn Game.pass(edit self, side: Side) -> Bool {
+  claim result == (old @stage() == :turn(side) and old @seat(side).may_pass())
+
+  // It uses up one turn, and changes nothing else.
+  claim if result {
+    @is_at_first_playable_turn(old @turns_taken + 1)
+  } else {
+    identical(self, old self)
+  }
+
+  claim identical(self, Game { ..old self, turns_taken: @turns_taken })
+
   if @stage() != :turn(side) or not @seat(side).may_pass() { return false }
   @turns_taken += 1
   @skip_blocked_turns()
   true
 }
 
+// Whoever could cut could also grow or pass instead.
+pub proof fn nobody_is_made_to_cut(seat: Seat, cut: Move) {
+  require seat.allows(cut), seat.may_pass() returns _
+  claim seat.may_pass() or any move: Move { seat.allows(move) and not move.is_cut() }
+}
+
 pub fn Game.harvest(edit self) {
   require @stage() == :harvest
   claim @sill == old @sill.after_harvest()
-  claim @round == old @round
+  claim @round == old @round and @has_cuts_of(old self)
 
   // Once the tiles are all grown, the prospect comes true.
   claim match Prospect(old self, none) {
@@ -226,6 +258,7 @@ pub fn Game.harvest(edit self) {
 pub fn Game.step_sun(edit self, luck: Luck) {
   require @stage() == :sun_step
   claim @round == old @round + 1 and not @is_harvested and @is_at_first_playable_turn(0)
+  claim @has_cuts_of(old self)
   claim @sill.sun == old @sill.sun.next()
   claim @sill.plants == (old @sill.plants).filter(plant => plant.can_stand(@sill.sun))
 

@@ -102,12 +102,30 @@ pub fn Seat.moves(self) -> List<Move> {
 }
 
 pub fn Seat.growths(self) -> List<Move> {
+  claim every move in result { @allows(move) and not move.is_cut() }
+  claim every move: Move {
+    if @allows(move) and not move.is_cut() { result.has(move) }
+  }
+
   @hand.flat_map(drawn => @sill.moves(drawn.pot, drawn.stem) + @sill.moves(drawn.pot, drawn.leaf))
 }
 
 pub fn Seat.cuts(self) -> List<Move> {
+  claim every move in result { @allows(move) and move.is_cut() }
+  claim every move: Move {
+    if @allows(move) and move.is_cut() { result.has(move) }
+  }
+
   if @has_cut { @hand.flat_map(drawn => @sill.cuts(drawn.pot)) } else { [] }
 }
 
 // So that nobody is made to cut, a player whose only moves are cuts may pass.
-pub fn Seat.may_pass(self) -> Bool { @growths().is_empty() and not @cuts().is_empty() }
+pub fn Seat.may_pass(self) -> Bool {
+  claim result
+    == ((any move: Move { @allows(move) })
+      and (every move: Move {
+        if @allows(move) { move.is_cut() }
+      }))
+
+  @growths().is_empty() and not @cuts().is_empty()
+}

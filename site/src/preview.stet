@@ -35,6 +35,13 @@ pub fn Preview.new(board: Sill, aim: Move?, is_peeking: Bool) -> Preview {
     result.added.is_empty()
   }
 
+  // What a cut takes is marked, even if its plant falls.
+  claim if aim is some(move) {
+    result.cuttings == board.cuttings(move)
+  } else {
+    result.cuttings.is_empty()
+  }
+
   // A leaf is darkened exactly if it's shown in the shade, and would be lit without the move.
   spec without = if is_peeking { board.after_harvest().under_next_sun() } else { board }
   claim every leaf: Cell {

@@ -39,6 +39,11 @@ pub fn Move.applied_to(self, plant: Plant) -> Plant {
   // A tile adds its pieces to its own plant, and takes nothing away.
   claim if plant.pot == @pot and not @is_cut() { result.pieces == plant.pieces + @pieces() }
 
+  // A cut leaves just what pruning keeps.
+  claim if plant.pot == @pot and @deed is :cut(chosen) {
+    result.pieces == pruning.cut(plant.pieces, chosen).kept
+  }
+
   if plant.pot != @pot { return plant }
   match @deed {
     :grow(_, _, _) => plant.with_pieces(@pieces())
@@ -173,12 +178,24 @@ pub fn Sill.allows(self, move: Move) -> Bool {
 
 // Every way to prune this plant, including those that would topple it.
 pub fn Sill.cuts(self, pot: Pot) -> List<Move> {
+  claim every move in result { @allows(move) and move.pot == pot and move.is_cut() }
+  claim every move: Move {
+    if move.pot == pot and move.is_cut() and @allows(move) { result.has(move) }
+  }
+
   plant = @plant(pot) else return []
   pruning.choices(plant).map(piece => cutting(pot, piece))
 }
 
 // The pieces that the move takes off.
 pub fn Sill.cuttings(self, move: Move) -> List<Piece> {
+  claim move.is_cut() or result.is_empty()
+  claim every plant in @plants {
+    if plant.pot == move.pot and move.deed is :cut(chosen) {
+      result == pruning.cut(plant.pieces, chosen).cuttings
+    }
+  }
+
   (some(plant), :cut(piece)) = (@plant(move.pot), move.deed) else return []
   pruning.cut(plant.pieces, piece).cuttings
 }
@@ -243,6 +260,13 @@ pub fn Sill.after_move(self, move: Move) -> Sill {
   claim every plant in @plants { plant.pot == move.pot or result.plants.has(plant) }
 
   Sill(@plants_with(move), @sun)
+}
+
+// No tile or cut ever leaves a piece that isn't joined to its pot.
+pub proof fn moves_keep_plants_sound(sill: Sill, move: Move, plant: Plant) {
+  require sill.plants.has(plant), pruning.is_sound(plant)
+  require sill.allows(move), move.applied_to(plant) returns _
+  claim pruning.is_sound(move.applied_to(plant))
 }
 
 pub fn Sill.after_harvest(self) -> Sill {

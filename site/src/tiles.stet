@@ -37,6 +37,13 @@ claim every short: Tile {
   }
 }
 
+// No tile's stem passes through a square twice.
+claim every tile: Tile {
+  every i, offset in tile.path {
+    every earlier in 0..i { tile.path[earlier] != offset }
+  }
+}
+
 // There's a bag for each build and kind, which holds this many tiles and never runs out.
 pub const bag_size = 3
 
@@ -83,6 +90,12 @@ pub fn Tile.pieces(self, joint: Cell, facing: Facing) -> List<Piece> {
   claim every i, offset in @leaves {
     piece = result[@path.size + i]
     is_offset(piece.at, joint, offset, facing) and piece.part == :leaf
+  }
+
+  // Each piece grows from the length of stem before it, or else from the joint.
+  claim every i, piece in result {
+    lengths_before = min(i, @path.size)
+    piece.from == (if lengths_before == 0 { joint } else { result[lengths_before - 1].at })
   }
 
   part: Part = if @kind == :stem { :stalk } else { :shoot }

@@ -46,6 +46,22 @@ test "a new game shows twelve sparkles, one at each leaf" {
   }
 }
 
+test "a browser shows a rim round each leaf that a cut leaves, and marks the one that it takes" {
+  set_time_limit(120s)
+  tab = open_with([plant_with(:dot, :right, [:swoon]), seedling(:lurch)], :noon)
+  leaves = shown_in_squares(tab, ".in-sun [data-leaves=dot] .leaf")
+  tab.click("Dot's shears")
+  marked = shown_in_squares(tab, ".in-sun .picked-out .blade, .trial-cut .cut-line .blade")
+  expect leaves.size == 3 and marked.size == 3
+  for i, leaf in leaves {
+    expect marked[i].overlaps(leaf) and is_about(middle_x(marked[i]), middle_x(leaf))
+  }
+
+  // With less motion, the cutting stays where it was until it goes.
+  tab.click("Cut")
+  expect shown_in_squares(tab, ".dropping .cut-line .blade") == marked[2..]
+}
+
 test "the peek's banner clears the noon sun" {
   tab = open_with([seedling(:dot), seedling(:lurch)], :morning)
   tab.click("Next sun")

@@ -1,4 +1,4 @@
-import ./fixtures { at, plant_with }
+import ./fixtures { at, plant_with, self_play }
 
 test "any piece can be chosen but the seedling's four" {
   dot = plant_with(:dot, :right, [:swoon, :swoon])
@@ -24,4 +24,30 @@ test "a leaf and a stem that share a square are separate choices" {
   expect at_leaf.cuttings == [post_leaf] and at_stem.cuttings == [knee, knee_leaf]
   expect Plant { ..dot, pieces: at_leaf.kept }.lean(:noon) == 3
   expect Plant { ..dot, pieces: at_stem.kept }.lean(:noon) == 1
+}
+
+// The slow way: follow the piece down to the soil, and see whether that passes the cut.
+fn hangs_on(piece: Piece, chosen: Piece, plant: Plant) -> Bool {
+  if piece == chosen { return true }
+  if piece.from == plant.pot.soil() { return false }
+  [below] = plant.pieces.filter(other => other.at == piece.from and other.part is :stalk | :shoot)
+    else panic("it isn't on just one stem")
+  hangs_on(below, chosen, plant)
+}
+
+test "in real games, every cut takes just what hangs on it, and the bud tops what's left" {
+  set_time_limit(120s)
+  for played in self_play(each(0..6)).filter(position => position.stage() == :harvest) {
+    for whole in played.sill.plants {
+      expect choices(whole) == whole.pieces[4..]
+      for chosen in choices(whole) {
+        pruned = cut(whole.pieces, chosen)
+        expect pruned.cuttings == whole.pieces.filter(piece => hangs_on(piece, chosen, whole))
+        expect pruned.kept == whole.pieces.filter(piece => not hangs_on(piece, chosen, whole))
+        expect pruned.kept[..4] == seedling(whole.pot).pieces
+        top = pruned.kept.filter(piece => piece.part == :stalk).max_by(piece => piece.at.row)
+        expect top?.at == Plant { ..whole, pieces: pruned.kept }.tip()
+      }
+    }
+  }
 }

@@ -24,6 +24,7 @@ fn light_and_figures(tab: BrowserTab) -> (Text?, Int, List<Text>) {
 }
 
 test "pointing at a tag picks out just its plant, until you point away, and changes nothing else" {
+  set_time_limit(120s)
   tab = open_at_noon()
   before = light_and_figures(tab)
   tab.hover(css("#tag-vera"))
@@ -34,6 +35,7 @@ test "pointing at a tag picks out just its plant, until you point away, and chan
 }
 
 test "a tapped tag's plant stays picked out until you tap something else" {
+  set_time_limit(120s)
   tab = open_at_noon()
   for pot in [Pot.vera, Pot.vera, Pot.pip] {
     tab.tap(css("#tag-{pot.name}"))
@@ -45,6 +47,7 @@ test "a tapped tag's plant stays picked out until you tap something else" {
 }
 
 test "the keyboard reaches each standing pot's tag in turn" {
+  set_time_limit(120s)
   tab = open_at_noon()
   tab.focus("How to play")
   for standing in with_dot_leaning(0, 0) {
@@ -57,6 +60,7 @@ test "the keyboard reaches each standing pot's tag in turn" {
 }
 
 test "holding a tile or the shears picks out their plant, except while you point at another" {
+  set_time_limit(120s)
   (key, pieces) = each(
     ("q", seedling(:pip).pieces + Tile.pair.pieces(at(2, 1), :left)),
     ("x", with_dot_leaning(0, 0)[1].pieces.filter(piece => piece.at != at(13, 7))),

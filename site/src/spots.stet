@@ -57,6 +57,13 @@ pub fn suggested(sill: Sill, pot: Pot, tool: Tool) -> Move? {
     moves_with(sill, pot, tool).is_empty()
   }
 
+  // It doesn't topple the pot at once, unless every spot does.
+  claim every spot in for_tool(sill, pot, tool) {
+    if sill.after_move(spot.move).has(pot) {
+      result is some(move) and sill.after_move(move).has(pot)
+    }
+  }
+
   best = for_tool(sill, pot, tool).max_by(spot => {
     after = sill.after_move(spot.move)
     (after.has(pot), after.under_next_sun().has(pot), -spot.y)

@@ -88,7 +88,8 @@ shows the light without it. The first cut offered doesn't topple the pot at once
    your cut and your tiles, and nobody may pass at any other time.
 
 The brief left the numbers, the tiles and the order of play open. In 200 games of the middle opponent
-against itself, a game lasted about nine rounds and about one pot fell.
+against itself, a game lasted about nine rounds, about one cut was made, and a pot fell for every two
+games.
 
 The owner has settled these too.
 
@@ -109,6 +110,14 @@ The owner has settled these too.
   If it still doesn't fit, its box stretches, and the buttons sit lower until you pick a tile.
 - **The computer may topple its own pot** with no warning.
 
+These weren't specified.
+
+- **Pass** only shows when you may pass, and works with the shears in your hand too.
+- A cut's news never says who gains or loses light by it.
+- Cuttings hang for a moment before they drop, and throw no shadow. With reduced motion, they stay put
+  until they vanish.
+- A tapped tag's plant stays outlined until you tap elsewhere, or pick up a tile or the shears.
+
 ## What's proved
 
 These hold for every call that returns. It isn't proved that nothing panics, or that a game ends.
@@ -127,25 +136,38 @@ the right sill and sun, and how it turns their answers into SVG and words, is on
 
 - The strain adds up as rule 6 says. No standing pot is ever over 24, a seedling starts at 0, and the
   sun never topples a plant that's all sturdy. The figures for "now" and "next" are that sum.
-- A tile adds its pieces to its own plant, and changes no other. A tile or a step of the sun topples
-  just the pots that it puts over the limit. The warnings of a fall, now or at a next sun that can
-  come, follow the same rule.
+- A tile adds its pieces to its own plant, and changes no other. A tile, a cut or the sun's step
+  topples just the pots that it puts over the limit. The warnings of a fall, now or at a next sun that
+  can come, follow the same rule.
 - Once a round's tiles are grown, the warnings of the next sun are off exactly if it won't come, and
   each pot that its step topples was rated as doomed. After the end, every standing pot is rated as
   steady.
 
+**Cuts**
+
+- Any piece of a standing plant can be chosen, but the seedling's four. It comes off, and so does all that
+  grows from it, and nothing else. No other plant changes, and nor does any standing plant's sugar.
+- Every piece of a seedling is joined to its pot, stem by stem, and every tile and cut keeps a plant so.
+  That the bud is then at the top of the stalk is only tested.
+- A new game has both cuts. A cut needs its player's own, and spends it. No tile, pass, harvest or step of
+  the sun spends one or gives one back. That a reload keeps them, and how an older game opens, is only tested.
+- A pass is accepted exactly when it's that player's turn, and they could prune but not grow. It changes
+  only whose turn it is. So whoever could cut could also grow or pass.
+
 **Moves and turns**
 
 - A tile fits exactly where rule 1 says, and inside the window. Its pieces go where the table of
-  tiles puts them. That the table's shapes are joined up, and don't overlap themselves, is only tested.
-- The lists of moves, for one tile or a whole hand, hold every legal move and no other. A tile that
-  fits is first tried somewhere that it fits. That every other such place can be aimed at is only tested.
+  tiles puts them. That a tile's pieces are side by side, each in its own square, is only tested.
+- The lists of moves, for a tile, the shears or a whole hand, hold every legal move and no other. A tile
+  or the shears start on a legal move, which doesn't topple the pot at once unless all their spots do.
+  That every legal move has a spot to aim at is only tested.
 - A round has four turns, which alternate, and you go first in the odd rounds. A turn is missed exactly
-  when none of that player's tiles fits, so the game never waits for someone who can't move.
+  when that player can neither grow nor prune, so the game never waits for someone who can't move.
 - The players who are listed as missing a turn are just those whose turns were skipped, once each and
-  in order, and nobody once the game is over. None of them has a tile that fits. That the page counts
+  in order, and nobody once the game is over. None of them could grow or prune. That the page counts
   from the right turn, and puts each in the news, is only tested.
-- A move is accepted exactly when it's that player's turn, they hold the tile and it fits. It uses up
+- A move is accepted exactly when it's that player's turn, and they hold the tile and it fits, or
+  they have their cut and still hold tiles for the plant whose piece they've chosen. It uses up
   that plant's two tiles and no others. A refused move changes nothing.
 
 **The draw and the computer**
@@ -156,9 +178,11 @@ the right sill and sun, and how it turns their answers into SVG and words, is on
 - Whoever owns a pot, each of its tiles is picked by a three-sided roll of its own, and each tile in a
   bag comes up on one side. The page only deals by such rolls. That the rolls are even, and are seeded
   afresh each time, is only tested.
-- The computer's seat, which is the sill and its own hand, is the same whatever you hold. Every move
-  that the page makes for it is what one of the three opponents chooses from that seat, and is legal.
-  That it's the opponent you picked is only tested.
+- The computer's seat, which is the sill and its own hand and cut, is the same whatever you hold. Every
+  move or pass that the page makes for it is what one of the three opponents chooses from that seat, and
+  is legal. That it's the opponent you picked is only tested.
+- By its own rating, no tile or cut beats what it does, and it only cuts if that beats every tile, or
+  passing when it may pass. That the rating is a sensible one is only tested.
 
 What these say of the page rests on Stet's model of a page, which is experimental.
 
@@ -171,6 +195,7 @@ What these say of the page rests on Stet's model of a page, which is experimenta
 
 **The preview**
 
+- All of this holds for a cut as for a tile. The pieces that it lists as coming off are just the cut's.
 - Its sill is the one that growing the tile makes. A peek's is what the harvest and the sun's step
   would make of that, if no other tile were grown.
 - The plants that it lists as toppling are just those that can't stand now or, in a peek, under the
@@ -195,24 +220,26 @@ window, two plants in a pot, or a harvest before its turns are over. The rest of
 
 No claim covers what's drawn. Tests read the leaves and the shadows' outline back from the SVG, and
 work out the light by their own geometry. They do that in nine games, under all five suns: at rest,
-with a tile previewed, in a peek with and without one, and at a harvest. They compare it with the
+with a tile or a cut previewed, in a peek with and without one, and at a harvest. They compare it with the
 sparkles, the tags, the marks on darkened leaves and toppling plants, the words on sugar and going
 leggy, and the sugar that's stored. The shadows swing for a moment when the sun moves or a peek ends,
 and a test sees that the harvest waits for them. Another checks that a leaf's blade is too slim to
-catch light that would miss its midrib. None reads the colors that the browser paints, but two measure
-in Chromium that a picked tile's striped shadow and a new game's sparkles show where they should.
-Others measure that a race and the news show in full, at widths from 320 to 1366.
+catch light that would miss its midrib. None reads the colors that the browser paints, but three measure
+in Chromium that a picked tile's striped shadow, a new game's sparkles, a cut's marks and a plant's outline
+show where they should. Others measure that a race, the news, the tags and the buttons show in full, at
+widths from 320 to 1366.
 
-Others read what the page foretells of a round's last tile, grow it, and compare what bloomed and
+Others read what the page foretells of a round's last tile or cut, make it, and compare what bloomed and
 fell, the sugar, whether there's a next round, and its light. That the page promises no sugar or leggy
 draw after a last pot's fall is only tested. The computer's move is compared across three hands of
-yours, in nine positions, and the rolls are counted over 8,100 deals.
+yours, in nine positions, and the rolls are counted over 8,100 deals. Every possible cut at each harvest
+of six games is compared with a slow model, which follows each piece down to the soil.
 
 Page tests also cover the next sun's marker, missed turns and "no room", the mouse, touch and keys,
-falls, endings, reloads, four screen sizes, a whole game and random clicking. Others check that the
-easiest opponent beats random play, and that the hardest beats the easiest. No test judges the
-animations, and nobody has listened to the sounds. No page test can hold a pen, so only its rule is
-tested.
+the shears, passing, picking out a plant, falls, endings, reloads, four screen sizes, a whole game and
+random clicking. Others check that the easiest opponent beats random play, and that the hardest beats
+the easiest. No test judges the animations, and nobody has listened to the sounds. No page test can
+hold a pen, so only its rule is tested.
 
 ## The code
 
@@ -220,9 +247,9 @@ It's all in site/src, with each file's tests and styles beside it.
 
 | Part | Files |
 |-|-|
-| The rules | grid, sun, light, tiles, plant, sill, hand, outcome, game |
+| The rules | grid, sun, light, tiles, plant, pruning, sill, hand, outcome, game |
 | Plain functions on top of them | computer, preview, prospect, spots, pointer, strain, news, outlines |
-| The page's state | session, aiming, record, keyboard, sound |
+| The page's state | session, aiming, spotlight, record, keyboard, sound |
 | The window, in SVG | scene, sky, foliage, pottery, flower, marks |
 | The HTML around it | app, tags, prompt, forecast, tray, ending, help |
 

@@ -11,7 +11,7 @@ pub data Bloom { flowers: List<Plant>, winner: Side? }
 // game has ended, or would as soon as the tile toppled its player's last pot.
 pub type Prospect = next_sun | possible_bloom(Bloom) | certain_bloom(Bloom) | over
 
-// `aim` is the tile that's being tried, if there is one.
+// `aim` is the tile or the cut that's being tried, if there is one.
 pub fn Prospect.new(game: Game, aim: Move?) -> Prospect {
   claim if game.stage() is :over(_) and aim is none { result.is_last_sun() }
 

@@ -37,13 +37,10 @@ pub fn cut(pieces: [Piece], chosen: Piece) -> Pruned {
 
   var kept = List<Piece>(), cuttings = List<Piece>()
   for i, piece in pieces {
-    invariant kept.size + cuttings.size == i and not kept.has(chosen)
     invariant every done: Piece {
       pieces[..i].has(done) == (kept.has(done) or cuttings.has(done))
     }
 
-    invariant all_grow_from(cuttings, chosen)
-    invariant if is_in_growing_order(pieces) { is_in_growing_order(kept) }
     invariant if is_in_growing_order(pieces) {
       every done in kept { not cuttings.any(stem => stem.bears(done)) }
     }

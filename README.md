@@ -17,6 +17,9 @@ click to grow it. With a finger or a pen, tap to aim and then press **Grow**. **
 next round's light. The **?** button has the rules and the keys, and **New game** offers three
 opponents.
 
+A leaf that sparkles is in the sun, and is earning sugar. **A leaf that droops is starved:** no sunlight
+touches it, so it earns none.
+
 To prune, pick up the shears beside a plant's name, and aim them as you would a tile. **Grow** then
 reads **Cut**. The line under the round says whether each player still has their cut.
 
@@ -39,6 +42,7 @@ plant whose tile or shears you're holding. One plant is outlined at a time: the 
 All that's said here of a tile holds for a cut too. A cut's preview marks what would come off, and
 shows the light without it. The first cut offered doesn't topple the pot at once, if there's such a cut.
 
+- Leaves droop or lift to match the light that's shown, in a peek too, and go back with it.
 - **Sugar this round** lists every plant whose harvest the tile changes, including one that it topples.
 - A sunny plant that the tile would shade is said to **go leggy**, unless it would topple before it
   could draw, or the game is sure to end first. A warning of the growing plant's own fall takes that
@@ -68,7 +72,8 @@ shows the light without it. The first cut offered doesn't topple the pot at once
    slip behind a leaf, but a leaf needs an empty square. If a tile fits, you must grow or prune, even
    into a fall. If you can do neither, you miss the turn.
 2. **Store sugar.** A leaf stores one sugar exactly when the drawn sunlight touches it, even partly.
-   Only leaves throw shadows.
+   Only leaves throw shadows. A standing plant's leaf droops exactly when it has no sparkle, even once the
+   game is over. That changes nothing in play, and a drooping leaf throws the same shadow.
 3. **Bloom.** The first plant with 40 sugar wins. If several get there at once, the one with most
    wins, and a tie between the players is a draw.
 4. **Draw.** Each plant draws a new stem tile and leaf tile. They're short and sturdy if more than
@@ -109,9 +114,6 @@ The owner has settled these too.
 - **Those lines show in full,** and cover nothing, on a phone or a desktop. Crowded news is set closer.
   If it still doesn't fit, its box stretches, and the buttons sit lower until you pick a tile.
 - **The computer may topple its own pot** with no warning.
-
-These weren't specified.
-
 - **Pass** only shows when you may pass, and works with the shears in your hand too.
 - A cut's news never says who gains or loses light by it.
 - Cuttings hang for a moment before they drop, and throw no shadow. With reduced motion, they stay put

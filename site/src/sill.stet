@@ -124,6 +124,20 @@ pub fn Sill.lit_leaves(self) -> List<Cell> {
   canopy.filter(leaf => light.is_lit(leaf, canopy, @sun))
 }
 
+// The leaves that the page draws drooping.
+pub fn Sill.starved_leaves(self) -> List<Cell> {
+  spec drawn = @shadows()
+  claim result == @canopy().filter(leaf => not light.is_touched_by_sunlight(leaf, drawn))
+
+  // A leaf that sparkles never droops, and every other leaf of a standing plant does.
+  spec sparkling = @lit_leaves()
+  claim every leaf in sparkling { not result.has(leaf) }
+  claim every leaf in @canopy() { sparkling.has(leaf) or result.has(leaf) }
+
+  canopy = @canopy()
+  canopy.filter(leaf => not light.is_lit(leaf, canopy, @sun))
+}
+
 pub fn Sill.lit_count(self, plant: Plant) -> Int {
   claim result == light.count_touched(plant.leaves(), @shadows())
 

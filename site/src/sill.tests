@@ -11,6 +11,13 @@ test "each lit leaf stores one sugar, and a shaded one stores none" {
   expect neighbors(:evening).after_harvest().plants.map(plant => plant.sugar) == [2, 2]
 }
 
+test "a leaf is starved while it's wholly in the shade" {
+  expect neighbors(:noon).starved_leaves() == [at(7, 1)]
+  expect neighbors(:morning).starved_leaves() == []
+  expect neighbors(:evening).starved_leaves() == [at(6, 1)]
+  expect Sill([], :noon).starved_leaves() == []
+}
+
 test "a plant with just half of its leaves lit counts as shaded" {
   expect neighbors(:noon).earned_build(seedling(:dot)) == :spindly
   expect neighbors(:dawn).earned_build(seedling(:dot)) == :sturdy

@@ -18,6 +18,7 @@ pub live prospect = session.prospect_with(@aim)
 live shows_next_sun = @is_peeking and not @prospect.is_last_sun()
 
 pub live shown = Preview(session.board, @aim, @shows_next_sun)
+pub live starved = @shown.sill.starved_leaves()
 
 // One plant is picked out at a time, since two would be as hard to tell apart as ever.
 pub live picked_out: Pot? = if spotlight.chosen is some(pot) and session.board.has(pot) {

@@ -35,6 +35,38 @@ pub fn grow(tab: BrowserTab, tile: Str) {
   tab.click(css("#grow"))
 }
 
+pub fn numbers(tab: BrowserTab, selector: Str, name: Str) -> List<F64> {
+  text = tab.attribute(css(selector), name) else panic("no such attribute")
+  text.replace("(", " ").replace(")", " ").words().list().filter_map(word => word.to_float())
+}
+
+// A blade as it's drawn. `outline` has the control points of its curves, starting at its base.
+pub data Blade { middle: (F64, F64), outline: List<(F64, F64)> }
+
+// How far its tip is to the right of its base, and how far below.
+pub fn Blade.reach(self) -> (F64, F64) {
+  (base_x, base_y) = @outline[0]
+  @outline.map(((x, y)) => (x - base_x, y - base_y)).max_by(((across, down)) => across.hypot(down))
+    else panic("no outline")
+}
+
+pub fn Blade.is_level(self) -> Bool { @reach().1 == 0.0 }
+
+pub fn drawn_leaves(tab: BrowserTab, within: Str) -> List<Blade> {
+  List.filled_by(tab.count(css("{within} .leaf")), i => {
+    leaf = "{within} :nth-child({i + 1} of .leaf)"
+    placed_blade(numbers(tab, leaf, "transform"), numbers(tab, "{leaf} .blade", "d"))
+  })
+}
+
+fn placed_blade(transform: [F64], path: [F64]) -> Blade {
+  [x, y, wide, tall] = transform else panic("not just a translation and a scale")
+  Blade {
+    middle: (x, y),
+    outline: path.chunks(2).map(point => (x + wide * point[0], y + tall * point[1])),
+  }
+}
+
 pub fn saved_game(tab: BrowserTab) -> Game {
   json.decode<session.Saved>(tab.stored(:tab, "game") else panic("no game was saved")).game
 }

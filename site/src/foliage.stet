@@ -1,24 +1,26 @@
 // Draws the parts of a plant.
+import ./grid { Cell }
 import ./outcome { flower_price }
 import ./outlines
 import ./plant { Plant }
 import ./tiles { Piece }
 
-pub view Stems(pieces: [Piece]) {
+pub view Stems(pieces: [Piece], starved: [Cell] = []) {
   for i, piece in pieces key i {
     <path
       class="stem to-{piece.part.name} {piece.build.name}"
-      d={outlines.stem(piece)}
+      d={outlines.stem(piece, held: outlines.posture(piece, starved))}
       pathLength="1"
     />
   }
 }
 
-pub view Leaves(pieces: [Piece]) {
+pub view Leaves(pieces: [Piece], starved: [Cell] = []) {
   for i, piece in pieces.filter(piece => piece.part == :leaf) key i {
+    held = outlines.posture(piece, starved)
     <g class="leaf" transform={outlines.leaf_position(piece)}>
-      <path class="blade" d={outlines.leaf}/>
-      <path class="veins" d="M -18 0 H 15 M -4 -7 L -11 0 L -4 7 M 6 -5 L 0 0 L 6 5"/>
+      <path class="blade" d={outlines.blade(held)}/>
+      <path class="veins" d={outlines.veins(held)}/>
     </g>
   }
 }

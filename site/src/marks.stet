@@ -92,7 +92,7 @@ view Silhouette(pieces: [Piece]) {
   for i, piece in pieces key i {
     <path d={outlines.stem(piece)}/>
     if piece.part == :leaf {
-      <path class="blade" d={outlines.leaf} transform={outlines.leaf_position(piece)}/>
+      <path class="blade" d={outlines.blade(:level)} transform={outlines.leaf_position(piece)}/>
     }
   }
 }

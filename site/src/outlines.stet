@@ -1,4 +1,5 @@
 // The SVG paths that depend on the rules.
+import ./grid { Cell }
 import ./light { Shadow, sill_y }
 import ./tiles { Piece }
 
@@ -10,10 +11,24 @@ pub const view_height = 792
 
 pub const pane = "M 0 -656 H 960 V {sill_y} H 0 Z"
 
+pub type Posture = level | drooping
+
+pub fn posture(piece: Piece, starved: [Cell]) -> Posture {
+  if piece.part == :leaf and starved.has(piece.at) { :drooping } else { :level }
+}
+
 // A leaf that points right. It stays inside the diamond that joins the midpoints of its square's
-// sides, so sunlight at 45 degrees or steeper can't touch it without being bound for its midrib.
-pub const leaf =
-  "M -22 0 C -16 -7 -9 -14 -2 -14 C 7 -14 13 -7 22 0 C 13 7 7 14 -2 14 C -9 14 -16 7 -22 0 Z"
+// sides, so sunlight at 45 degrees or steeper can't touch it without being bound for a level leaf's
+// midrib. A drooping leaf has to be smaller to fit, or its tip would hang out in the sun.
+pub table blade(held: Posture) -> Str {
+  :level    => "M -22 0 C -16 -7 -9 -14 -2 -14 C 7 -14 13 -7 22 0 C 13 7 7 14 -2 14 C -9 14 -16 7 -22 0 Z"
+  :drooping => "M -15 -8 C -7 -10 -1 -8 3 -4 C 7 0 7 7 8 15 C 0 14 -7 14 -11 10 C -15 6 -17 0 -15 -8 Z"
+}
+
+pub table veins(held: Posture) -> Str {
+  :level    => "M -18 0 H 15 M -4 -7 L -11 0 L -4 7 M 6 -5 L 0 0 L 6 5"
+  :drooping => "M -13 -6 L 4 11 M -2 -3 L -9 -2 L -10 5 M 3 4 L -3 4 L -3 10"
+}
 
 // `lag` is how much more slant the drawn sun has than the true one. It's 0 unless the sun is
 // gliding to a new position.
@@ -36,10 +51,15 @@ fn pointing(piece: Piece) -> Int {
 }
 
 // A length of stem, or for a leaf, the stalk that it hangs on.
-pub fn stem(piece: Piece) -> Text {
+pub fn stem(piece: Piece, held: Posture = :level) -> Text {
   (from_x, from_y, x, y) = (piece.from.x(), piece.from.y(), piece.at.x(), piece.at.y())
   if piece.part == :leaf {
-    return "M {from_x} {from_y} Q {x - 38 * pointing(piece)} {y} {x - 18 * pointing(piece)} {y}"
+    // A drooping leaf's stalk arches over, and comes down in line with the blade.
+    way = pointing(piece)
+    return match held {
+      :level => "M {from_x} {from_y} Q {x - 38 * way} {y} {x - 18 * way} {y}"
+      :drooping => "M {from_x} {from_y} Q {x - 31 * way} {y - 24} {x - 13 * way} {y - 6}"
+    }
   }
 
   // A spindly stem wavers from side to side.

@@ -1,11 +1,18 @@
 import ./grid
 
+fn numbers_in(path: Str) -> List<Int> { path.words().list().filter_map(word => word.to_int()) }
+
 // A curve lies within its control points, so it's enough to look at those.
 test "a drawn leaf is as wide as the rules say, and stays inside its own rays" {
-  points = leaf.words().list().filter_map(word => word.to_int()).chunks(2)
+  points = numbers_in(blade(:level)).chunks(2)
   expect points.all(point => point[0].abs() + point[1].abs() < grid.cell_size / 2)
   expect points.map(point => point[0]).min() == -light.leaf_reach
   expect points.map(point => point[0]).max() == light.leaf_reach
+}
+
+test "a drooping leaf stays inside its own rays too" {
+  points = (numbers_in(blade(:drooping)) + numbers_in(veins(:drooping))).chunks(2)
+  expect points.all(point => point[0].abs() + point[1].abs() < grid.cell_size / 2)
 }
 
 test "a shadow swings about its leaf while the sun glides" {

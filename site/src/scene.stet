@@ -131,7 +131,7 @@ view Plants(sill: Sill) {
     <g class="side-{plant.pot.side.name}" data-pot={plant.pot.name}>
       pull = aiming.strain_in_window(plant)
       <g class={pull.danger().name}>
-        <Stems pieces={plant.pieces}/>
+        <Stems pieces={plant.pieces} starved={aiming.starved}/>
         <Bud plant={plant}/>
       </g>
       <Flowerpot pot={plant.pot} pull={pull}/>
@@ -139,7 +139,7 @@ view Plants(sill: Sill) {
   }
   for plant in sill.plants {
     <g class="side-{plant.pot.side.name}" data-leaves={plant.pot.name}>
-      <Leaves pieces={plant.pieces}/>
+      <Leaves pieces={plant.pieces} starved={aiming.starved}/>
     </g>
   }
 }

@@ -1,5 +1,5 @@
 import test_tabs { BrowserTab, css, wait }
-import ./browsing { open_game, pick_up }
+import ./browsing { drawn_leaves, numbers, open_game, pick_up }
 import ./computer
 import ./fixtures {
   at, game_at, morning_game, plant_with, played_until, self_play, with_counterweight,
@@ -12,11 +12,6 @@ import ./spots
 import ./tiles { Facing }
 
 with test_tabs
-
-fn numbers(tab: BrowserTab, selector: Str, name: Str) -> List<F64> {
-  text = tab.attribute(css(selector), name) else panic("no such attribute")
-  text.replace("(", " ").replace(")", " ").words().list().filter_map(word => word.to_float())
-}
 
 fn positions(tab: BrowserTab, within: Str, class: Str) -> List<(F64, F64)> {
   List.filled_by(tab.count(css("{within} {class}")), i => {
@@ -39,16 +34,23 @@ data Seen { pot: Pot, leaves: List<(F64, F64)>, touched: List<(F64, F64)> }
 
 fn Seen.is_sunny(self) -> Bool { 2 * @touched.size > @leaves.size }
 
-// Works out the light from the SVG, with none of the rules, and expects the tags and the sparkles
-// to agree with it.
+// Works out the light from the SVG, with none of the rules, and expects the tags, the sparkles
+// and the leaves' droop to agree with it.
 fn checked_light(tab: BrowserTab) -> List<Seen> {
   expect tab.attribute(css(".in-shade"), "clip-path") == "url(#shadows)"
   outline = numbers(tab, "#shadows path", "d")
   var all = List<Seen>()
   for pot in Pot.all {
-    leaves = positions(tab, ".in-sun [data-leaves={pot.name}]", ".leaf")
+    blades = drawn_leaves(tab, ".in-sun [data-leaves={pot.name}]")
+    leaves = blades.map(blade => blade.middle)
     touched = leaves.filter(((x, y)) => {
       [-21.0, -7.0, 7.0, 21.0].any(along => is_sunlit(x + along, y, outline))
+    })
+
+    // Just the leaves in the sun are level, and no part of another hangs out into it.
+    expect blades.filter(blade => blade.is_level()).map(blade => blade.middle) == touched
+    expect blades.all(blade => {
+      blade.is_level() or not blade.outline.any(((x, y)) => is_sunlit(x, y, outline))
     })
 
     expect tab.count(css(".in-shade [data-leaves={pot.name}] .leaf")) == leaves.size

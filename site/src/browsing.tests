@@ -59,6 +59,14 @@ pub fn drawn_leaves(tab: BrowserTab, within: Str) -> List<Blade> {
   })
 }
 
+// The blades in a rim, or in the outline of a cutting or a toppling plant.
+pub fn outlined_leaves(tab: BrowserTab, within: Str) -> List<Blade> {
+  List.filled_by(tab.count(css("{within} .blade")), i => {
+    blade = "{within} :nth-child({i + 1} of .blade)"
+    placed_blade(numbers(tab, blade, "transform"), numbers(tab, blade, "d"))
+  })
+}
+
 fn placed_blade(transform: [F64], path: [F64]) -> Blade {
   [x, y, wide, tall] = transform else panic("not just a translation and a scale")
   Blade {

@@ -1,6 +1,6 @@
 // Starved leaves on the page.
 import test_tabs { BrowserTab, css, open_tab, wait }
-import ./browsing { drawn_leaves, numbers, open_game, open_with }
+import ./browsing { drawn_leaves, numbers, open_game, open_with, outlined_leaves }
 import ./fixtures { at, game_at, plant_with, with_hand }
 import ./grid { Cell }
 import ./hand { Draw }
@@ -51,7 +51,7 @@ fn with_dot(added: [Tile]) -> List<Plant> {
 }
 
 fn are_all_level(tab: BrowserTab, within: Str) -> Bool {
-  leaves = tab.count(css("{within} .leaf"))
+  leaves = tab.count(css("{within} .blade"))
   leaves > 0 and tab.count(css("{within} .blade[d='{outlines.blade(:level)}']")) == leaves
 }
 
@@ -118,10 +118,64 @@ test "starved leaves go on drooping once the game is over" {
   }
 }
 
-test "a falling plant's leaves are level, though one was starved" {
+// Whether the rim goes round just this plant's leaves from `first` on, and round their stalks.
+fn follows_leaves(tab: BrowserTab, rim: Str, pot: Pot, first: Int = 0) -> Bool {
+  blades = drawn_leaves(tab, ".in-shade [data-leaves={pot.name}]")
+  for i in first..blades.size {
+    stalk = css(".in-shade [data-pot={pot.name}] :nth-child({i + 1} of .to-leaf)")
+    path = tab.attribute(stalk, "d") else panic("no stalk")
+    if tab.count(css(".in-shade {rim} [d='{path}']")) != 1 { return false }
+  }
+
+  outlined_leaves(tab, ".in-shade {rim}") == blades[first..]
+}
+
+test "the rim of a plant that's picked out follows its drooping leaf" {
+  set_time_limit(120s)
+  tab = open_with(with_dot([:knee]), :noon)
+  tab.hover(css("#tag-vera"))
+  expect droops(tab) == [veras_left] and follows_leaves(tab, ".picked-out", :vera)
+}
+
+test "the rims of a tile that's being tried follow its leaf as it droops and lifts" {
+  // Dot's stub puts a leaf at (9, 2), under Vera's at (9, 4).
+  played = game_at(:noon, [seedling(:dot), plant_with(:vera, :left, [:bolt])])
+  tab = open_game(with_hand(played, :you, [Draw { pot: :dot, stem: :stub, leaf: :pair }]))
+  tab.click("Dot's stem tile")
+  tab.press("right")
+  expect droops(tab) == [dots_lower_right, droop(:dot, at(9, 2), :right)]
+  expect follows_leaves(tab, ".halo", :dot, first: 2) and follows_leaves(tab, ".picked-out", :dot)
+  tab.click("Next sun")
+  expect droops(tab) == []
+  expect follows_leaves(tab, ".halo", :dot, first: 2) and follows_leaves(tab, ".picked-out", :dot)
+}
+
+test "the glow of the computer's tile follows its drooping leaf" {
+  // Whichever tile Vera grows, its leaves are under those that Dot and Bea hold over her.
+  plants = [plant_with(:dot, :right, [:bolt]), seedling(:vera), plant_with(:bea, :left, [:bolt])]
+  held = [Draw { pot: :vera, stem: :stub, leaf: :pair }]
+  tab = open_game(with_hand(game_at(:noon, plants, round: 1), :computer, held))
+  wait(1200ms)
+  expect outlined_leaves(tab, ".in-shade .last-move").any(blade => not blade.is_level())
+  expect follows_leaves(tab, ".last-move", :vera, first: 2)
+}
+
+test "a starved leaf is level once it's marked as a cutting, and as it drops" {
+  set_time_limit(120s)
+  tab = open_with([plant_with(:dot, :right, [:stub, :stub]), seedling(:lurch)], :noon)
+  expect droops(tab) == [dots_lower_right, droop(:dot, at(9, 2), :right)]
+  tab.click("Dot's shears")
+  tab.point_at(css(".scene"), 456.0, -96.0)
+  expect droops(tab) == [dots_lower_right] and are_all_level(tab, ".trial-cut")
+  tab.click("Cut")
+  expect droops(tab) == [dots_lower_right] and are_all_level(tab, ".dropping")
+}
+
+test "a toppling or falling plant's leaves are level, though one was starved" {
   tab = open_with([plant_with(:dot, :right, [:post, :swoon, :swoon]), seedling(:lurch)], :noon)
   expect droops(tab) == [dots_lower_right]
   tab.click("Dot's stem tile")
+  expect are_all_level(tab, ".doom") and are_all_level(tab, ".picked-out")
   tab.click("Grow")
   expect droops(tab) == [] and are_all_level(tab, ".fall")
 }

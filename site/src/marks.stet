@@ -31,14 +31,14 @@ pub view TrialShadows(pieces: [Piece], sun: Sun, lag: F64) {
 
 // A rim around some pieces, which goes behind them.
 pub view Halo(pieces: [Piece]) {
-  <g class="halo"><Silhouette pieces={pieces}/></g>
+  <g class="halo"><Silhouette pieces={pieces} starved={aiming.starved}/></g>
 }
 
 // A rim around one whole plant. It goes behind every leaf, so it hides the light on none.
 pub view PickedOut() {
   for plant in aiming.shown.sill.plants + aiming.shown.toppling {
     if plant.pot == aiming.picked_out {
-      <g class="picked-out"><Silhouette pieces={plant.pieces}/></g>
+      <g class="picked-out"><Silhouette pieces={plant.pieces} starved={aiming.starved}/></g>
     }
   }
 }
@@ -88,11 +88,12 @@ view Cuttings(pieces: [Piece]) {
   <g class="cut-line"><Silhouette pieces={pieces}/></g>
 }
 
-view Silhouette(pieces: [Piece]) {
+view Silhouette(pieces: [Piece], starved: [Cell] = []) {
   for i, piece in pieces key i {
-    <path d={outlines.stem(piece)}/>
+    held = outlines.posture(piece, starved)
+    <path d={outlines.stem(piece, held: held)}/>
     if piece.part == :leaf {
-      <path class="blade" d={outlines.blade(:level)} transform={outlines.leaf_position(piece)}/>
+      <path class="blade" d={outlines.blade(held)} transform={outlines.leaf_position(piece)}/>
     }
   }
 }

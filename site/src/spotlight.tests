@@ -1,6 +1,7 @@
 import test_tabs { BrowserTab, css }
 import ./browsing { open_game }
 import ./fixtures { at, game_at, with_dot_leaning }
+import ./grid { Cell }
 import ./outlines
 import ./plant { seedling }
 import ./tiles { Piece, Tile }
@@ -10,10 +11,13 @@ with test_tabs
 fn open_at_noon() -> BrowserTab { open_game(game_at(:noon, with_dot_leaning(0, 0))) }
 
 // Whether just these pieces have the rim.
-fn shows_only(tab: BrowserTab, pieces: [Piece]) -> Bool {
+fn shows_only(tab: BrowserTab, pieces: [Piece], starved: [Cell] = []) -> Bool {
   leaves = pieces.filter(piece => piece.part == :leaf)
   tab.count(css(".in-sun .picked-out path")) == pieces.size + leaves.size
-    and pieces.all(piece => tab.count(css(".picked-out [d='{outlines.stem(piece)}']")) == 2)
+    and pieces.all(piece => {
+      path = outlines.stem(piece, held: outlines.posture(piece, starved))
+      tab.count(css(".picked-out [d='{path}']")) == 2
+    })
     and leaves.all(leaf => {
       tab.count(css(".picked-out [transform='{outlines.leaf_position(leaf)}']")) == 2
     })
@@ -66,14 +70,16 @@ test "holding a tile or the shears picks out their plant, except while you point
     ("x", with_dot_leaning(0, 0)[1].pieces.filter(piece => piece.at != at(13, 7))),
   )
 
+  // The pair starves Pip's lower leaves.
+  starved = [at(1, 1), at(3, 1)]
   tab = open_at_noon()
   tab.focus(css("#tag-lurch"))
   tab.press(key)
-  expect shows_only(tab, pieces)
+  expect shows_only(tab, pieces, starved: starved)
   tab.hover(css("#tag-vera"))
   expect shows_only(tab, seedling(:vera).pieces)
   tab.hover(css(".prompt"))
-  expect shows_only(tab, pieces)
+  expect shows_only(tab, pieces, starved: starved)
   tab.press("escape")
   expect shows_only(tab, [])
 }

@@ -179,3 +179,12 @@ test "a toppling or falling plant's leaves are level, though one was starved" {
   tab.click("Grow")
   expect droops(tab) == [] and are_all_level(tab, ".fall")
 }
+
+test "the help says what a drooping leaf means, and its pictures keep their level leaves" {
+  // This starves the leaf at (1, 1), which is where the picture of a pair has one too.
+  tab = open_with([plant_with(:pip, :left, [:post]), seedling(:lurch)], :noon)
+  expect droops(tab) == [droop(:pip, at(1, 1), :left)]
+  tab.click("How to play")
+  expect tab.has_text(css(".help"), "A drooping leaf is starved: no sunlight touches it")
+  expect are_all_level(tab, ".help") and are_all_level(tab, ".tray")
+}

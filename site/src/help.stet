@@ -65,9 +65,10 @@ view Rules() {
   </p>
   <h3>"Store sugar"</h3>
   <p>
-    "Then each leaf that the sunlight touches, even partly, stores one sugar. The first plant "
-    "with {flower_price} blooms and wins. If several get there at once, the one with most wins. "
-    "To see which leaves are a plant's, point at its tag, tap it, or reach it with Tab."
+    "Then each leaf that the sunlight touches, even partly, stores one sugar. A drooping leaf is "
+    "starved: no sunlight touches it, so it stores none. The first plant with {flower_price} "
+    "blooms and wins. If several get there at once, the one with most wins. To see which leaves "
+    "are a plant's, point at its tag, tap it, or reach it with Tab."
   </p>
   <h3>"Draw"</h3>
   <p>"Every plant draws two new tiles. The computer draws the same way, and never sees yours."</p>

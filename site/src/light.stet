@@ -134,3 +134,43 @@ proof fn point_matches_shadow(leaf: Cell, x: Int, other: Cell, sun: Sun) {
   require leaf.is_in_window() and leaf.x() - leaf_reach <= x <= leaf.x() + leaf_reach
   claim covers(shadow(other, sun), x, leaf.y()) == blocks_point(other, leaf, x, sun)
 }
+
+// The sunlight never touches a starved leaf, however it hangs in the diamond that joins the
+// midpoints of its square's sides.
+pub proof fn starved_leaves_hang_in_shade(leaf: Cell, canopy: [Cell], sun: Sun, x: Int, y: Int) {
+  require leaf.is_in_window(), shadows(canopy, sun) returns _
+  require not is_touched_by_sunlight(leaf, shadows(canopy, sun))
+  require (x - leaf.x()).abs() + (y - leaf.y()).abs() < cell_size / 2
+  claim is_in_shadow(x, y, shadows(canopy, sun))
+
+  // The point's ray crosses one half of the leaf, and whatever shades that half's end shades it
+  // too.
+  spec end = end_on_ray(leaf, sun, x, y)
+  prove is_in_shadow(end, leaf.y(), shadows(canopy, sun))
+  prove every other in canopy {
+    if covers(shadow(other, sun), end, leaf.y()) { covers(shadow(other, sun), x, y) }
+  } by {
+    shadow_covers_ray(leaf, other, sun, x, y)
+  }
+}
+
+spec fn end_on_ray(leaf: Cell, sun: Sun, x: Int, y: Int) -> Int {
+  is_left = 2 * (x - leaf.x()) + sun.slant * (y - leaf.y()) < 0
+  if is_left { leaf.x() - leaf_reach } else { leaf.x() + leaf_reach }
+}
+
+proof fn shadow_covers_ray(leaf: Cell, other: Cell, sun: Sun, x: Int, y: Int) {
+  require leaf.is_in_window(), (x - leaf.x()).abs() + (y - leaf.y()).abs() < cell_size / 2
+  claim if covers(shadow(other, sun), end_on_ray(leaf, sun, x, y), leaf.y()) {
+    covers(shadow(other, sun), x, y)
+  }
+
+  shadow_is_a_band(other, sun, end_on_ray(leaf, sun, x, y), leaf.y())
+  shadow_is_a_band(other, sun, x, y)
+}
+
+proof fn shadow_is_a_band(leaf: Cell, sun: Sun, x: Int, y: Int) {
+  spec off_center = 2 * (x - leaf.x()) + sun.slant * (y - leaf.y())
+  claim covers(shadow(leaf, sun), x, y)
+    == (leaf.y() < y <= sill_y and -cell_size <= off_center <= cell_size)
+}

@@ -120,6 +120,12 @@ The owner has settled these too.
   until they vanish.
 - A tapped tag's plant stays outlined until you tap elsewhere, or pick up a tile or the shears.
 
+These weren't specified.
+
+- A drooping leaf is about three quarters as long as a level one, and its stalk arches over to meet it. At
+  full size its tip could hang out in the sunlight, and a leaf that the sunlight touches has to score.
+- The glow round the computer's last tile follows a drooping leaf, as the other rims do.
+
 ## What's proved
 
 These hold for every call that returns. It isn't proved that nothing panics, or that a game ends.
@@ -130,9 +136,12 @@ the right sill and sun, and how it turns their answers into SVG and words, is on
 
 - Every leaf of a standing plant throws one shadow, as wide as its square and away from the sun, and
   nothing else does. Those are the parallelograms that the page is given to draw.
-- A harvest gives each plant one sugar for each of its leaves whose midrib has a point outside all
+- A harvest gives each plant one sugar for each of its leaves whose level midrib has a point outside all
   the shadows, and no more. The leaves that are listed to sparkle are just those. A leaf with none
   higher on the sill is always lit.
+- The leaves that are listed to droop are just the standing plants' other leaves, so none of them sparkles.
+  Such a leaf's diamond, which joins the midpoints of its square's sides, is in shadow at every whole-numbered
+  point inside it. That its blade is drawn within that diamond is only tested.
 
 **Strain**
 
@@ -220,16 +229,21 @@ window, two plants in a pot, or a harvest before its turns are over. The rest of
 
 ## What's only tested
 
-No claim covers what's drawn. Tests read the leaves and the shadows' outline back from the SVG, and
-work out the light by their own geometry. They do that in nine games, under all five suns: at rest,
-with a tile or a cut previewed, in a peek with and without one, and at a harvest. They compare it with the
-sparkles, the tags, the marks on darkened leaves and toppling plants, the words on sugar and going
-leggy, and the sugar that's stored. The shadows swing for a moment when the sun moves or a peek ends,
-and a test sees that the harvest waits for them. Another checks that a leaf's blade is too slim to
-catch light that would miss its midrib. None reads the colors that the browser paints, but three measure
-in Chromium that a picked tile's striped shadow, a new game's sparkles, a cut's marks and a plant's outline
-show where they should. Others measure that a race, the news, the tags and the buttons show in full, at
+No claim covers what's drawn. Tests read the leaves and the shadows' outline back from the SVG, and work
+out the light by their own geometry. They do that in nine games, under all five suns: at rest, with a
+tile or a cut previewed, in a peek with and without one, and at a harvest. They compare it with the
+sparkles, the drooping leaves, the tags, the marks on darkened leaves and toppling plants, the words on
+sugar and going leggy, and the sugar that's stored. The shadows swing for a moment when the sun moves or
+a peek ends, and a test sees that the harvest waits for them. Sparkles and droops don't wait, but show
+the new light at once. Two tests check that a blade, level or drooping, is too slim to catch light that
+would miss a level midrib. None reads the colors that the browser paints, but three measure in Chromium
+that a picked tile's striped shadow, a new game's sparkles, a cut's marks and a plant's outline show
+where they should. Others measure that a race, the news, the tags and the buttons show in full, at
 widths from 320 to 1366.
+
+Tests also read back a drooping leaf's angle, its stalk and its rims, and see that the leaves stay level on
+tiles, in the help, on cuttings, and on plants that are toppling or falling. That a droop is plain to see on
+a phone was only judged by eye.
 
 Others read what the page foretells of a round's last tile or cut, make it, and compare what bloomed and
 fell, the sugar, whether there's a next round, and its light. That the page promises no sugar or leggy

@@ -128,20 +128,26 @@ These weren't specified.
 
 ## What's proved
 
-These hold for every call that returns. It isn't proved that nothing panics, or that a game ends.
-The proofs stop at the functions that work out lists, figures and shapes. That the page asks them about
-the right sill and sun, and how it turns their answers into SVG and words, is only tested.
+The proofs are about the code that works out the rules, the light and the previews. They all leave out
+these things:
+
+- That the page shows those answers faithfully, for the right plants and sun, is only tested.
+- That the sun steps right, and then starts again, is only tested. The proofs just agree on which sun
+  comes next.
+- Saving a game and bringing it back isn't proved. Reloads and older saves are tested. The browser's
+  Back button isn't, and can undo moves and give back a cut, as REVIEWS.md tells.
+- It isn't proved that the page never crashes, or that a game ends.
 
 **Light**
 
 - Every leaf of a standing plant throws one shadow, as wide as its square and away from the sun, and
-  nothing else does. Those are the parallelograms that the page is given to draw.
-- A harvest gives each plant one sugar for each of its leaves whose level midrib has a point outside all
-  the shadows, and no more. The leaves that are listed to sparkle are just those. A leaf with none
-  higher on the sill is always lit.
-- The leaves that are listed to droop are just the standing plants' other leaves, so none of them sparkles.
-  Such a leaf's diamond, which joins the midpoints of its square's sides, is in shadow at every whole-numbered
-  point inside it. That its blade is drawn within that diamond is only tested.
+  nothing else does. Those are the shadows that the page is given to draw.
+- A leaf is lit exactly when, held level, some of its center line is outside all those shadows. A leaf
+  with none higher on the sill is always lit.
+- A harvest gives each plant one sugar for each of its lit leaves, and no more.
+- Just the lit leaves sparkle, and every other leaf of a standing plant droops. No leaf does both.
+- A drooping leaf has a patch of full shadow to hang in, in the middle of its square. That it's drawn
+  inside that patch is only tested.
 
 **Strain**
 
@@ -150,9 +156,8 @@ the right sill and sun, and how it turns their answers into SVG and words, is on
 - A tile adds its pieces to its own plant, and changes no other. A tile, a cut or the sun's step
   topples just the pots that it puts over the limit. The warnings of a fall, now or at a next sun that
   can come, follow the same rule.
-- Once a round's tiles are grown, the warnings of the next sun are off exactly if it won't come, and
-  each pot that its step topples was rated as doomed. After the end, every standing pot is rated as
-  steady.
+- Once a round's turns are over, every pot that the next sun will topple has a warning. Such warnings
+  are off exactly if the game will end before the sun moves. After the end, no standing pot has one.
 
 **Cuts**
 
@@ -161,22 +166,22 @@ the right sill and sun, and how it turns their answers into SVG and words, is on
 - Every piece of a seedling is joined to its pot, stem by stem, and every tile and cut keeps a plant so.
   That the bud is then at the top of the stalk is only tested.
 - A new game has both cuts. A cut needs its player's own, and spends it. No tile, pass, harvest or step of
-  the sun spends one or gives one back. That a reload keeps them, and how an older game opens, is only tested.
+  the sun spends one or gives one back.
 - A pass is accepted exactly when it's that player's turn, and they could prune but not grow. It changes
   only whose turn it is. So whoever could cut could also grow or pass.
 
 **Moves and turns**
 
 - A tile fits exactly where rule 1 says, and inside the window. Its pieces go where the table of
-  tiles puts them. That a tile's pieces are side by side, each in its own square, is only tested.
+  tiles puts them. That it faces the way you aimed it, and that its pieces are side by side, each in its
+  own square, is only tested.
 - The lists of moves, for a tile, the shears or a whole hand, hold every legal move and no other. A tile
   or the shears start on a legal move, which doesn't topple the pot at once unless all their spots do.
   That every legal move has a spot to aim at is only tested.
 - A round has four turns, which alternate, and you go first in the odd rounds. A turn is missed exactly
   when that player can neither grow nor prune, so the game never waits for someone who can't move.
-- The players who are listed as missing a turn are just those whose turns were skipped, once each and
-  in order, and nobody once the game is over. None of them could grow or prune. That the page counts
-  from the right turn, and puts each in the news, is only tested.
+- The news is given just the players whose turns were skipped, once each and in order, and nobody once
+  the game is over. None of them could grow or prune. That it asks about the right turns is only tested.
 - A move is accepted exactly when it's that player's turn, and they hold the tile and it fits, or
   they have their cut and still hold tiles for the plant whose piece they've chosen. It uses up
   that plant's two tiles and no others. A refused move changes nothing.
@@ -186,16 +191,16 @@ the right sill and sun, and how it turns their answers into SVG and words, is on
 - Each draw, the first included, gives each player tiles for just their own standing plants. They're
   sturdy exactly when over half of the plant's leaves were lit. Every sturdy tile has a shorter stem
   than every spindly one.
-- Whoever owns a pot, each of its tiles is picked by a three-sided roll of its own, and each tile in a
-  bag comes up on one side. The page only deals by such rolls. That the rolls are even, and are seeded
-  afresh each time, is only tested.
-- The computer's seat, which is the sill and its own hand and cut, is the same whatever you hold. Every
-  move or pass that the page makes for it is what one of the three opponents chooses from that seat, and
-  is legal. That it's the opponent you picked is only tested.
+- Both players' tiles are dealt the same way. Each is picked by its own roll of a three-sided die, with
+  one side for each tile that it could be. That the die is fair, and is rolled afresh for each round, is
+  only tested.
+- The computer goes by the sill and its own hand and cut, and never by your hand. Its every move or pass
+  is legal, and is what one of the three opponents would choose. That it's the opponent you picked is
+  only tested.
 - By its own rating, no tile or cut beats what it does, and it only cuts if that beats every tile, or
   passing when it may pass. That the rating is a sensible one is only tested.
 
-What these say of the page rests on Stet's model of a page, which is experimental.
+That the page deals and moves in just these ways rests on Stet's proofs about pages, which are experimental.
 
 **The ending**
 
@@ -206,21 +211,21 @@ What these say of the page rests on Stet's model of a page, which is experimenta
 
 **The preview**
 
-- All of this holds for a cut as for a tile. The pieces that it lists as coming off are just the cut's.
-- Its sill is the one that growing the tile makes. A peek's is what the harvest and the sun's step
-  would make of that, if no other tile were grown.
+- What follows holds for a cut as for a tile. A cut's preview marks just the pieces that would come off.
+- A preview shows the sill that growing the tile would make. A peek shows that sill after the harvest and
+  the sun's step, as if no other tile were grown.
 - The plants that it lists as toppling are just those that can't stand now or, in a peek, under the
   next sun. The leaves that it darkens are just those in its shade that would be lit without the tile.
 - Its sugar changes are the whole difference between harvesting the sill with the tile and without.
   The plants that it lists as going leggy are just the sunny ones that the tile leaves shaded, and able
   to stand under the next sun.
-- It foretells a bloom exactly if the game would go on to a harvest of the previewed sill that brings
-  one, with just those flowers and their owner. On a round's fourth turn, that's what growing the tile
-  brings: the same flowers and winner, an end before the harvest, or else the sun's step. On an earlier
-  turn, a bloom is never taken as certain.
-- Before a tile is picked, there's a result to tell exactly if some plant would reach 40. It's never
-  taken as certain, and has just the flowers and the winner that harvesting that sill would bring.
-  That it's shown just when several plants would reach 40 is only tested.
+- It foretells a bloom exactly if harvesting the previewed sill would bring one, unless a last pot would
+  fall first. It names the right flowers and winner.
+- On a round's fourth turn, what it foretells comes true when you grow the tile: that bloom, a last pot's
+  fall, or else the sun's step. On an earlier turn, it never calls a bloom certain.
+- Before you pick a tile, the "As things stand" result names the flowers and the winner that a harvest now
+  would bring, and is never called certain. There is one exactly if some plant would reach 40. That it's
+  shown only when several would is only tested.
 
 ## What's checked as it runs
 

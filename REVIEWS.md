@@ -54,3 +54,70 @@ unspent. The later game is gone for good.
 - Wily on a packed sill of 90 leaves, which never held the page up for more than 0.3 s.
 
 Not tried: other browsers, a real phone or pen, a screen reader, and the sounds.
+
+## 2027-01-08, at e307f9c
+
+This second review looked where the first didn't. It found two small bugs, both in which plant is outlined.
+Neither changes play. The code is as it was, so the Back bug above is still open.
+
+All of this was in Chromium 156, on the release build.
+
+### Bug: a tap on a tag can fail to outline its plant
+
+**Input,** in a new game, on a touch screen with a keyboard:
+
+1. Tap Vera's tag, which outlines Vera.
+2. Press 1, which picks up Pip's stem and outlines Pip.
+3. Tap Vera's tag again.
+
+**Right answer:** Vera is outlined. README.md says that a tap on a tag outlines its plant, that the outlined
+plant is "the one you chose last", and that it stays so until you tap elsewhere or pick something up.
+
+**What it did:** Pip stays outlined, and a further tap doesn't help. After Esc, a tap on Vera's tag leaves
+nothing outlined. A tap also fails if you've just clicked that tag with a mouse and pointed away. By touch
+alone, it worked in each order that I tried.
+
+### Bug: coming back to the game outlines a plant that you've left
+
+**Input,** in a new game, with a mouse:
+
+1. Click Vera's tag, and point at the title. The outline goes.
+2. Switch to another browser tab, and come back.
+
+**Right answer:** nothing is outlined, as you left it. If you pressed 1 before step 2, Pip is, since
+README.md says that it's "the one you chose last".
+
+**What it did:** Vera is outlined, and stays so when the mouse moves over the news. With Pip's stem in your
+hand, the outline moves from Pip to Vera.
+
+### For the owner to decide
+
+- **A double click on Pass can pass two turns.** Leave each player one plant, in an even round, with no room
+  for your tiles. The computer grows, you pass, and it misses its turn at once, so Pass is still there for
+  the second click. That ends the round, and with it your last chance to prune before the sun moves. The
+  news shows one "You passed." A double tap, or holding P, does the same.
+- **Holding a key makes its preview flicker.** Hold S to peek, and the peek goes on and off with each repeat
+  of the key, so it may be either when you let go. Holding 1 does that to the tile.
+- **Large text on a phone is cut off, and can't be scrolled to.** At 260 wide, which is a 390 phone zoomed to
+  150%, the edge cuts through "Computer's cut: unspent", the turn dots and, when Pass shows, **Next sun**. A
+  24 px default font at 360 wide does much the same. README.md's tests only go down to 320 wide.
+
+### What was tried
+
+- A pen: hovering, aiming, Grow and the tags. Aiming at 25 spots of a tile and the shears by pen, by mouse
+  at 3840 wide, and by finger with the page scrolled, rotated and pinched. Each picked the right spot.
+- Ways to grow a tile by accident: 36 narrow and broad taps just outside the window, a tap or click that
+  dismisses a dialog over it, and the right and middle buttons. None grew one.
+- Twelve screen sizes from 280 to 3840 wide, with phones on their sides, and default fonts of 20 and 24 px.
+  Dark mode, forced colors and reduced motion. Forced colors hide whose turn each dot is, and the sugar bars.
+- The record, with two tabs winning at once, a frozen tab, and one brought back by Back. Every win counted.
+  An unreadable record starts again from nothing, and its old text is kept aside.
+- Storage that's full or blocked. The game plays on, and says that it couldn't save. At 390 by 844 that
+  notice covers Grow until it's dismissed, once.
+- A round that ends in a hidden tab, and a tag whose pot falls while it has the focus.
+- Saves edited by hand so that the player whose turn it is has no usable tiles. The game sticks, and on the
+  computer's turn says "Something went wrong." I found no way for play to write such a save.
+- That tones start for a tile, a cut, a harvest, a fall and a bloom, and none while muted. Mute outlasts a
+  reload, and reaches other tabs. After a reload, the game is silent until your first tile or cut.
+
+Not tried: other browsers, a real phone or pen, a screen reader, and listening to the sounds.

@@ -1,0 +1,69 @@
+#!/usr/bin/env node
+// Back and Forward, with the pages that Chromium keeps for them.
+import { test } from "./chromium.mjs"
+import { position, seedling } from "./positions.mjs"
+
+const yourTurn = [".prompt h2", "Your turn: pick a tile"]
+const cutSpent = [".cuts .side-you", "Your cut: spent"]
+const record = "[aria-label='Play Hasty'] small"
+const aboutToWin = position([seedling("pip", 39), seedling("dot"), seedling("lurch")])
+
+async function grow(tab, pot) {
+  await tab.expect(...yourTurn)
+  await tab.click(`[data-hand=${pot}] .tile:enabled`)
+  await tab.press("g")
+}
+
+async function win(tab) {
+  await grow(tab, "dot")
+  await tab.expect(".prompt h2", "You win!")
+}
+
+for (const route of ["licenses", "otherSite"]) {
+  await test(`Back and Forward by way of ${route} keep every move, and a spent cut`, async openTab => {
+    const tab = await openTab()
+    for (const page of [tab.game, tab[route], tab.game]) await tab.visit(page)
+    for (const pot of ["pip", "dot"]) await grow(tab, pot)
+    await tab.expect(...yourTurn)
+    await tab.press("z", "g")
+    await tab.expect(...cutSpent)
+    await tab.expect(...yourTurn)
+    const leaves = await tab.read(".in-sun .leaf")
+
+    await tab.go(-2)
+    await tab.expect(".round b", "Round 2 · Morning")
+    await tab.expect(...cutSpent)
+    await tab.expect(".in-sun .leaf", ...leaves)
+    await grow(tab, "bea")
+    await tab.expect("[data-hand=bea] .gap", "Grown this round")
+    const bea = await tab.read(".in-sun [data-leaves=bea] .leaf")
+
+    await tab.go(2)
+    await tab.reload()
+    await tab.expect(".in-sun [data-leaves=bea] .leaf", ...bea)
+    await tab.expect(...cutSpent)
+  })
+}
+
+await test("after a win, Back by way of another site shows it, counted once", async openTab => {
+  const tab = await openTab()
+  await tab.visit(tab.game)
+  await tab.load(aboutToWin)
+  for (const page of [tab.otherSite, tab.game]) await tab.visit(page)
+  await win(tab)
+  await tab.go(-2)
+  await tab.expect(".prompt h2", "You win!")
+  await tab.expect(record, "You've won 1 of 1")
+})
+
+// Chromium keeps the licenses page, and with it an old copy of the tab's storage.
+await test("a game counts once, even if Back offers its last turn again", async openTab => {
+  const tab = await openTab()
+  await tab.visit(tab.game)
+  await tab.load(aboutToWin)
+  for (const page of [tab.licenses, tab.otherSite, tab.game]) await tab.visit(page)
+  await win(tab)
+  await tab.go(-3)
+  if ((await tab.read(".result")).length === 0) await win(tab)
+  await tab.expect(record, "You've won 1 of 1")
+})

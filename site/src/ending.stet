@@ -1,5 +1,4 @@
 // The result of a game, and the choice of an opponent for the next.
-import ./aiming
 import ./computer { Level }
 import ./news
 import ./outcome { Cause, Outcome }
@@ -34,7 +33,6 @@ table manner(level: Level) -> Str {
 pub view Opponents(on.start) {
   fn start(level: Level) {
     on.start()
-    aiming.cancel()
     session.start(level)
   }
 

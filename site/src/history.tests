@@ -4,17 +4,17 @@ import json
 import test_tabs { BrowserTab, css, open_blank_tab, wait }
 import ./browsing { open_game, saved_game }
 import ./computer { Level }
-import ./fixtures { morning_game, self_play, with_dot_leaning }
+import ./fixtures { morning_game, with_dot_leaning }
+import ./game { Game }
 
 with test_tabs
 
 fn saved_text(tab: BrowserTab) -> Text { tab.stored(:tab, "game") else panic("no game was saved") }
 
-// A page that's kept for Back doesn't hear what the tab's later pages save.
+// A page that was kept for Back hears of what the tab's later pages saved once it shows again.
 fn come_back(tab: BrowserTab, to: Str) {
-  tab.hide()
   tab.store(:tab, "game", to, is_heard: false)
-  tab.show()
+  tab.fire_event(css("main"), "storage")
 }
 
 fn open_copy(saved: Str) -> BrowserTab {
@@ -26,41 +26,48 @@ fn open_copy(saved: Str) -> BrowserTab {
 
 fn all_shown(tab: BrowserTab) -> (Text, Int) { (tab.screen(), tab.count(css(".scene *"))) }
 
-type Key = stem | shears | peek | grow
-
-table key_name(key: Key) -> Str {
-  :stem   => "2"
-  :shears => "z"
-  :peek   => "s"
-  :grow   => "g"
+// A game on the computer's turn, on yours, at the harvest, at the sun's step, and over.
+fn at_each_stage() -> List<Game> {
+  games = [1, 2, 5].map(turn => morning_game(with_dot_leaning(0, 0), turn: turn))
+  games + [0, 39].map(sugar => {
+    var harvested = morning_game(with_dot_leaning(sugar, 0), turn: 5)
+    harvested.harvest()
+    harvested
+  })
 }
 
-type Keys = List<Key> where it.size <= 4
-
-// The positions are counted back from the end of a game, so that some are over.
-test "a page that comes back plays on just like one that opens the tab's game afresh" (
-  left_at: u8,
-  keys: Keys,
-  pause: u8,
-  stands_at: u8,
-  level: Level,
-) {
+test "a page that comes back plays on just like one that opens the tab's game afresh" {
   set_time_limit(120s)
-  positions = self_play(1).reversed()
-  kept = open_game(positions[Int(left_at) % positions.size])
-  kept.set_frame_rate(2)
-  for key in keys { kept.press(key_name(key)) }
-  wait(10ms * Int(pause))
 
-  fresh = open_game(positions[Int(stands_at) % positions.size], level: level)
+  // It was left at any stage, or with a tile and a peek, cuttings in the air, or a pot falling.
+  (left_at, keys) =
+    each((0, ""), (1, "2 s"), (1, "x g"), (1, "2 right g"), (2, ""), (3, ""), (4, ""))
+  kept = open_game(at_each_stage()[left_at])
+  kept.set_frame_rate(2)
+  for key in keys.words() { kept.press(key) }
+  wait(600ms)
+
+  fresh = open_game(at_each_stage()[each(0..5)], level: :wily)
   fresh.set_frame_rate(2)
-  if saved_text(fresh) == saved_text(kept) { return }
   come_back(kept, saved_text(fresh))
   expect all_shown(kept) == all_shown(fresh)
-  wait(1200ms)
-  expect saved_game(kept) == saved_game(fresh) and kept.screen() == fresh.screen()
-  for tab in [kept, fresh] { tab.click("New game") }
+  wait(1s)
   expect kept.screen() == fresh.screen()
+  wait(200ms)
+  expect saved_game(kept) == saved_game(fresh)
+  for tab in [kept, fresh] { tab.click("New game") }
+  expect kept.screen() == fresh.screen() and kept.is_visible("Back to this game with Wily")
+}
+
+test "a page that comes back to nothing new keeps its tile, and a move that it couldn't save" {
+  tab = open_game(morning_game(with_dot_leaning(0, 0), turn: 2))
+  tab.set_storage_full(each(false, true))
+  for key in ["1", "g"] { tab.press(key) }
+  wait(1200ms)
+  tab.press("2")
+  before = all_shown(tab)
+  come_back(tab, saved_text(tab))
+  expect all_shown(tab) == before and tab.is_visible("Grown this round") and tab.is_enabled("Grow")
 }
 
 type Step = begin(Level) | duplicate(which: u8) | finish(which: u8, is_win: Bool)

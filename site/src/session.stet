@@ -2,6 +2,7 @@
 import json { Json }
 import random
 import storage
+import ./aiming
 import ./computer { Level }
 import ./game { Game }
 import ./hand { Luck }
@@ -25,7 +26,7 @@ pub data Cuttings { key pot: Pot, pieces: List<Piece> }
 pub data Saved is Json { game: Game, level: Level = :hasty }
 
 // Each tab keeps a game of its own, so two tabs never both move for the computer.
-live saved = storage.slot<Saved?>("game", none, area: :tab)
+live saved = storage.slot<Saved?>("game", none, area: :tab, on.outside_change: catch_up())
 
 var current = @saved.value?.game else new_game()
 pub var level = @saved.value?.level else Level.hasty
@@ -64,9 +65,17 @@ fn fresh_luck() -> Luck {
 
 fn new_game() -> Game { Game(game.opening(), fresh_luck()) }
 
-pub fn start(opponent: Level) {
-  @current = new_game()
-  @level = opponent
+pub fn start(opponent: Level) { take_up(Saved { game: new_game(), level: opponent }) }
+
+// Back and Forward can bring this page back as it was left, after another has played on in its tab.
+fn catch_up() {
+  if @saved.value is some(newer) { take_up(newer) }
+}
+
+fn take_up(other: Saved) {
+  aiming.cancel()
+  @current = other.game
+  @level = other.level
   @falls.clear()
   @cuttings.clear()
   @latest.clear()
@@ -162,24 +171,22 @@ task save {
 }
 
 task move_on {
-  run while @stage is :turn(:computer) | :harvest | :sun_step
+  restart on @current, @level
 
-  loop {
-    match @stage {
-      :turn(:computer) => {
-        await sleep(thinking_time)
-        play_for_computer()
-      }
-      :harvest => {
-        await sleep(settling_time)
-        harvest()
-      }
-      :sun_step => {
-        await sleep(harvest_time)
-        step_sun()
-      }
-      :turn(:you) | :over(_) => return
+  match @stage {
+    :turn(:computer) => {
+      await sleep(thinking_time)
+      play_for_computer()
     }
+    :harvest => {
+      await sleep(settling_time)
+      harvest()
+    }
+    :sun_step => {
+      await sleep(harvest_time)
+      step_sun()
+    }
+    :turn(:you) | :over(_) => {}
   }
 }
 

@@ -1,11 +1,13 @@
 // Copies of a game, such as Back, Forward and a duplicated tab bring up. test/history.mjs has the
 // browser's own Back.
 import json
+import random
 import test_tabs { BrowserTab, css, open_blank_tab, wait }
 import ./browsing { open_game, saved_game }
 import ./computer { Level }
 import ./fixtures { morning_game, with_dot_leaning }
 import ./game { Game }
+import ./session
 
 with test_tabs
 
@@ -70,15 +72,13 @@ test "a page that comes back to nothing new keeps its tile, and a move that it c
   expect all_shown(tab) == before and tab.is_visible("Grown this round") and tab.is_enabled("Grow")
 }
 
-type Step = begin(Level) | duplicate(which: u8) | finish(which: u8, is_win: Bool)
-type Steps = List<Step> where it.size <= 8
 data Copy { tab: BrowserTab, game: Int }
 data Tally { level: Level, is_first_ending_a_win: Bool? = none }
 
 // Dot is your last pot. Its stem blooms one way round, and topples it the other.
-fn open_last_turn(level: Level) -> BrowserTab {
-  open_game(morning_game(with_dot_leaning(39, 0)[1..]), level: level)
-}
+fn last_turn() -> Game { morning_game(with_dot_leaning(39, 0)[1..]) }
+
+fn open_last_turn(level: Level) -> BrowserTab { open_game(last_turn(), level: level) }
 
 fn play_last_turn(tab: BrowserTab, is_win: Bool) {
   tab.press("2")
@@ -86,26 +86,27 @@ fn play_last_turn(tab: BrowserTab, is_win: Bool) {
   tab.press("g")
 }
 
-test "however a game is copied, it counts once in the record, by its first ending" (steps: Steps) {
+// In a test with parameters, two pages can be given the same random numbers, and so the same id.
+test "however a game is copied, it counts once in the record, by its first ending" {
   set_time_limit(120s)
+  var rng = random.new(each(0..20))
   first = open_last_turn(:hasty)
   var games: List<Tally> = [Tally { level: :hasty }]
   var copies: List<Copy> = [Copy { tab: first, game: 0 }]
-  for step in [Step.duplicate(0)] + steps {
-    match step {
-      :begin(level) => {
+  for _ in 0..10 {
+    chosen = copies[rng.below(copies.size)]
+    match rng.below(5) {
+      0 => {
+        level = Level.all[rng.below(3)]
         copies.push(Copy { tab: open_last_turn(level), game: games.size })
         games.push(Tally { level })
       }
-      :duplicate(which) => {
-        original = copies[Int(which) % copies.size]
-        copies.push(Copy { ..original, tab: open_copy(saved_text(original.tab)) })
-      }
-      :finish(which, is_win) => {
-        ending = copies[Int(which) % copies.size]
-        play_last_turn(ending.tab, is_win)
+      1 | 2 => copies.push(Copy { ..chosen, tab: open_copy(saved_text(chosen.tab)) })
+      else => {
+        is_win = rng.below(2) == 0
+        play_last_turn(chosen.tab, is_win)
         wait(1s)
-        edit tally = games[ending.game]
+        edit tally = games[chosen.game]
         if tally.is_first_ending_a_win is none { tally.is_first_ending_a_win = is_win }
       }
     }
@@ -119,4 +120,31 @@ test "however a game is copied, it counts once in the record, by its first endin
     expect first.texts(css("dialog [aria-label='Play {level.label}'] small")).join("")
       == (if results.is_empty() { "" } else { told })
   }
+}
+
+test "two tabs that end one game at the same moment count it once, and two games count twice" {
+  is_same_game = each(true, false)
+  first = open_last_turn(:hasty)
+  second = if is_same_game { open_copy(saved_text(first)) } else { open_last_turn(:hasty) }
+  for tab in [first, second] { play_last_turn(tab, true) }
+  wait(1s)
+  told = if is_same_game { "You've won 1 of 1" } else { "You've won 2 of 2" }
+  expect [first, second].all(tab => tab.is_visible("You win!") and tab.is_visible(told))
+}
+
+test "a new game in the same tab counts as another, and adds to a record from before there were ids" {
+  tab = open_last_turn(:hasty)
+  tab.store(:local, "scores", `[["hasty",{"won":3,"played":5}]]`)
+  play_last_turn(tab, true)
+  wait(1s)
+  expect tab.is_visible("You've won 4 of 6")
+
+  // The new game is moved on to its last turn.
+  tab.click("Play Hasty")
+  begun = json.decode<session.Saved>(saved_text(tab))
+  tab.store(:tab, "game", json.encode(session.Saved { ..begun, game: last_turn() }))
+  tab.reload()
+  play_last_turn(tab, true)
+  wait(1s)
+  expect tab.is_visible("You've won 5 of 7")
 }

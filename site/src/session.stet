@@ -1,5 +1,6 @@
 // The game that's being played, and the pace at which it moves on by itself.
 import json { Json }
+import page
 import random
 import storage
 import ./aiming
@@ -9,7 +10,7 @@ import ./hand { Luck }
 import ./news
 import ./plant { Plant, Pot, Side }
 import ./prospect { Prospect }
-import ./record
+import ./record { GameId }
 import ./sill { Move }
 import ./sound
 import ./sun { Sun }
@@ -23,13 +24,15 @@ const falling_time = 2600ms
 pub data Fall { plant: Plant, sun: Sun }
 pub data Cuttings { key pot: Pot, pieces: List<Piece> }
 
-pub data Saved is Json { game: Game, level: Level = :hasty }
+// A game that's new, or was saved before there were ids, gets one as it's taken up.
+pub data Saved is Json { game: Game, level: Level = :hasty, id: GameId? = none }
 
 // Each tab keeps a game of its own, so two tabs never both move for the computer.
 live saved = storage.slot<Saved?>("game", none, area: :tab, on.outside_change: catch_up())
 
 var current = @saved.value?.game else new_game()
 pub var level = @saved.value?.level else Level.hasty
+var id = @saved.value?.id else page.uuid()
 
 // The plants and cuttings that have just left the sill, and are still on their way down.
 pub var falls = List<Fall>()
@@ -76,6 +79,7 @@ fn take_up(other: Saved) {
   aiming.cancel()
   @current = other.game
   @level = other.level
+  @id = other.id else page.uuid()
   @falls.clear()
   @cuttings.clear()
   @latest.clear()
@@ -134,7 +138,7 @@ fn step_sun() {
 }
 
 fn record_if_over() {
-  if @stage is :over(ending) { record.add(@level, ending.winner == :you) }
+  if @stage is :over(ending) { record.add(@id, @level, ending.winner == :you) }
 }
 
 // The rules skip a blocked turn at once, so it takes a word to explain where it went.
@@ -165,13 +169,13 @@ action drop_cuttings(dropped: Cuttings) {
 }
 
 task save {
-  restart on @current, @level
+  restart on @current, @id
 
-  @saved.set(Saved { game: @current, level: @level })
+  @saved.set(Saved { game: @current, level: @level, id: @id })
 }
 
 task move_on {
-  restart on @current, @level
+  restart on @current, @id
 
   match @stage {
     :turn(:computer) => {

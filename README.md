@@ -6,7 +6,7 @@ Shade your rival and it starves, but it also draws the long, flimsy stems that i
 It's written in Stet, whose pages are experimental. It has only been tried in Chromium.
 
     stet run --watch    # serves the page, and prints its address
-    stet test           # runs the tests, some of which need Chromium
+    stet test           # runs the tests, some of which need Chromium. --scripts adds those in test/
     stet prove          # proves the claims
     stet release        # writes the site to site/dist
 
@@ -100,6 +100,9 @@ The owner has settled these too.
 
 - **A game belongs to its tab.** It outlasts a reload, and is lost when the tab is closed. A spent cut
   stays spent until a new game. A game that was saved before there were cuts opens with both unspent.
+- **Back and Forward show the tab's game as it stands,** with its opponent and result, even if you've
+  since begun a new one. They have one limit, which is under "Back by way of another site".
+- **A game counts once in your record,** by its first ending, even if you finish it in a duplicated tab too.
 - **The computer keeps its cut** unless a cut is strictly best. It weighs cuts and passing as it does tiles.
 - **An abandoned game isn't counted** in your record against each opponent, which the browser keeps.
 - **Every threat is named.** On your turn, "can bloom in this light" names each plant that would reach
@@ -126,6 +129,16 @@ These weren't specified.
   full size its tip could hang out in the sunlight, and a leaf that the sunlight touches has to score.
 - The glow round the computer's last tile follows a drooping leaf, as the other rims do.
 
+### Back by way of another site
+
+Say that you leave for another site, open the game again by its address, play on, and go Back. That shows
+the game as it stands, unless Chromium is still holding some other page of this site from before you left,
+such as the licenses page. It then has an old copy of the tab's storage too, and Back shows the game as you
+first left it, even after a reload. Playing on from that copy replaces the later game, and so can lose moves
+and give back a cut. Go Forward without playing to get the later game. It still counts once in your record.
+
+The page can't tell such a copy from a duplicated tab, which has to keep a game of its own.
+
 ## What's proved
 
 The proofs are about the code that works out the rules, the light and the previews. They all leave out
@@ -134,8 +147,8 @@ these things:
 - That the page shows those answers faithfully, for the right plants and sun, is only tested.
 - That the sun steps right, and then starts again, is only tested. The proofs just agree on which sun
   comes next.
-- Saving a game and bringing it back isn't proved. Reloads and older saves are tested. The browser's
-  Back button isn't, and can undo moves and give back a cut, as REVIEWS.md tells.
+- Saving a game and bringing it back isn't proved. Reloads, older saves, and the browser's Back and Forward
+  buttons are tested.
 - It isn't proved that the page never crashes, or that a game ends.
 
 **Light**
@@ -209,6 +222,12 @@ That the page deals and moves in just these ways rests on Stet's proofs about pa
 - The game goes on exactly while both players have a pot and no plant has 40 sugar. A player who's
   the only one with a pot wins, and one who still has a pot can only lose to a bloom.
 
+**The record**
+
+- An ending adds one game to a score, and one win if you won, unless that score has counted the game's id.
+  Then it adds nothing, and no id is ever forgotten. That a game's copies share an id, that a new game gets
+  its own, and that the right opponent's score is used, is only tested.
+
 **The preview**
 
 - What follows holds for a cut as for a tile. A cut's preview marks just the pieces that would come off.
@@ -270,7 +289,7 @@ It's all in site/src, with each file's tests and styles beside it.
 |-|-|
 | The rules | grid, sun, light, tiles, plant, pruning, sill, hand, outcome, game |
 | Plain functions on top of them | computer, preview, prospect, spots, pointer, strain, news, outlines |
-| The page's state | session, aiming, spotlight, record, keyboard, sound |
+| The page's state | session, history, aiming, spotlight, record, keyboard, sound |
 | The window, in SVG | scene, sky, foliage, pottery, flower, marks |
 | The HTML around it | app, tags, prompt, forecast, tray, ending, help |
 

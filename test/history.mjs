@@ -19,9 +19,15 @@ async function win(tab) {
   await tab.expect(".prompt h2", "You win!")
 }
 
-for (const route of ["licenses", "otherSite"]) {
-  await test(`Back and Forward by way of ${route} keep every move, and a spent cut`, async openTab => {
+// Not every browser drops a kept page when it's sent a message, and then the page has to catch up.
+const sendNoMessages = "BroadcastChannel.prototype.postMessage = () => {}"
+
+for (const [route, source] of [["licenses", ""], ["licenses", sendNoMessages], ["otherSite", ""]]) {
+  const way = `by way of ${route}${source && ", with no messages,"}`
+  await test(`Back and Forward ${way} keep every move, and a spent cut`, async openTab => {
     const tab = await openTab()
+    await tab.send("Page.enable")
+    await tab.send("Page.addScriptToEvaluateOnNewDocument", { source })
     for (const page of [tab.game, tab[route], tab.game]) await tab.visit(page)
     for (const pot of ["pip", "dot"]) await grow(tab, pot)
     await tab.expect(...yourTurn)
@@ -54,6 +60,24 @@ await test("after a win, Back by way of another site shows it, counted once", as
   await tab.go(-2)
   await tab.expect(".prompt h2", "You win!")
   await tab.expect(record, "You've won 1 of 1")
+})
+
+await test("Back shows a game that was begun since, with its opponent", async openTab => {
+  const tab = await openTab()
+  await tab.visit(tab.game)
+  await tab.load(aboutToWin)
+  await win(tab)
+
+  // The first page is left twice.
+  await tab.visit(tab.otherSite)
+  await tab.go(-1)
+  for (const page of [tab.otherSite, tab.game]) await tab.visit(page)
+  await tab.click("[aria-label='Play Wily']")
+  await tab.expect(".round b", "Round 1 · Dawn")
+  await tab.go(-2)
+  await tab.expect(".round b", "Round 1 · Dawn")
+  await tab.click("[aria-label='New game']")
+  await tab.expect("dialog [autofocus]", "Back to this game with Wily")
 })
 
 // Chromium keeps the licenses page, and with it an old copy of the tab's storage.

@@ -7,6 +7,7 @@ import ./forecast { PlacingButtons }
 import ./game { Game }
 import ./hand
 import ./help { Help, Reminders }
+import ./history
 import ./keyboard
 import ./prompt { Prompt, RoundLine }
 import ./scene { Scene }

@@ -69,6 +69,13 @@ pub fn with_no_room(turn: Int = 4) -> Game {
   )
 }
 
+// That Dot on the second turn, when the computer has grown its only plant and will miss the third.
+pub fn with_two_turns_to_pass() -> Game {
+  stuck = with_no_room()
+  plants = stuck.sill.plants.filter(plant => plant.pot is :dot | :lurch)
+  with_hand(with_hand(game_at(:noon, plants, turn: 2), :computer, []), :you, stuck.seat(:you).hand)
+}
+
 // The same game, except that this side holds these tiles.
 pub fn with_hand(played: Game, side: Side, held: List<Draw>) -> Game {
   field = if side == :you { `"your_hand":` } else { `"computer_hand":` }

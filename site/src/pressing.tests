@@ -1,8 +1,9 @@
 // Double clicks and held keys.
 import test_tabs { BrowserTab, css, wait }
 import ./browsing { open_game, open_with, saved_game }
-import ./fixtures { with_two_turns_to_pass }
+import ./fixtures { game_at, with_hand, with_two_turns_to_pass }
 import ./game
+import ./plant { seedling }
 
 with test_tabs
 
@@ -76,4 +77,53 @@ test "a held arrow steps once for each repeat" {
   expect snip(held) != snip(pressed)
   pressed.press(key)
   expect snip(held) == snip(pressed)
+}
+
+// You have two turns running, and have picked up either the shears, since no tile fits, or a tile.
+fn open_with_two_turns(may_pass: Bool) -> BrowserTab {
+  roomy = game_at(:noon, [seedling(:pip), seedling(:dot), seedling(:lurch)], turn: 2)
+  tab = open_game(if may_pass { with_two_turns_to_pass() } else { with_hand(roomy, :computer, []) })
+  tab.set_frame_rate(2)
+  tab.press(if may_pass { "x" } else { "1" })
+  tab
+}
+
+// This outlasts the wait after a pass.
+fn expect_like_one_press(held: BrowserTab, pressed: BrowserTab, key: Str) {
+  for tab in [held, pressed] { tab.key_down(key) }
+  pressed.key_up(key)
+  for _ in 0..3 {
+    wait(600ms)
+    held.key_repeat(key)
+    expect held.screen() == pressed.screen()
+  }
+
+  held.key_up(key)
+  expect held.screen() == pressed.screen() and saved_game(held) == saved_game(pressed)
+}
+
+test "any held shortcut but an arrow does just what one press does" {
+  set_time_limit(120s)
+  key = each("1", "2", "3", "q", "w", "e", "z", "x", "c", "g", "p", "s", "escape", "?")
+  may_pass = each(false, true)
+  expect_like_one_press(open_with_two_turns(may_pass), open_with_two_turns(may_pass), key)
+}
+
+test "Enter, held on any button, does just what one press does" {
+  set_time_limit(120s)
+  button = each("Pass", "Cut", "Next spot", "Next sun", "Dot's shears", "New game", "How to play")
+
+  (held, pressed) = (open_with_two_turns(true), open_with_two_turns(true))
+  for tab in [held, pressed] { tab.focus(button) }
+  expect_like_one_press(held, pressed, "enter")
+}
+
+test "no double click uses two turns" {
+  set_time_limit(120s)
+  (may_pass, target) =
+    each((true, "#pass"), (true, "#grow"), (true, ".scene"), (false, "#grow"), (false, ".scene"))
+
+  tab = open_with_two_turns(may_pass)
+  tab.double_click(css(target))
+  expect tab.count(css(".taken.side-you")) == 1
 }

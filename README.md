@@ -37,6 +37,10 @@ plant whose tile or shears you're holding. One plant is outlined at a time: the 
 | P | Pass, when you may |
 | S | Peek at the next sun |
 
+A key that's held down counts as one press, however long you hold it. Only the arrows go on stepping.
+
+For one second after you pass, **Pass** is dimmed, and neither it nor P does anything. Pruning needn't wait.
+
 ## What the preview promises
 
 All that's said here of a tile holds for a cut too. A cut's preview marks what would come off, and

@@ -8,6 +8,8 @@ import ./spotlight
 import ./spots { Spot }
 import ./strain { Strain }
 
+const pause_after_pass = 1s
+
 pub var aim: Move? = none
 pub var is_peeking = false
 
@@ -76,8 +78,12 @@ pub fn commit() {
   session.play(move)
 }
 
-pub fn pass() {
+// If the computer misses its turn, Pass is there again at once, under a double click's second half.
+pub action pass() {
+  skip if running
+
   if not session.may_pass { return }
   cancel()
   session.pass()
+  await sleep(pause_after_pass)
 }

@@ -69,7 +69,9 @@ pub view Forecast(move: Move) {
 pub view PlacingButtons() {
   <div class="placing">
     // It keeps clear of where Grow was, so that a double click on that can't pass the next turn.
-    if session.may_pass { <button id="pass" on.click={aiming.pass()}>"Pass"</button> }
+    if session.may_pass {
+      <button id="pass" disabled={aiming.pass.running} on.click={aiming.pass()}>"Pass"</button>
+    }
     <button
       class="icon"
       aria-label="Previous spot"

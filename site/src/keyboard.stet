@@ -33,6 +33,9 @@ var listener = shortcuts.Listener()
 
 pub fn press(event: KeyEvent) {
   shortcut = @listener.press(event, @commands) else return
+
+  // A key that's held down counts as one press, but an arrow goes on stepping.
+  if event.repeat and shortcut is not :step(_) { return }
   match shortcut {
     :pick(pot, kind) => pick(pot, kind)
     :prune(pot) => prune(pot)

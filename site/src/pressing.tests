@@ -118,12 +118,14 @@ test "Enter, held on any button, does just what one press does" {
   expect_like_one_press(held, pressed, "enter")
 }
 
-test "no double click uses two turns" {
+test "a double click on anything that uses a turn plays just what one click does" {
   set_time_limit(120s)
   (may_pass, target) =
     each((true, "#pass"), (true, "#grow"), (true, ".scene"), (false, "#grow"), (false, ".scene"))
 
-  tab = open_with_two_turns(may_pass)
-  tab.double_click(css(target))
-  expect tab.count(css(".taken.side-you")) == 1
+  (twice, once) = (open_with_two_turns(may_pass), open_with_two_turns(may_pass))
+  before = saved_game(once)
+  twice.double_click(css(target))
+  once.click(css(target))
+  expect saved_game(twice) == saved_game(once) and saved_game(once) != before
 }

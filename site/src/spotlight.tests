@@ -1,5 +1,6 @@
 import test_tabs { BrowserTab, css }
-import ./browsing { open_game }
+import ./browsing { open_game, open_with }
+import ./game
 import ./fixtures { at, game_at, with_dot_leaning }
 import ./grid { Cell }
 import ./outlines
@@ -82,4 +83,54 @@ test "holding a tile or the shears picks out their plant, except while you point
   expect shows_only(tab, pieces, starved: starved)
   tab.press("escape")
   expect shows_only(tab, [])
+}
+
+fn open_new_game() -> BrowserTab { open_with(game.opening().plants, :dawn) }
+
+fn outlined_tags(tab: BrowserTab) -> List<Pot> {
+  Pot.all.filter(pot => tab.count(css("#tag-{pot.name}.picked")) == 1)
+}
+
+// A browser tells the focused element that it has lost the focus, and then that it has it again.
+fn switch_tabs_and_back(tab: BrowserTab) {
+  focused = Pot.all.map(pot => css("#tag-{pot.name}")).filter(tag => tab.is_focused(tag))
+  for tag in focused { tab.fire_event(tag, "blur") }
+  tab.hide()
+  tab.show()
+  for tag in focused { tab.fire_event(tag, "focus") }
+}
+
+test "a tag can be tapped again after you've picked up a tile, or put it back" {
+  set_time_limit(120s)
+  tab = open_new_game()
+  tab.tap(css("#tag-vera"))
+  tab.press("1")
+  tab.tap(css("#tag-vera"))
+  expect shows_only(tab, seedling(:vera).pieces)
+  expect tab.attribute("Pip's stem tile", "aria-pressed") == "true"
+  tab.press("escape")
+  tab.tap(css("#tag-vera"))
+  expect shows_only(tab, seedling(:vera).pieces)
+}
+
+test "a tag can be tapped after you've clicked it and pointed away" {
+  set_time_limit(120s)
+  tab = open_new_game()
+  tab.click(css("#tag-vera"))
+  tab.hover(css("h1"))
+  expect shows_only(tab, [])
+  tab.tap(css("#tag-vera"))
+  expect shows_only(tab, seedling(:vera).pieces)
+}
+
+test "coming back from another browser tab doesn't pick out a plant that you'd left" {
+  set_time_limit(120s)
+  is_holding = each(false, true)
+  tab = open_new_game()
+  tab.click(css("#tag-vera"))
+  tab.hover(css("h1"))
+  if is_holding { tab.press("1") }
+  switch_tabs_and_back(tab)
+  expect outlined_tags(tab) == (if is_holding { [:pip] } else { [] })
+  expect is_holding or shows_only(tab, [])
 }

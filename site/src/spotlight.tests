@@ -1,4 +1,5 @@
-import test_tabs { BrowserTab, css }
+import random
+import test_tabs { BrowserTab, css, wait }
 import ./browsing { open_game, open_with }
 import ./game
 import ./fixtures { at, game_at, with_dot_leaning }
@@ -133,4 +134,81 @@ test "coming back from another browser tab doesn't pick out a plant that you'd l
   switch_tabs_and_back(tab)
   expect outlined_tags(tab) == (if is_holding { [:pip] } else { [] })
   expect is_holding or shows_only(tab, [])
+}
+
+// A step with no pot is on the title.
+type Step =
+  | point(Pot?)
+  | click(Pot?)
+  | tap(Pot?)
+  | tab_key(is_back: Bool)
+  | pick_up_pip
+  | put_back
+  | switch_tabs
+  | read_help
+
+const steps: List<Step> = [
+  :point(:vera), :point(:bea), :point(none), :click(:vera), :click(none),
+  :tap(:vera), :tap(:bea), :tap(none), :tab_key(is_back: false), :tab_key(is_back: true),
+  :pick_up_pip, :pick_up_pip, :put_back, :switch_tabs, :switch_tabs, :read_help,
+]
+
+fn place(pot: Pot?) -> Text {
+  css(if pot is some(tagged) { "#tag-{tagged.name}" } else { "h1" })
+}
+
+fn take_step(tab: BrowserTab, step: Step) {
+  match step {
+    :point(pot) => tab.hover(place(pot))
+    :click(pot) => tab.click(place(pot))
+    :tap(pot) => tab.tap(place(pot))
+    :tab_key(is_back) => tab.press(if is_back { "shift+tab" } else { "tab" })
+    :pick_up_pip => tab.press("1")
+    :put_back => tab.press("escape")
+    :switch_tabs => switch_tabs_and_back(tab)
+    :read_help => {
+      tab.press("?")
+      wait(300ms)
+      tab.press("escape")
+      wait(300ms)
+    }
+  }
+}
+
+// How a plant came to be chosen, which says what ends the choice.
+type Way = by_mouse | by_tap_or_key | by_tile
+
+// The earlier choices that a step ends, and the one that it makes.
+fn effect(step: Step, mouse: Pot?, focused: Pot?, is_holding: Bool) -> (List<Way>, Way, Pot?) {
+  match step {
+    :point(pot) if pot != mouse => ([:by_mouse], :by_mouse, pot)
+    :click(pot) => ([:by_mouse, :by_tap_or_key], :by_mouse, pot)
+    :tap(none) => ([:by_tap_or_key], :by_tap_or_key, none)
+    :tap(pot) => ([:by_mouse, :by_tap_or_key], :by_tap_or_key, pot)
+    :tab_key(_) if focused is none => ([:by_tap_or_key], :by_tap_or_key, none)
+    :tab_key(_) => ([:by_mouse, :by_tap_or_key], :by_tap_or_key, focused)
+    :pick_up_pip => (Way.all, :by_tile, if is_holding { none } else { some(Pot.pip) })
+    :put_back => ([:by_tile], :by_tile, none)
+    :point(_) | :switch_tabs | :read_help => ([], :by_mouse, none)
+  }
+}
+
+test "whatever you do, the plant that's picked out is the last that you chose and haven't left" {
+  set_time_limit(120s)
+  var rng = random.new(each(0..8))
+  tab = open_new_game()
+  tab.set_frame_rate(10)
+  var choices = List<(Way, Pot)>(), mouse: Pot? = none
+  for _ in 0..40 {
+    step = steps[rng.below(steps.size)]
+    take_step(tab, step)
+    trace(step)
+    is_holding = choices.any(choice => choice.0 == :by_tile)
+    focused = Pot.all.first_where(pot => tab.is_focused(place(pot)))
+    (ended, way, made) = effect(step, mouse, focused, is_holding)
+    if step is :point(pot) | :click(pot) { mouse = pot }
+    choices.retain(((earlier, _)) => not ended.has(earlier))
+    if made is some(pot) { choices.push((way, pot)) }
+    expect outlined_tags(tab) == (if choices.last() is some((_, pot)) { [pot] } else { [] })
+  }
 }

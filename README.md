@@ -25,6 +25,7 @@ reads **Cut**. The line under the round says whether each player still has their
 
 Point at a standing pot's tag, tap it or reach it with Tab, and its whole plant is outlined. So is the
 plant whose tile or shears you're holding. One plant is outlined at a time: the one you chose last.
+Coming back from another browser tab, or from the help, chooses no plant that you'd left.
 
 | Keys | What they do |
 |-|-|

@@ -13,6 +13,7 @@ import ./prompt { Prompt, RoundLine }
 import ./scene { Scene }
 import ./session
 import ./sound
+import ./spotlight
 import ./tags { Tags }
 import ./tray { Tray }
 
@@ -32,7 +33,7 @@ claim before Game.step_sun(_, luck) { hand.roll_luck returned luck }
 var is_restarting = false
 
 view Page() {
-  <main class="light" on.keydown={keyboard.press(event)}>
+  <main class="light" on.keydown={keyboard.press(event)} on.mousedown={spotlight.press_elsewhere()}>
     <Header/>
     <div class="window"><Scene/><Tags/></div>
     <div class="controls">

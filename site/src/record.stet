@@ -15,7 +15,9 @@ fn Score.count(edit self, id: GameId, is_win: Bool) {
   claim @won == old @won + (if is_new and is_win { 1 } else { 0 })
 
   // No game is forgotten, so none can count again.
-  claim every other: GameId { @counted.has(other) == (other == id or old @counted.has(other)) }
+  claim every other: GameId {
+    @counted.has(other) == (other == id or old @counted.has(other))
+  }
 
   if not @counted.add(id) { return }
   @played += 1

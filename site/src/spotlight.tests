@@ -136,6 +136,21 @@ test "coming back from another browser tab doesn't pick out a plant that you'd l
   expect is_holding or shows_only(tab, [])
 }
 
+test "a tapped plant that topples isn't picked out in the next game, until you reach it again" {
+  set_time_limit(120s)
+  tab = open_game(game_at(:noon, with_dot_leaning(0, 0), turn: 5))
+  tab.tap(css("#tag-dot"))
+  expect outlined_tags(tab) == [:dot]
+  wait(2500ms)
+  expect tab.count(css("#tag-dot.fallen")) == 1
+  tab.tap(css("#tag-dot"))
+  for button in ["New game", "Play Hasty"] { tab.click(button) }
+  expect outlined_tags(tab) == []
+  tab.focus("How to play")
+  for _ in 0..3 { tab.press("tab") }
+  expect outlined_tags(tab) == [:dot]
+}
+
 // A step with no pot is on the title.
 type Step =
   | point(Pot?)
@@ -164,7 +179,8 @@ fn take_step(tab: BrowserTab, step: Step) {
     :tap(pot) => tab.tap(place(pot))
     :tab_key(is_back) => tab.press(if is_back { "shift+tab" } else { "tab" })
     :pick_up_pip => tab.press("1")
-    :put_back => tab.press("escape")
+    // If Tab has brought up a tooltip, the first Esc only closes that.
+    :put_back => for _ in 0..2 { tab.press("escape") }
     :switch_tabs => switch_tabs_and_back(tab)
     :read_help => {
       tab.press("?")
@@ -195,14 +211,13 @@ fn effect(step: Step, mouse: Pot?, focused: Pot?, is_holding: Bool) -> (List<Way
 
 test "whatever you do, the plant that's picked out is the last that you chose and haven't left" {
   set_time_limit(120s)
-  var rng = random.new(each(0..8))
+  var rng = random.new(each(0..12))
   tab = open_new_game()
   tab.set_frame_rate(10)
   var choices = List<(Way, Pot)>(), mouse: Pot? = none
   for _ in 0..40 {
     step = steps[rng.below(steps.size)]
     take_step(tab, step)
-    trace(step)
     is_holding = choices.any(choice => choice.0 == :by_tile)
     focused = Pot.all.first_where(pot => tab.is_focused(place(pot)))
     (ended, way, made) = effect(step, mouse, focused, is_holding)

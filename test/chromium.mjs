@@ -26,7 +26,7 @@ export async function test(title, steps) {
   const browser = spawn(
     process.env.CHROME_PATH ?? process.env.CHROME ?? "chromium",
     ["--headless", "--no-sandbox", "--remote-debugging-pipe", `--user-data-dir=${profile}`],
-    { stdio: ["ignore", "ignore", "ignore", "pipe", "pipe"], timeout: 180_000 },
+    { stdio: ["ignore", "ignore", "ignore", "pipe", "pipe"] },
   )
 
   const closed = once(browser, "close")
@@ -39,7 +39,7 @@ export async function test(title, steps) {
     process.exitCode = 1
   }
 
-  send("Browser.close").catch(() => {})
+  send("Browser.close").catch(() => browser.kill())
   await closed
   server.close()
   fs.rmSync(profile, { recursive: true, maxRetries: 5 })
@@ -57,6 +57,7 @@ function connect(browser) {
 
   return (method, params, sessionId) => new Promise((resolve, reject) => {
     waiting.set(++sent, ({ error, result }) => error ? reject(Error(error.message)) : resolve(result))
+    setTimeout(() => reject(Error(`${method} had no answer`)), 20_000).unref()
     browser.stdio[3].write(JSON.stringify({ id: sent, method, params, sessionId }) + "\0")
   })
 }
@@ -65,7 +66,7 @@ function connect(browser) {
 async function expectSoon(what, ask, wanted) {
   let got
   for (const deadline = Date.now() + 15_000; Date.now() < deadline; await sleep(50)) {
-    got = await ask().catch(error => error.message)
+    got = await Promise.race([ask().catch(error => error.message), sleep(2000, "no answer", { ref: false })])
     if (isDeepStrictEqual(got, wanted)) return
   }
 
@@ -124,7 +125,15 @@ class Tab {
     }
   }
 
-  click(selector) { return this.run(found => document.querySelector(found).click(), selector) }
+  waitFor(selector) {
+    const isThere = found => document.querySelector(found) !== null
+    return expectSoon(`whether ${selector} is there`, () => this.run(isThere, selector), true)
+  }
+
+  async click(selector) {
+    await this.waitFor(selector)
+    await this.run(found => document.querySelector(found).click(), selector)
+  }
 
   // Each match's text, or for a shape, where it's drawn.
   read(selector) {

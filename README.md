@@ -121,15 +121,15 @@ The owner has settled these too.
   line, in the order of the turns.
 - **Those lines show in full,** and cover nothing, on a phone or a desktop. Crowded news is set closer.
   If it still doesn't fit, its box stretches, and the buttons sit lower until you pick a tile.
+- **From 260 wide up, every word and button shows in full,** and covers nothing. Under 320 wide, or where
+  enlarged text leaves as little room, the tags, the tiles and the buttons wrap, and you may have to scroll down.
 - **The computer may topple its own pot** with no warning.
 - **Pass** only shows when you may pass, and works with the shears in your hand too.
 - A cut's news never says who gains or loses light by it.
 - Cuttings hang for a moment before they drop, and throw no shadow. With reduced motion, they stay put
   until they vanish.
 - A tapped tag's plant stays outlined until you tap elsewhere, or pick up a tile or the shears.
-
-These weren't specified.
-
+- Once a game is over, a tap on an opponent's button starts another, even if Grow was there a moment before.
 - A drooping leaf is about three quarters as long as a level one, and its stalk arches over to meet it. At
   full size its tip could hang out in the sunlight, and a leaf that the sunlight touches has to score.
 - The glow round the computer's last tile follows a drooping leaf, as the other rims do.

@@ -25,6 +25,15 @@ dialog {
   color: var(--ink);
 }
 
+@media (width < 20rem) {
+  dialog {
+    padding-inline: 0.6rem;
+    overflow-wrap: anywhere;
+  }
+
+  dialog button { white-space: normal }
+}
+
 /* The scene is painted twice, once in each of these two sets of colors. */
 :root {
   --glass: var(--sunlight);

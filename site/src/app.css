@@ -71,3 +71,13 @@ header button {
     font-size: 0.95rem;
   }
 }
+
+/* This is under 320 wide with ordinary text, and more with larger text. Each part wraps there. */
+@media (width < 20rem) {
+  header { flex-wrap: wrap }
+  h1 span { display: block }
+}
+
+@media (width < 15rem) {
+  h1 { width: 100% }
+}

@@ -20,3 +20,8 @@ button:hover { background: var(--sunlight) }
 b { font: 700 1.2rem var(--font-heading) }
 small { color: var(--ink) }
 span { grid-column: span 2 }
+
+@media (width < 20rem) {
+  button { grid-template-columns: minmax(0, 1fr) }
+  span { grid-column: auto }
+}

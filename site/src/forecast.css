@@ -39,3 +39,9 @@ button[aria-pressed="true"] {
   padding-inline: 0.25rem;
   white-space: nowrap;
 }
+
+@media (width < 20rem) {
+  .placing { flex-wrap: wrap }
+  .placing > :last-child { width: 100% }
+  #grow { flex-basis: auto }
+}

@@ -53,3 +53,7 @@ figcaption {
 @media (min-width: 52rem) and (max-height: 42rem) {
   .reminders { display: none }
 }
+
+@media (width < 20rem) {
+  header { flex-wrap: wrap }
+}

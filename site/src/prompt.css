@@ -58,12 +58,11 @@ p { margin: 0 }
 }
 
 .round {
-  display: grid;
-  grid-template-columns: auto auto 1fr;
+  display: flex;
+  flex-wrap: wrap;
   align-items: baseline;
   gap: 0 0.5rem;
   line-height: 1.25;
-  white-space: nowrap;
 }
 
 .round span {
@@ -87,9 +86,11 @@ p { margin: 0 }
 .turns .taken { background: var(--rim) }
 
 .cuts {
-  grid-column: 1 / -1;
   display: flex;
+  flex-wrap: wrap;
   justify-content: space-between;
+  column-gap: 0.5rem;
+  width: 100%;
   margin: 0;
   padding: 0;
   font-size: 0.75rem;
@@ -122,5 +123,15 @@ p { margin: 0 }
   .prompt {
     --usual-height: 8.1rem;
     line-height: 1.2;
+  }
+}
+
+/* Here a forecast can be longer still, so it may stretch the box too. */
+@media (width < 20rem) {
+  .prompt {
+    height: auto;
+    min-height: var(--usual-height);
+    overflow-wrap: anywhere;
+    --usual-height: 9.2rem;
   }
 }

@@ -164,3 +164,16 @@ h3 small { font: 0.7rem var(--font-sans) }
 
   h3 { font-size: 0.85rem }
 }
+
+@media (width < 20rem) {
+  .tags {
+    grid-template-columns: repeat(3, minmax(0, 1fr));
+    row-gap: 0.3rem;
+  }
+
+  .tag { padding-inline: 0.25rem }
+}
+
+@media (width < 11rem) {
+  .tags { grid-template-columns: repeat(2, minmax(0, 1fr)) }
+}

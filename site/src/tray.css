@@ -112,3 +112,7 @@ svg {
     white-space: nowrap;
   }
 }
+
+@media (width < 20rem) {
+  .tray { grid-template-columns: repeat(auto-fit, minmax(5.9rem, 1fr)) }
+}

@@ -139,8 +139,8 @@ The owner has settled these too.
 Say that you leave for another site, open the game again by its address, play on, and go Back. That shows
 the game as it stands, unless Chromium is still holding some other page of this site from before you left,
 such as the licenses page. It then has an old copy of the tab's storage too, and Back shows the game as you
-first left it, even after a reload. Playing on from that copy replaces the later game, and so can lose moves
-and give back a cut. Go Forward without playing to get the later game. It still counts once in your record.
+first left it, even after a reload. So this route can lose moves and give back a cut. Forward returns to the
+later game for as long as Chromium keeps that page. Either way, the game counts once in your record.
 
 The page can't tell such a copy from a duplicated tab, which has to keep a game of its own.
 

@@ -81,13 +81,18 @@ await test("Back shows a game that was begun since, with its opponent", async op
 })
 
 // Chromium keeps the licenses page, and with it an old copy of the tab's storage.
-await test("a game counts once, even if Back offers its last turn again", async openTab => {
+await test("if Back offers a game's last turn again, it counts once, and Forward undoes that", async openTab => {
   const tab = await openTab()
   await tab.visit(tab.game)
   await tab.load(aboutToWin)
   for (const page of [tab.licenses, tab.otherSite, tab.game]) await tab.visit(page)
   await win(tab)
+  await tab.click("[aria-label='Play Hasty']")
   await tab.go(-3)
-  if ((await tab.read(".result")).length === 0) await win(tab)
+  if ((await tab.read(".round b"))[0] === "Round 2 · Noon") await win(tab)
+
+  await tab.go(3)
+  await tab.expect(".round b", "Round 1 · Dawn")
+  await tab.click("[aria-label='New game']")
   await tab.expect(record, "You've won 1 of 1")
 })

@@ -32,7 +32,7 @@ live saved = storage.slot<Saved?>("game", none, area: :tab, on.outside_change: c
 
 var current = @saved.value?.game else new_game()
 pub var level = @saved.value?.level else Level.hasty
-pub var id = @saved.value?.id else page.uuid()
+var id = @saved.value?.id else page.uuid()
 
 // The plants and cuttings that have just left the sill, and are still on their way down.
 pub var falls = List<Fall>()

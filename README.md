@@ -268,7 +268,8 @@ the new light at once. Two tests check that a blade, level or drooping, is too s
 would miss a level midrib. None reads the colors that the browser paints, but three measure in Chromium
 that a picked tile's striped shadow, a new game's sparkles, a cut's marks and a plant's outline show
 where they should. Others measure that a race, the news, the tags and the buttons show in full, at
-widths from 320 to 1366.
+widths from 260 to 1366. A script measures every word and button outside the window on eight screens, at
+eleven widths from 260 and default fonts of 16 to 32 px, with a mouse and with touch.
 
 Tests also read back a drooping leaf's angle, its stalk and its rims, and see that the leaves stay level on
 tiles, in the help, on cuttings, and on plants that are toppling or falling. That a droop is plain to see on
@@ -286,9 +287,15 @@ random clicking. Others check that the easiest opponent beats random play, and t
 the easiest. No test judges the animations, and nobody has listened to the sounds. No page test can
 hold a pen, so only its rule is tested.
 
+A script presses Back and Forward in Chromium, by way of the licenses page and of another site. Page tests
+bring back a page from each stage of a round, end copies of a game in random orders, compare held keys and
+double clicks with single presses, and check the outlined plant after random steps. There, a switch of
+browser tabs is imitated by its events.
+
 ## The code
 
-It's all in site/src, with each file's tests and styles beside it.
+It's all in site/src, with each file's tests and styles beside it. The scripts in test/ drive the built
+site in Chromium, and need node.
 
 | Part | Files |
 |-|-|

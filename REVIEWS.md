@@ -1,5 +1,8 @@
 # Reviews
 
+Each tells of the game as it was then. The bugs and questions in the first two have since been dealt with,
+and README.md says what holds today.
+
 ## 2027-01-08, at 63c0ae1
 
 One bug was found, in how a game is kept. None was found in the rules, the light or the previews.

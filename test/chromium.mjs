@@ -125,14 +125,15 @@ class Tab {
     }
   }
 
+  // These two look in the page's frame, if it has one.
   waitFor(selector) {
-    const isThere = found => document.querySelector(found) !== null
+    const isThere = found => (frames[0] ?? window).document.querySelector(found) !== null
     return expectSoon(`whether ${selector} is there`, () => this.run(isThere, selector), true)
   }
 
   async click(selector) {
     await this.waitFor(selector)
-    await this.run(found => document.querySelector(found).click(), selector)
+    await this.run(found => (frames[0] ?? window).document.querySelector(found).click(), selector)
   }
 
   // Each match's text, or for a shape, where it's drawn.

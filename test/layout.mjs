@@ -32,8 +32,16 @@ const screens = {
   "the help": [won, ["?"], ["summary"], "details[open]"],
 }
 
-// This runs in the page.
-function findFaults() {
+// This and the next run in the browser. The game is in a frame, since Chromium now and then stops
+// answering when a whole tab is resized.
+function openInFrame(address, saved) {
+  sessionStorage.setItem("game", JSON.stringify(saved))
+  document.body.innerHTML = `<iframe src="${address}" height="700"></iframe>`
+}
+
+function findFaults(width) {
+  frames[0].frameElement.width = width
+  const { document } = frames[0]
   const root = document.querySelector("dialog") ?? document.querySelector("main")
   const parts = [...root.querySelectorAll("button, .turns i, .tag, .prompt")]
     .map(element => ({ name: element.ariaLabel ?? (element.className || element.textContent), element, box: element.getBoundingClientRect() }))
@@ -43,7 +51,7 @@ function findFaults() {
     const element = texts.currentNode.parentElement
     if (element.closest("svg, .sr-only") || getComputedStyle(element).clipPath !== "none") continue
     for (const word of texts.currentNode.data.matchAll(/\S+/g)) {
-      const range = new Range()
+      const range = document.createRange()
       range.setStart(texts.currentNode, word.index)
       range.setEnd(texts.currentNode, word.index + word[0].length)
 
@@ -85,19 +93,20 @@ for (const hasTouch of [false, true]) {
     await tab.send("Emulation.setTouchEmulationEnabled", { enabled: hasTouch })
     await tab.send("Emulation.setScrollbarsHidden", { hidden: true })
     await tab.send("Emulation.setEmulatedMedia", { features: [{ name: "prefers-reduced-motion", value: "reduce" }] })
-    await tab.visit(tab.game)
+    await tab.visit(tab.licenses)
     await tab.run(() => localStorage.setItem("scores", `[["hasty",{"won":108,"played":240}]]`))
     const failures = []
-    for (const [screen, [saved, keys, buttons, sign]] of Object.entries(screens)) {
-      await tab.load(saved)
-      await tab.press(...keys)
-      for (const button of buttons) await tab.click(button)
-      await tab.waitFor(sign)
-      for (const font of defaultFonts) {
-        await tab.send("Page.setFontSizes", { fontSizes: { standard: font } })
+    for (const font of defaultFonts) {
+      await tab.send("Page.setFontSizes", { fontSizes: { standard: font } })
+      for (const [screen, [saved, keys, buttons, sign]] of Object.entries(screens)) {
+        await tab.run(openInFrame, tab.game, saved)
+        await tab.waitFor(".round")
+        await tab.run(() => frames[0].focus())
+        await tab.press(...keys)
+        for (const button of buttons) await tab.click(button)
+        await tab.waitFor(sign)
         for (const width of widths) {
-          await tab.send("Emulation.setDeviceMetricsOverride", { width, height: 700, deviceScaleFactor: 1, mobile: false })
-          const faults = await tab.run(findFaults)
+          const faults = await tab.run(findFaults, width)
           if (faults.length > 0) failures.push(`${screen}, ${width} wide, ${font} px text: ${faults.slice(0, 4).join("; ")}`)
         }
       }

@@ -1,11 +1,10 @@
 import test_tabs { BrowserTab, css, wait }
-import ./browsing { open_with }
+import ./browsing { open_with, prompt_lines }
 import ./fixtures { plant_with }
 import ./plant { seedling }
 
 with test_tabs
 
-fn forecast(tab: BrowserTab) -> List<Text> { tab.texts(css(".prompt p")) }
 fn shadows(tab: BrowserTab) -> Text? { tab.attribute(css("#shadows path"), "d") }
 
 // Dot holds a knee, whose leaf can go over Spike's on the left, or into open air on the right.
@@ -18,12 +17,12 @@ fn holding_a_knee() -> BrowserTab {
 test "the preview follows the pointer, with the tile's shadow and strain" {
   tab = holding_a_knee()
   tab.point_at(css(".scene"), 420.0, -100.0)
-  expect forecast(tab) == ["Sugar this round: Dot +1", "Strain: 3→ now, 3→ next (limit 24)"]
+  expect prompt_lines(tab) == ["Sugar this round: Dot +1", "Strain: 3→ now, 3→ next (limit 24)"]
   expect tab.attribute(css(".trial-shadow"), "d") == "M 480 -96 H 528 L 528.0 96 H 480.0 Z"
   expect tab.count(css(".loss")) == 0
 
   tab.point_at(css(".scene"), 396.0, -100.0)
-  expect forecast(tab) == [
+  expect prompt_lines(tab) == [
     "Sugar this round: Spike −1, Dot +1",
     "Strain: ←3 now, ←3 next (limit 24)",
     "Spike would be shaded, and go leggy.",
@@ -52,17 +51,18 @@ test "a tap only aims" {
   tab = holding_a_knee()
   tab.finger_down(css(".scene"), 500.0, -100.0)
   tab.finger_up()
-  expect forecast(tab)[0] == "Sugar this round: Dot +1" and tab.is_enabled("Grow")
+  expect prompt_lines(tab)[0] == "Sugar this round: Dot +1" and tab.is_enabled("Grow")
 }
 
 test "the preview warns of a fall, whether it's now or when the sun moves" {
   tab = open_with([plant_with(:dot, :right, [:swoon, :swoon]), seedling(:lurch)], :morning, stem: 2)
   tab.click("Dot's stem tile")
-  expect forecast(tab)[1..]
+  expect prompt_lines(tab)[1..]
     == ["Strain: 19→ now, 25→ next (limit 24)", "Dot would topple when the sun moves!"]
   expect tab.count(css(".doom")) == 0
   tab.click("Next spot")
-  expect forecast(tab)[1..] == ["Strain: 25→ now, 31→ next (limit 24)", "Dot would topple at once!"]
+  expect prompt_lines(tab)[1..]
+    == ["Strain: 25→ now, 31→ next (limit 24)", "Dot would topple at once!"]
   expect tab.count(css(".doom")) == 1
   tab.click("Previous spot")
   tab.click("Next sun")

@@ -2,7 +2,7 @@
 import json
 import test_tabs { BrowserTab, css, open_blank_tab }
 import ./computer { Level }
-import ./fixtures { same_luck }
+import ./fixtures { game_at, same_luck, with_dot_leaning }
 import ./game { Game }
 import ./plant { Plant }
 import ./session
@@ -15,14 +15,36 @@ pub fn open_with(plants: [Plant], sun: Sun, stem: Roll = 0, leaf: Roll = 0) -> B
   open_game(Game(Sill(plants, sun), same_luck(stem, leaf)))
 }
 
-// The page is muted, since sound would take the test out of the quick simulated browser.
+pub fn open_new_game() -> BrowserTab { open_with(game.opening().plants, :dawn) }
+
+// It's the round's last turn. Dot has two swoons, and will fall in the afternoon.
+pub fn open_at_noon(sugar: Int = 0) -> BrowserTab {
+  open_game(game_at(:noon, with_dot_leaning(sugar, 0)))
+}
+
 pub fn open_game(saved: Game, level: Level = :hasty) -> BrowserTab {
+  open_saved(json.encode(session.Saved { game: saved, level }))
+}
+
+// The page is muted, since sound would take the test out of the quick simulated browser.
+pub fn open_saved(text: Str) -> BrowserTab {
   tab = open_blank_tab()
-  tab.store(:tab, "game", json.encode(session.Saved { game: saved, level }))
+  tab.store(:tab, "game", text)
   tab.store(:local, "muted", "true")
   tab.visit("/")
   tab
 }
+
+pub fn saved_text(tab: BrowserTab) -> Text {
+  tab.stored(:tab, "game") else panic("no game was saved")
+}
+
+pub fn saved_game(tab: BrowserTab) -> Game { json.decode<session.Saved>(saved_text(tab)).game }
+
+// The prompt's heading, if it has one, and then its lines.
+pub fn prompt(tab: BrowserTab) -> List<Text> { tab.texts(css(".prompt > *")) }
+
+pub fn prompt_lines(tab: BrowserTab) -> List<Text> { tab.texts(css(".prompt p")) }
 
 // Picks up the tile or the shears that this move is made with.
 pub fn pick_up(tab: BrowserTab, move: Move) {
@@ -73,8 +95,4 @@ fn placed_blade(transform: [F64], path: [F64]) -> Blade {
     middle: (x, y),
     outline: path.chunks(2).map(point => (x + wide * point[0], y + tall * point[1])),
   }
-}
-
-pub fn saved_game(tab: BrowserTab) -> Game {
-  json.decode<session.Saved>(tab.stored(:tab, "game") else panic("no game was saved")).game
 }

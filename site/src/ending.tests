@@ -1,5 +1,5 @@
 import test_tabs { BrowserTab, css, open_tab, wait }
-import ./browsing { grow, open_with }
+import ./browsing { grow, open_with, prompt }
 import ./fixtures { plant_with }
 
 with test_tabs
@@ -12,8 +12,6 @@ fn play_last_round(pip_sugar: Int, lurch_sugar: Int) -> BrowserTab {
   wait(3s)
   tab
 }
-
-fn prompt(tab: BrowserTab) -> List<Text> { tab.texts(css(".prompt > *")) }
 
 test "your flower wins, and the win is counted once, even after a reload" {
   tab = play_last_round(37, 36)

@@ -1,11 +1,9 @@
 import test_tabs { BrowserTab, css, wait }
-import ./browsing { open_game }
+import ./browsing { open_game, prompt_lines }
 import ./fixtures { morning_game, plant_with, with_dot_leaning }
 import ./plant { seedling }
 
 with test_tabs
-
-fn forecast(tab: BrowserTab) -> List<Text> { tab.texts(css(".prompt p")) }
 
 // Counts the warnings of a fall: in words, on the tags and in the window.
 fn alarms(tab: BrowserTab) -> Int { tab.count(css(".peril, .doomed, .toppling, .doom")) }
@@ -19,7 +17,7 @@ fn holding_the_knee(dot_sugar: Int, lurch_sugar: Int, turn: Int = 4) -> BrowserT
 
 test "a winning last tile is previewed as a win, and nothing warns of a fall" {
   tab = holding_the_knee(35, 20)
-  expect forecast(tab) == [
+  expect prompt_lines(tab) == [
     "Sugar this round: Dot +1",
     "Strain: 19→ now (limit 24)",
     "Dot would bloom, and you would win!",
@@ -35,12 +33,13 @@ test "once the winning tile is grown, no tag or pot shows alarm" {
   tab = holding_the_knee(35, 20)
   tab.click("Grow")
   always(() => alarms(tab) == 0 and tab.count(css(".trembling")) == 0, () => wait(3s))
-  expect tab.is_visible("You win!") and forecast(tab) == ["Dot bloomed in round 2, with 40 sugar."]
+  expect tab.is_visible("You win!")
+    and prompt_lines(tab) == ["Dot bloomed in round 2, with 40 sugar."]
 }
 
 test "a last tile that's one sugar short is warned of until the pot falls" {
   tab = holding_the_knee(34, 20)
-  expect forecast(tab)[1..]
+  expect prompt_lines(tab)[1..]
     == ["Strain: 19→ now, 25→ next (limit 24)", "Dot would topple when the sun moves!"]
   tab.click("Grow")
   always(() => tab.count(css("#tag-dot .doomed, #tag-dot.fallen")) == 1, () => wait(3s))
@@ -59,16 +58,17 @@ test "a peek leans a pot as the next sun will, and warns of no fall beyond that"
 
 test "the preview of a last tile tells of a draw or a loss, and of no fall" {
   drawn = holding_the_knee(35, 39)
-  expect forecast(drawn)[2..] == ["Dot and Lurch would bloom, in a draw."] and alarms(drawn) == 0
+  expect prompt_lines(drawn)[2..] == ["Dot and Lurch would bloom, in a draw."]
+    and alarms(drawn) == 0
   lost = holding_the_knee(34, 39)
-  expect forecast(lost)[2..] == ["Lurch would bloom, and the computer would win."]
+  expect prompt_lines(lost)[2..] == ["Lurch would bloom, and the computer would win."]
   expect alarms(lost) == 0
 }
 
 test "a tile that topples its pot at once costs that plant this round's sugar" {
   tab = holding_the_knee(35, 20)
   tab.click("Next spot")
-  expect forecast(tab) == [
+  expect prompt_lines(tab) == [
     "Sugar this round: Dot −4, Lurch +1",
     "Strain: 25→ now, 31→ next (limit 24)",
     "Dot would topple at once!",
@@ -78,13 +78,13 @@ test "a tile that topples its pot at once costs that plant this round's sugar" {
 test "the preview tells of a fall at once, and of the bloom that it lets the light onto" {
   tab = holding_the_knee(35, 38)
   tab.click("Next spot")
-  expect forecast(tab)[2..]
+  expect prompt_lines(tab)[2..]
     == ["Dot would topple at once!", "Lurch would bloom, and the computer would win."]
 }
 
 test "on an earlier turn, a bloom is as things stand, and a fall is if nobody blooms first" {
   tab = holding_the_knee(35, 20, turn: 2)
-  expect forecast(tab)[1..] == [
+  expect prompt_lines(tab)[1..] == [
     "Strain: 19→ now, 25→ next (limit 24)",
     "As things stand, Dot would bloom, and you would win!",
     "Dot would topple when the sun moves, if nobody blooms first.",
@@ -116,14 +116,15 @@ test "a tile that topples your last pot ends the game before any harvest or bloo
   tab.click("Dot's stem tile")
   expect tab.count(css(".tag.ripe")) == 2
   tab.click("Next spot")
-  expect forecast(tab)[2..] == ["Dot would topple at once!"] and tab.count(css(".tag.ripe")) == 0
+  expect prompt_lines(tab)[2..] == ["Dot would topple at once!"]
+    and tab.count(css(".tag.ripe")) == 0
 }
 
 test "a tile that topples your last pot promises no sugar, and says that you would lose" {
   tab = open_game(morning_game(with_dot_leaning(35, 20).filter(grown => grown.pot != :pip)))
   tab.click("Dot's stem tile")
   tab.click("Next spot")
-  expect forecast(tab)[0] == "Sugar this round: none. You would lose first."
+  expect prompt_lines(tab)[0] == "Sugar this round: none. You would lose first."
 }
 
 test "a peek at a sun that topples a player's last pot promises no next round" {
@@ -163,8 +164,8 @@ test "a plant that will topple when the sun moves isn't said to go leggy" {
   tab = open_game(morning_game([plant_with(:dot, :right, [:post, :bolt]), vera, seedling(:lurch)]))
   tab.click("Dot's stem tile")
   tab.click("Next spot")
-  expect forecast(tab)[0].contains("Vera −1") and tab.count(css("#tag-vera .shaded")) == 1
-  expect forecast(tab)[2..].is_empty()
+  expect prompt_lines(tab)[0].contains("Vera −1") and tab.count(css("#tag-vera .shaded")) == 1
+  expect prompt_lines(tab)[2..].is_empty()
   tab.click("Grow")
   wait(3s)
   expect tab.is_visible("The sun moved, and Vera toppled!")

@@ -2,8 +2,8 @@
 // browser's own Back.
 import json
 import random
-import test_tabs { BrowserTab, css, open_blank_tab, wait }
-import ./browsing { open_game, saved_game }
+import test_tabs { BrowserTab, css, wait }
+import ./browsing { open_game, open_saved, saved_game, saved_text }
 import ./computer { Level }
 import ./fixtures { morning_game, with_dot_leaning }
 import ./game { Game }
@@ -11,19 +11,10 @@ import ./session
 
 with test_tabs
 
-fn saved_text(tab: BrowserTab) -> Text { tab.stored(:tab, "game") else panic("no game was saved") }
-
 // A page that was kept for Back hears of what the tab's later pages saved once it shows again.
 fn come_back(tab: BrowserTab, to: Str) {
   tab.store(:tab, "game", to, is_heard: false)
   tab.fire_event(css("main"), "storage")
-}
-
-fn open_copy(saved: Str) -> BrowserTab {
-  tab = open_blank_tab()
-  tab.store(:tab, "game", saved)
-  tab.visit("/")
-  tab
 }
 
 fn all_shown(tab: BrowserTab) -> (Text, Int) { (tab.screen(), tab.count(css(".scene *"))) }
@@ -101,7 +92,7 @@ test "however a game is copied, it counts once in the record, by its first endin
         copies.push(Copy { tab: open_last_turn(level), game: games.size })
         games.push(Tally { level })
       }
-      1 | 2 => copies.push(Copy { ..chosen, tab: open_copy(saved_text(chosen.tab)) })
+      1 | 2 => copies.push(Copy { ..chosen, tab: open_saved(saved_text(chosen.tab)) })
       else => {
         is_win = rng.below(2) == 0
         play_last_turn(chosen.tab, is_win)
@@ -125,7 +116,7 @@ test "however a game is copied, it counts once in the record, by its first endin
 test "two tabs that end one game at the same moment count it once, and two games count twice" {
   is_same_game = each(true, false)
   first = open_last_turn(:hasty)
-  second = if is_same_game { open_copy(saved_text(first)) } else { open_last_turn(:hasty) }
+  second = if is_same_game { open_saved(saved_text(first)) } else { open_last_turn(:hasty) }
   for tab in [first, second] { play_last_turn(tab, true) }
   wait(1s)
   told = if is_same_game { "You've won 1 of 1" } else { "You've won 2 of 2" }

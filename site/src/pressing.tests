@@ -1,8 +1,7 @@
 // Double clicks and held keys.
 import test_tabs { BrowserTab, css, wait }
-import ./browsing { open_game, open_with, saved_game }
+import ./browsing { open_game, open_new_game, prompt, saved_game }
 import ./fixtures { game_at, with_hand, with_two_turns_to_pass }
-import ./game
 import ./plant { seedling }
 
 with test_tabs
@@ -25,7 +24,7 @@ fn is_pressed(tab: BrowserTab, button: Str) -> Bool {
 test "a double click on Pass, or a held P, passes one turn, and a fresh press passes the next" {
   tab = open_game(with_two_turns_to_pass())
   if each(false, true) { tab.double_click("Pass") } else { hold(tab, "p", 12) }
-  expect tab.texts(css(".prompt > *")) == [
+  expect prompt(tab) == [
     "No tile fits: prune or pass",
     "You passed.",
     "The computer has no tile that fits, so it misses a turn.",
@@ -53,7 +52,7 @@ test "for one second after a pass, Pass is dimmed and P does nothing, but you ca
 
 test "a peek or a tile stays while its key is held and after, until a fresh press" {
   (key, button) = each(("s", "Next sun"), ("1", "Pip's stem tile"))
-  tab = open_with(game.opening().plants, :dawn)
+  tab = open_new_game()
   tab.key_down(key)
   for _ in 0..each(1, 2, 3) {
     tab.key_repeat(key)

@@ -1,5 +1,5 @@
 import test_tabs { BrowserTab, css, wait }
-import ./browsing { open_game, pick_up }
+import ./browsing { open_game, pick_up, prompt_lines }
 import ./computer
 import ./fixtures { morning_game, plant_with, same_luck, self_play, with_dot_leaning }
 import ./game { Game }
@@ -65,15 +65,15 @@ fn warnings_in_window(tab: BrowserTab) -> Int { tab.count(css(".in-sun .pot .doo
 
 // The pots that are named in a line of the prompt that has this word.
 fn named_with(tab: BrowserTab, word: Str) -> List<Pot> {
-  lines = tab.texts(css(".prompt p")).filter(line => line.contains(word))
+  lines = prompt_lines(tab).filter(line => line.contains(word))
   Pot.all.filter(pot => lines.any(line => line.contains(pot.label)))
 }
 
 fn bloom_and_result(tab: BrowserTab, verb: Str) -> (List<Pot>, List<Bool>)? {
   flowers = named_with(tab, verb)
   if flowers.is_empty() { return none }
-  prompt = tab.texts(css(".prompt"))[0].lower_ascii().replace("would ", "")
-  (flowers, ["you win", "computer win", "a draw"].map(end => prompt.contains(end)))
+  words = tab.texts(css(".prompt"))[0].lower_ascii().replace("would ", "")
+  (flowers, ["you win", "computer win", "a draw"].map(end => words.contains(end)))
 }
 
 // Reads what the page foretells, grows the tile, and reads what happened. It uses none of the

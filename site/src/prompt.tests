@@ -1,5 +1,5 @@
 import test_tabs { BrowserTab, css, wait }
-import ./browsing { grow, open_game, open_with, saved_game }
+import ./browsing { grow, open_game, open_with, prompt, saved_game }
 import ./fixtures { at, morning_game, plant_with, with_cut_spent, with_dot_leaning, with_no_room }
 import ./plant { Plant, Pot, seedling }
 import ./sill { Sill }
@@ -9,8 +9,6 @@ with test_tabs
 
 const you_miss = "You have no tile that fits, so you miss a turn."
 const computer_misses = "The computer has no tile that fits, so it misses a turn."
-
-fn prompt(tab: BrowserTab) -> List<Text> { tab.texts(css(".prompt > *")) }
 
 test "the harvest pays what the tags promised, and a missed turn is explained" {
   tab = open_with([plant_with(:pip, :left, [], sugar: 5), seedling(:lurch)], :noon, stem: 2)

@@ -1,5 +1,5 @@
 import test_tabs { BrowserTab, css, wait }
-import ./browsing { drawn_leaves, numbers, open_game, pick_up }
+import ./browsing { drawn_leaves, numbers, open_game, pick_up, prompt_lines }
 import ./computer
 import ./fixtures {
   at, game_at, morning_game, plant_with, played_until, self_play, with_counterweight,
@@ -114,7 +114,7 @@ fn expect_sugar_changes(tab: BrowserTab, without_tile: [Seen], with_tile: [Seen]
     if change < 0 { changes.push("{seen.pot.label} −{-change}") }
   }
 
-  expect tab.texts(css(".prompt p"))[0]
+  expect prompt_lines(tab)[0]
     == "Sugar this round: {if changes.is_empty() { "no change" } else { changes.join(", ") }}"
 }
 

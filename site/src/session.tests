@@ -1,5 +1,5 @@
-import test_tabs { css, open_blank_tab, open_tab, wait }
-import ./browsing { grow, open_game, open_with, saved_game }
+import test_tabs { css, open_tab, wait }
+import ./browsing { grow, open_game, open_saved, open_with, prompt, saved_game, saved_text }
 import ./fixtures {
   game_at, morning_game, plant_with, played_until, self_play, with_cut_spent, with_hand,
 }
@@ -27,10 +27,7 @@ test "a second tab has a game of its own" {
 }
 
 test "a saved game that can't be read gives way to a new one" {
-  tab = open_blank_tab()
-  tab.store(:tab, "game", `{"sill": 3}`)
-  tab.visit("/")
-  expect tab.is_visible("Round 1 · Dawn")
+  expect open_saved(`{"sill": 3}`).is_visible("Round 1 · Dawn")
 }
 
 test "a saved game that breaks a rule gives way to a new one" {
@@ -46,11 +43,7 @@ test "a saved game that breaks a rule gives way to a new one" {
 
   tab = open_game(morning_game([seedling(:bea), seedling(:lurch)]))
   expect tab.is_visible("Round 2 · Morning")
-  saved_text = tab.stored(:tab, "game") else panic("no game was saved")
-  other = open_blank_tab()
-  other.store(:tab, "game", saved_text.replace(whole, broken))
-  other.visit("/")
-  expect other.is_visible("Round 1 · Dawn")
+  expect open_saved(saved_text(tab).replace(whole, broken)).is_visible("Round 1 · Dawn")
 }
 
 test "the page rolls afresh for each game and each round, and for both players" {
@@ -156,6 +149,6 @@ test "you're told when the computer passes, and it keeps its cut" {
     hand.Draw { pot: :vera, stem: :knee, leaf: :pair },
   ]))
   wait(1200ms)
-  expect tab.texts(css(".prompt > *")) == ["Lit leaves store sugar", "The computer passed."]
+  expect prompt(tab) == ["Lit leaves store sugar", "The computer passed."]
   expect saved_game(tab).seat(:computer).has_cut
 }

@@ -1,7 +1,7 @@
 // Pruning on the page, from picking up the shears to the news.
 import json
-import test_tabs { BrowserTab, css, open_blank_tab, wait }
-import ./browsing { grow, open_game, saved_game }
+import test_tabs { BrowserTab, css, wait }
+import ./browsing { grow, open_at_noon, open_game, open_saved, prompt_lines, saved_game }
 import ./fixtures {
   game_at, morning_game, plant_with, with_counterweight, with_cut_spent, with_dot_leaning,
   with_no_room,
@@ -12,14 +12,8 @@ with test_tabs
 
 const both_unspent: List<Text> = ["Your cut: unspent", "Computer's cut: unspent"]
 
-fn lines(tab: BrowserTab) -> List<Text> { tab.texts(css(".prompt p")) }
 fn cuts(tab: BrowserTab) -> List<Text> { tab.texts(css(".cuts li")) }
 fn strain(tab: BrowserTab) -> Text { tab.texts(css("#tag-dot .strain"))[0] }
-
-// Dot has two swoons, and will fall in the afternoon.
-fn open_at_noon(sugar: Int = 0) -> BrowserTab {
-  open_game(game_at(:noon, with_dot_leaning(sugar, 0)))
-}
 
 fn aim_at(tab: BrowserTab, x: F64, y: F64) {
   tab.click("Dot's shears")
@@ -34,9 +28,9 @@ test "cutting a doomed plant's top leaf saves it, and spends your cut for good" 
 
   aim_at(tab, 648.0, -336.0)
   expect tab.count(css(".spot")) == 7 and not tab.is_visible("Grow")
-  expect lines(tab) == ["Sugar this round: Dot −1", "Strain: 15→ now, 21→ next (limit 24)"]
+  expect prompt_lines(tab) == ["Sugar this round: Dot −1", "Strain: 15→ now, 21→ next (limit 24)"]
   tab.click("Cut")
-  expect lines(tab) == ["Dot was pruned."]
+  expect prompt_lines(tab) == ["Dot was pruned."]
   expect tab.texts(css("[data-hand=dot]")) == ["Dot Pruned this round"]
 
   wait(2500ms)
@@ -70,27 +64,28 @@ test "a cut stalk keeps its sugar, and grows on from its new top" {
 test "a cut that lets the light onto a rival is previewed as that rival's win" {
   tab = open_game(morning_game(with_dot_leaning(0, 38)))
   aim_at(tab, 648.0, -336.0)
-  expect lines(tab) == [
+  expect prompt_lines(tab) == [
     "Sugar this round: Dot −1, Lurch +1",
     "Strain: 9→ now (limit 24)",
     "Lurch would bloom, and the computer would win.",
   ]
   tab.click("Cut")
   wait(1s)
-  expect lines(tab) == ["Lurch bloomed in round 2, with 40 sugar."]
+  expect prompt_lines(tab) == ["Lurch bloomed in round 2, with 40 sugar."]
 }
 
 test "cutting off a counterweight topples the pot, as its preview warns" {
   tab = open_game(game_at(:afternoon, with_counterweight()))
   expect strain(tab) == "Strain 19→ next 28→"
   aim_at(tab, 384.0, -72.0)
-  expect lines(tab) == [
+  expect prompt_lines(tab) == [
     "Sugar this round: Dot −5, Vera +1",
     "Strain: 26→ now, 32→ next (limit 24)",
     "Dot would topple at once!",
   ]
   tab.click("Cut")
-  expect lines(tab) == ["Dot lost its balance, and toppled!"] and tab.count(css(".fall .leaf")) == 4
+  expect prompt_lines(tab) == ["Dot lost its balance, and toppled!"]
+    and tab.count(css(".fall .leaf")) == 4
 }
 
 test "a finger can choose between a leaf and the stem behind it" {
@@ -104,7 +99,7 @@ test "a finger can choose between a leaf and the stem behind it" {
   tab.finger_up()
   expect cuts(tab) == both_unspent
   tab.tap("Cut")
-  expect lines(tab) == ["Dot was pruned."] and strain(tab) == "Strain {pull} next {pull}"
+  expect prompt_lines(tab) == ["Dot was pruned."] and strain(tab) == "Strain {pull} next {pull}"
   expect tab.count(css(".in-sun [data-pot=dot] .to-stalk")) == stalks
   expect saved_game(tab).sill.plants[1].leaves()[2..] == [fixtures.at(6 + stalks, 3)]
 }
@@ -116,7 +111,7 @@ test "the shears can be picked up, put back, aimed and used from the keyboard" {
   for key in ["x", each("x", "escape")] { tab.press(key) }
   expect (tab.screen(), tab.attribute(css("#shadows path"), "d")) == before
   for key in ["x", "left", "g"] { tab.press(key) }
-  expect lines(tab) == ["Dot was pruned."] and strain(tab) == "Strain 11→ next 16→"
+  expect prompt_lines(tab) == ["Dot was pruned."] and strain(tab) == "Strain 11→ next 16→"
 }
 
 test "a plant that has grown this round can't be pruned, even by its key" {
@@ -134,7 +129,9 @@ test "you can prune when no tile fits, or pass with the shears still in your han
   tab = open_game(with_no_room())
   tab.click("Dot's shears")
   tab.click(button)
-  expect lines(tab) == [told] and cuts(tab)[0] == "Your cut: {left}" and tab.is_disabled("Grow")
+  expect prompt_lines(tab) == [told]
+    and cuts(tab)[0] == "Your cut: {left}"
+    and tab.is_disabled("Grow")
 }
 
 test "a new game restores both cuts" {
@@ -149,16 +146,12 @@ test "a new game restores both cuts" {
 
 test "a game that was saved before there were cuts opens with both unspent" {
   sill_text = json.encode(morning_game(with_dot_leaning(0, 0)).sill)
-  tab = open_blank_tab()
-  tab.store(
-    :tab,
-    "game",
+  tab = open_saved(
     `{"game":{"sill":`
       + sill_text
       + `,"round":7,"turns_taken":0,"is_harvested":false,`
-      + `"your_hand":[{"pot":"dot","stem":"knee","leaf":"pair"}],"computer_hand":[]},"level":"wary"}`,
+      + `"your_hand":[{"pot":"dot","stem":"knee","leaf":"pair"}],"computer_hand":[]},"level":"wary"}`
   )
-  tab.visit("/")
   expect tab.is_visible("Round 7 · Morning") and tab.is_enabled("Dot's shears")
   expect cuts(tab) == both_unspent
 }

@@ -1,7 +1,6 @@
 import random
 import test_tabs { BrowserTab, css, wait }
-import ./browsing { open_game, open_with }
-import ./game
+import ./browsing { open_at_noon, open_game, open_new_game }
 import ./fixtures { at, game_at, with_dot_leaning }
 import ./grid { Cell }
 import ./outlines
@@ -9,8 +8,6 @@ import ./plant { seedling }
 import ./tiles { Piece, Tile }
 
 with test_tabs
-
-fn open_at_noon() -> BrowserTab { open_game(game_at(:noon, with_dot_leaning(0, 0))) }
 
 // Whether just these pieces have the rim.
 fn shows_only(tab: BrowserTab, pieces: [Piece], starved: [Cell] = []) -> Bool {
@@ -85,8 +82,6 @@ test "holding a tile or the shears picks out their plant, except while you point
   tab.press("escape")
   expect shows_only(tab, [])
 }
-
-fn open_new_game() -> BrowserTab { open_with(game.opening().plants, :dawn) }
 
 fn outlined_tags(tab: BrowserTab) -> List<Pot> {
   Pot.all.filter(pot => tab.count(css("#tag-{pot.name}.picked")) == 1)

@@ -1,5 +1,5 @@
 import test_tabs { BrowserTab, css, wait }
-import ./browsing { open_with, prompt_lines }
+import ./browsing { open_with, prompt_lines, until_shadows_settle }
 import ./fixtures { plant_with }
 import ./plant { seedling }
 
@@ -73,12 +73,12 @@ test "a peek shows the next sun's shadows, and ends when you grow" {
   tab = holding_a_knee()
   at_noon = shadows(tab)
   tab.click("Next sun")
-  wait(800ms)
+  wait(until_shadows_settle)
   expect tab.attribute(css(".trial-shadow"), "d") == "M 288 -96 H 336 L 240.0 96 H 192.0 Z"
   expect tab.attribute(css(".sun"), "transform") == tab.attribute(css(".next-sun"), "transform")
   expect tab.texts(css(".peek")) == ["A peek at next round: afternoon"]
   tab.click("Grow")
-  wait(800ms)
+  wait(until_shadows_settle)
   expect shadows(tab) == at_noon and tab.count(css(".peek")) == 0
 }
 

@@ -1,5 +1,5 @@
 import test_tabs { css, open_tab, wait }
-import ./browsing { grow, open_game }
+import ./browsing { grow, open_game, until_computer_moves, until_next_round }
 import ./fixtures { played_until }
 
 with test_tabs
@@ -17,10 +17,12 @@ test "you and the computer each grow two plants, and then the sun moves" {
   tab.click("Grow")
   expect tab.texts(css("[data-hand=dot]")) == ["Dot Grown this round"]
   expect tab.is_disabled("Pip's stem tile") and tab.count(css(".in-sun .leaf")) == 13
-  wait(2s)
+  wait(until_computer_moves)
   tab.click("Pip's stem tile")
   tab.click("Grow")
-  wait(5s)
+
+  // The computer takes this round's last turn, and the next one's first.
+  wait(until_computer_moves * 2 + until_next_round)
   expect tab.is_visible("Round 2 · Morning") and tab.is_enabled("Dot's stem tile")
 }
 

@@ -10,6 +10,15 @@ import ./sill { Move, Sill }
 import ./sun { Sun }
 import ./tiles { Roll }
 
+// Each of these is a little longer than the page takes. They're written out, and not taken from
+// the page's own constants, so that a change of pace is noticed.
+pub const until_computer_moves = 1200ms
+pub const until_shadows_settle = 800ms
+
+// These two count from a round's last turn.
+pub const until_harvest = 1s
+pub const until_next_round = 2500ms
+
 // Opens the page on your first turn, with these plants. The rolls choose everybody's tiles.
 pub fn open_with(plants: [Plant], sun: Sun, stem: Roll = 0, leaf: Roll = 0) -> BrowserTab {
   open_game(Game(Sill(plants, sun), same_luck(stem, leaf)))

@@ -1,6 +1,8 @@
 // Starved leaves on the page.
 import test_tabs { BrowserTab, css, open_tab, wait }
-import ./browsing { drawn_leaves, numbers, open_game, open_with, outlined_leaves }
+import ./browsing {
+  drawn_leaves, numbers, open_game, open_with, outlined_leaves, until_computer_moves,
+}
 import ./fixtures { at, game_at, plant_with, with_hand }
 import ./grid { Cell }
 import ./hand { Draw }
@@ -155,7 +157,7 @@ test "the glow of the computer's tile follows its drooping leaf" {
   plants = [plant_with(:dot, :right, [:bolt]), seedling(:vera), plant_with(:bea, :left, [:bolt])]
   held = [Draw { pot: :vera, stem: :stub, leaf: :pair }]
   tab = open_game(with_hand(game_at(:noon, plants, round: 1), :computer, held))
-  wait(1200ms)
+  wait(until_computer_moves)
   expect outlined_leaves(tab, ".in-shade .last-move").any(blade => not blade.is_level())
   expect follows_leaves(tab, ".last-move", :vera, first: 2)
 }

@@ -1,5 +1,5 @@
 import test_tabs { BrowserTab, css, open_tab, wait }
-import ./browsing { grow, open_with, prompt }
+import ./browsing { grow, open_with, prompt, until_computer_moves, until_harvest }
 import ./fixtures { plant_with }
 
 with test_tabs
@@ -9,7 +9,7 @@ fn play_last_round(pip_sugar: Int, lurch_sugar: Int) -> BrowserTab {
   pip = plant_with(:pip, :left, [], sugar: pip_sugar)
   tab = open_with([pip, plant_with(:lurch, :left, [], sugar: lurch_sugar)], :noon, stem: 2)
   grow(tab, "Pip's stem tile")
-  wait(3s)
+  wait(until_computer_moves + until_harvest)
   tab
 }
 

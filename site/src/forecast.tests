@@ -1,5 +1,5 @@
 import test_tabs { BrowserTab, css, wait }
-import ./browsing { open_game, prompt_lines }
+import ./browsing { open_game, prompt_lines, until_next_round }
 import ./fixtures { morning_game, plant_with, with_dot_leaning }
 import ./plant { seedling }
 
@@ -167,7 +167,7 @@ test "a plant that will topple when the sun moves isn't said to go leggy" {
   expect prompt_lines(tab)[0].contains("Vera −1") and tab.count(css("#tag-vera .shaded")) == 1
   expect prompt_lines(tab)[2..].is_empty()
   tab.click("Grow")
-  wait(3s)
+  wait(until_next_round)
   expect tab.is_visible("The sun moved, and Vera toppled!")
 }
 

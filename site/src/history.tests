@@ -3,7 +3,9 @@
 import json
 import random
 import test_tabs { BrowserTab, css, wait }
-import ./browsing { open_game, open_saved, saved_game, saved_text }
+import ./browsing {
+  open_game, open_saved, saved_game, saved_text, until_computer_moves, until_harvest,
+}
 import ./computer { Level }
 import ./fixtures { morning_game, with_dot_leaning }
 import ./game { Game }
@@ -38,15 +40,17 @@ test "a page that comes back plays on just like one that opens the tab's game af
   kept = open_game(at_each_stage()[left_at])
   kept.set_frame_rate(2)
   for key in keys.words() { kept.press(key) }
+
+  // This leaves it partway through whatever it was waiting for.
   wait(600ms)
 
   fresh = open_game(at_each_stage()[each(0..5)], level: :wily)
   fresh.set_frame_rate(2)
   come_back(kept, saved_text(fresh))
   expect all_shown(kept) == all_shown(fresh)
-  wait(1s)
+  wait(until_harvest)
   expect kept.screen() == fresh.screen()
-  wait(200ms)
+  wait(until_computer_moves - until_harvest)
   expect saved_game(kept) == saved_game(fresh)
   for tab in [kept, fresh] { tab.click("New game") }
   expect kept.screen() == fresh.screen() and kept.is_visible("Back to this game with Wily")
@@ -56,7 +60,7 @@ test "a page that comes back to nothing new keeps its tile, and a move that it c
   tab = open_game(morning_game(with_dot_leaning(0, 0), turn: 2))
   tab.set_storage_full(each(false, true))
   for key in ["1", "g"] { tab.press(key) }
-  wait(1200ms)
+  wait(until_computer_moves)
   tab.press("2")
   before = all_shown(tab)
   come_back(tab, saved_text(tab))
@@ -96,7 +100,7 @@ test "however a game is copied, it counts once in the record, by its first endin
       else => {
         is_win = rng.below(2) == 0
         play_last_turn(chosen.tab, is_win)
-        wait(1s)
+        wait(until_harvest)
         edit tally = games[chosen.game]
         if tally.is_first_ending_a_win is none { tally.is_first_ending_a_win = is_win }
       }
@@ -118,7 +122,7 @@ test "two tabs that end one game at the same moment count it once, and two games
   first = open_last_turn(:hasty)
   second = if is_same_game { open_saved(saved_text(first)) } else { open_last_turn(:hasty) }
   for tab in [first, second] { play_last_turn(tab, true) }
-  wait(1s)
+  wait(until_harvest)
   told = if is_same_game { "You've won 1 of 1" } else { "You've won 2 of 2" }
   expect [first, second].all(tab => tab.is_visible("You win!") and tab.is_visible(told))
 }
@@ -127,7 +131,7 @@ test "a new game in the same tab counts as another, and adds to a record from be
   tab = open_last_turn(:hasty)
   tab.store(:local, "scores", `[["hasty",{"won":3,"played":5}]]`)
   play_last_turn(tab, true)
-  wait(1s)
+  wait(until_harvest)
   expect tab.is_visible("You've won 4 of 6")
 
   // The new game is moved on to its last turn.
@@ -136,6 +140,6 @@ test "a new game in the same tab counts as another, and adds to a record from be
   tab.store(:tab, "game", json.encode(session.Saved { ..begun, game: last_turn() }))
   tab.reload()
   play_last_turn(tab, true)
-  wait(1s)
+  wait(until_harvest)
   expect tab.is_visible("You've won 5 of 7")
 }

@@ -1,5 +1,5 @@
 import test_tabs { BoundingBox, BrowserTab, css, open_tab, wait }
-import ./browsing { open_with }
+import ./browsing { open_with, until_shadows_settle }
 import ./fixtures { plant_with }
 import ./grid
 import ./plant { seedling }
@@ -65,7 +65,7 @@ test "a browser shows a rim round each leaf that a cut leaves, and marks the one
 test "the peek's banner clears the noon sun" {
   tab = open_with([seedling(:dot), seedling(:lurch)], :morning)
   tab.click("Next sun")
-  wait(800ms)
+  wait(until_shadows_settle)
   expect not tab.bounding_box(css(".peek")).overlaps(tab.bounding_box(css(".sun")))
 }
 
@@ -76,7 +76,7 @@ test "under any sun, a wide banner holds its words, and covers no sun, leaf or t
   tall = plant_with(:dot, :left, [:stub; 10])
   tab = open_with([tall, plant_with(:lurch, :left, [], sugar: 39)], Sun.all[each(0..5)], leaf: 1)
   tab.click("Next sun")
-  wait(800ms)
+  wait(until_shadows_settle)
   expect tab.has_text(css(".peek"), "if nobody blooms first")
   banner = tab.bounding_box(css(".peek rect"))
   expect tab.bounding_box(css(".peek text")).width < banner.width

@@ -1,5 +1,5 @@
 import test_tabs { BrowserTab, becomes_true, css, wait }
-import ./browsing { grow, open_with }
+import ./browsing { grow, open_with, until_computer_moves }
 import ./fixtures { plant_with }
 import ./plant { seedling }
 
@@ -20,6 +20,8 @@ test "a pot that's overloaded falls at once, and leaves shards" {
   tab.click("Next spot")
   tab.click("Grow")
   expect tab.count(css(".fall:not(.leftward)")) == 1 and tab.count(css(".in-sun .pot")) == 2
+
+  // The pot takes a while to land.
   wait(3s)
   expect tab.count(css(".fall")) == 0 and tab.count(css(".in-sun .shards")) == 4
   expect tab.texts(css("[data-hand=dot]")) == ["Dot Toppled"]
@@ -31,7 +33,7 @@ test "a doomed pot tilts and trembles through the harvest, and falls when the su
   expect tab.count(css(".in-sun .pot .doomed")) == 1
   expect tab.attribute(css(".in-sun [data-pot=dot] .pot"), "transform")
     == "translate(408 90) rotate(7 29 0)"
-  wait(2s)
+  wait(until_computer_moves)
   grow(tab, "Pip's stem tile")
   expect becomes_true(5s, () => tab.count(css(".fall")) == 1)
   expect tab.is_visible("Round 2 · Noon")

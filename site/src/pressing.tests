@@ -30,6 +30,7 @@ test "a double click on Pass, or a held P, passes one turn, and a fresh press pa
     "The computer has no tile that fits, so it misses a turn.",
   ]
 
+  // Pass rests for a moment.
   wait(2s)
   if each(false, true) { tab.click("Pass") } else { tab.press("p") }
   expect tab.is_visible("Lit leaves store sugar")

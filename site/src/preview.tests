@@ -1,5 +1,5 @@
 import test_tabs { BrowserTab, css, wait }
-import ./browsing { open_game, pick_up, prompt_lines }
+import ./browsing { open_game, pick_up, prompt_lines, until_next_round }
 import ./computer
 import ./fixtures { morning_game, plant_with, same_luck, self_play, with_dot_leaning }
 import ./game { Game }
@@ -86,10 +86,9 @@ fn expect_preview_to_come_true(tab: BrowserTab, grower: Pot) {
   tab.press("s")
   (on_peeked_tags, in_peeked_window) = (warned_pots(tab), warnings_in_window(tab))
 
-  // This is long enough for the harvest and the sun's step, and too short for another turn.
   tab.press("g")
   tab.set_frame_rate(2)
-  wait(3s)
+  wait(until_next_round)
   fell = tagged(tab, ".fallen").filter(pot => standing.has(pot))
   expect on_tags == fell and on_peeked_tags == fell
   expect in_window == fell.size and in_peeked_window == fell.size
@@ -157,7 +156,7 @@ test "however a round ends, the sugar and the next round that were promised are 
   (stored, coming) = (figures(tab, ".sugar > span > b"), figures(tab, ".coming"))
   has_next_round = tab.has_text(css(".peek"), "A peek at next round")
   tab.press("g")
-  wait(3s)
+  wait(until_next_round)
   expect has_next_round == (tab.count(css(".result")) == 0)
   if has_next_round {
     expect figures(tab, ".sugar > span > b") == stored and figures(tab, ".coming") == coming

@@ -1,5 +1,8 @@
 import test_tabs { BrowserTab, css, wait }
-import ./browsing { grow, open_game, open_with, prompt, saved_game }
+import ./browsing {
+  grow, open_game, open_with, prompt, saved_game, until_computer_moves, until_harvest,
+  until_next_round,
+}
 import ./fixtures { at, morning_game, plant_with, with_cut_spent, with_dot_leaning, with_no_room }
 import ./plant { Plant, Pot, seedling }
 import ./sill { Sill }
@@ -15,10 +18,10 @@ test "the harvest pays what the tags promised, and a missed turn is explained" {
   grow(tab, "Pip's stem tile")
   expect prompt(tab) == ["The computer is choosing…", "Pip inched up."]
   expect tab.count(css(".taken.side-you")) == 1 and tab.count(css(".taken")) == 1
-  wait(1200ms)
+  wait(until_computer_moves)
   expect prompt(tab)[2..] == ["Lurch inched up.", you_miss, computer_misses]
   expect tab.texts(css(".sugar")) == ["5/40 sugar +3", "0/40 sugar +3"]
-  wait(1s)
+  wait(until_harvest)
   expect tab.texts(css(".sugar")) == ["8/40 sugar", "3/40 sugar"] and tab.count(css(".gain")) == 6
 }
 
@@ -39,14 +42,14 @@ fn thicket(pot: Pot, neighbor: Pot) -> Plant {
 
 test "if nothing that you draw fits, you miss the round's first turn, and are told why" {
   tab = open_game(morning_game([seedling(:pip), thicket(:spike, :pip), seedling(:lurch)], turn: 5))
-  wait(2500ms)
+  wait(until_next_round)
   expect tab.is_visible("Round 3 · Noon") and tab.texts(css(".tile")) == ["no room", "no room"]
   expect prompt(tab) == ["The computer is choosing…", "Shade gave Pip spindly tiles.", you_miss]
 }
 
 test "you're told why you have two turns running, until you take the second" {
   tab = open_game(morning_game([seedling(:pip), seedling(:dot), seedling(:lurch)], turn: 1))
-  wait(1200ms)
+  wait(until_computer_moves)
   expect prompt(tab) == ["Your turn: pick a tile", "Lurch inched up."]
   grow(tab, "Pip's stem tile")
   expect prompt(tab) == ["Your turn: pick a tile", "Pip inched up.", computer_misses]
@@ -56,7 +59,7 @@ test "you're told why you have two turns running, until you take the second" {
 
 test "when you both miss a turn, you're told in the order of the turns" {
   tab = open_game(morning_game([seedling(:pip), seedling(:lurch)], turn: 1))
-  wait(1200ms)
+  wait(until_computer_moves)
   grow(tab, "Pip's stem tile")
   expect prompt(tab) == ["Lit leaves store sugar", "Pip inched up.", computer_misses, you_miss]
 }
@@ -68,7 +71,7 @@ test "if nothing that the computer draws fits, you're told after the sun's step"
 
   // It misses two turns here, on either side of yours.
   expect prompt(tab)[1..] == ["Pip inched up.", computer_misses, you_miss]
-  wait(2500ms)
+  wait(until_next_round)
   expect tab.is_visible("Round 2 · Noon")
   expect prompt(tab) == ["Your turn: pick a tile", "Shade gave Bea spindly tiles.", computer_misses]
 }
@@ -76,7 +79,7 @@ test "if nothing that the computer draws fits, you're told after the sun's step"
 test "a round in which nobody can grow or prune has one line for each player" {
   played = morning_game([seedling(:pip), thicket(:spike, :pip)], turn: 5)
   tab = open_game(with_cut_spent(played, :computer))
-  wait(2500ms)
+  wait(until_next_round)
   expect prompt(tab)[1..] == ["Shade gave Pip spindly tiles.", you_miss, computer_misses]
 }
 
@@ -91,7 +94,7 @@ test "when no tile fits but you could prune, the game waits until you pass" {
 
 test "when no tile fits and your cut is spent, there's no wait" {
   tab = open_game(with_cut_spent(with_no_room(turn: 3), :you))
-  wait(1200ms)
+  wait(until_computer_moves)
   expect prompt(tab)[0] == "Lit leaves store sugar" and prompt(tab)[2..] == [you_miss]
 }
 
@@ -100,7 +103,7 @@ test "a plant that ends the round shaded draws spindly tiles, and you're told wh
   tab.click("Dot's stem tile")
   tab.click("Dot's leaf tile")
   tab.click("Grow")
-  wait(4s)
+  wait(until_computer_moves + until_next_round)
   expect prompt(tab) == ["The computer is choosing…", "Shade gave Dot spindly tiles."]
   expect tab.texts(css("[data-hand=dot] h3")) == ["Dot spindly"]
 }
@@ -179,7 +182,7 @@ test "the race is told just as harvesting that sill ends it" {
   plants[0].sugar = each(37, 38, 39)
   told = prompt(open_game(morning_game(plants)))[2]
   harvested = open_game(morning_game(plants, turn: 5))
-  wait(1s)
+  wait(until_harvest)
   [headline, reason] = prompt(harvested) else panic("the game didn't end")
   words = match headline {
     "You win!" => "and you would win!"
@@ -211,7 +214,7 @@ fn expect_all_in_view(tab: BrowserTab) {
 
 test "the result of a race is shown straight below its threats, and above the news" {
   tab = open_game(morning_game(seedlings([(:pip, 38), (:lurch, 39)]), turn: 1))
-  wait(1200ms)
+  wait(until_computer_moves)
   [moved, threats, result] = tab.bounding_boxes(css(".prompt p")) else panic("a line is missing")
   expect threats.y < result.y < moved.y
 }
@@ -227,9 +230,9 @@ test "a race and missed turns show in full on any screen, and move no button" {
 
   tab = open_game(morning_game(plants, turn: 1, round: round))
   tab.set_frame_rate(2)
-  wait(1200ms)
+  wait(until_computer_moves)
   grow(tab, "Pip's stem tile")
-  wait(1200ms)
+  wait(until_computer_moves)
   expect prompt(tab).size == 5 and prompt(tab).has(computer_misses)
   quiet = open_with([seedling(:pip), seedling(:lurch)], :noon)
   for (width, height) in screens {
@@ -253,7 +256,7 @@ test "the prompt stretches for a very long race and news, until you pick a tile"
   tab.resize(320, 640)
   usual = tab.bounding_box(css(".prompt")).height
   tab.set_frame_rate(2)
-  wait(2500ms)
+  wait(until_next_round)
   expect prompt(tab)[1..] == [
     "The sun moved, and Spike toppled!",
     "Shade gave Bea spindly tiles.",

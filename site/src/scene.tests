@@ -1,5 +1,8 @@
 import test_tabs { BrowserTab, css, wait }
-import ./browsing { drawn_leaves, numbers, open_game, pick_up, prompt_lines }
+import ./browsing {
+  drawn_leaves, numbers, open_game, pick_up, prompt_lines, until_computer_moves, until_harvest,
+  until_next_round, until_shadows_settle,
+}
 import ./computer
 import ./fixtures {
   at, game_at, morning_game, plant_with, played_until, self_play, with_counterweight,
@@ -126,10 +129,9 @@ fn aim(tab: BrowserTab, sill: Sill, move: Move) {
   for _ in 0..(to - from).floor_mod(moves.size) { tab.press("right") }
 }
 
-// This waits for the shadows to stop swinging.
 fn toggle_peek(tab: BrowserTab) {
   tab.press("s")
-  wait(800ms)
+  wait(until_shadows_settle)
 }
 
 // Checks the window with and without the tile, under this sun and the next.
@@ -205,12 +207,14 @@ test "the cuttings that were marked drop away, and leave the light that was prev
   peeked = checked_light(tab)
 
   tab.press("g")
-  wait(1s)
+  wait(until_harvest)
   expect tab.count(css(".trial-cut")) == 0
     and tab.count(css(".dropping .cut-line :not(.blade)")) == 4
   expect checked_light(tab) == previewed
   expect stored_sugar(tab) == plants.map(grown => previewed[Int(grown.pot)].touched.size)
-  wait(2500ms)
+
+  // By then the cuttings have gone too, and the shadows have swung to the next sun.
+  wait(until_next_round)
   expect tab.count(css(".dropping")) == 0 and checked_light(tab) == peeked
 }
 
@@ -218,7 +222,7 @@ test "the computer's cuttings show where they grew" {
   plants = [plant.seedling(:pip), plant_with(:vera, :right, [:swoon, :swoon])]
   tab = open_game(game_at(:noon, plants, round: 1), level: :wary)
   before = checked_light(tab)[Int(Pot.vera)].leaves
-  wait(1200ms)
+  wait(until_computer_moves)
   after = checked_light(tab)[Int(Pot.vera)].leaves
   expect after.size < before.size
   expect positions(tab, ".dropping .cut-line", ".blade")
@@ -245,13 +249,13 @@ test "a last tile that's grown from a peek is harvested in the drawn light, and 
 
   // The shadows have to swing back from the peek before the sugar is stored.
   tab.press("g")
-  wait(800ms)
+  wait(until_shadows_settle)
   expect numbers(tab, "#shadows path", "d") == previewed and stored_sugar(tab) == before
-  wait(200ms)
+  wait(until_harvest - until_shadows_settle)
   light = checked_light(tab).filter(seen => not seen.leaves.is_empty())
   expect stored_sugar(tab) == List.filled_by(light.size, i => before[i] + light[i].touched.size)
   expect tab.count(css(".gain")) == light.sum(seen => seen.touched.size)
 
-  wait(3s)
+  wait(until_next_round)
   expect checked_light(tab) == peeked and numbers(tab, "#shadows path", "d") == peeked_outline
 }

@@ -1,5 +1,8 @@
 import test_tabs { css, open_tab, wait }
-import ./browsing { grow, open_game, open_saved, open_with, prompt, saved_game, saved_text }
+import ./browsing {
+  grow, open_game, open_saved, open_with, prompt, saved_game, saved_text, until_computer_moves,
+  until_next_round,
+}
 import ./fixtures {
   game_at, morning_game, plant_with, played_until, self_play, with_cut_spent, with_hand,
 }
@@ -13,7 +16,7 @@ test "a reload keeps the game, and the computer goes on with its turn" {
   grow(tab, "Dot's stem tile")
   tab.reload()
   expect tab.count(css(".in-sun .leaf")) == 7 and tab.is_disabled("Pip's stem tile")
-  wait(2s)
+  wait(until_computer_moves)
   expect tab.count(css(".in-sun .leaf")) == 8 and tab.is_enabled("Pip's stem tile")
 }
 
@@ -22,7 +25,7 @@ test "a second tab has a game of its own" {
   grow(first, "Dot's stem tile")
   second = open_tab("/")
   grow(second, "Pip's stem tile")
-  wait(2s)
+  wait(until_computer_moves)
   expect first.is_enabled("Pip's stem tile") and second.is_enabled("Dot's stem tile")
 }
 
@@ -58,7 +61,7 @@ test "the page rolls afresh for each game and each round, and for both players" 
       tab.click("Play Hasty")
     }
 
-    wait(3s)
+    wait(until_next_round)
     dealt = saved_game(tab)
     expect dealt.round == (if is_new_game { 1 } else { 3 })
     for drawn in dealt.seat(:you).hand + dealt.seat(:computer).hand {
@@ -81,7 +84,7 @@ test "the computer makes the same reply whatever else you're holding" {
     luck = Luck { stems: [roll, 0, 0, 1, roll, 2], leaves: [roll, 0, roll, 1, roll, 2] }
     tab = open_game(Game(game.opening(), luck))
     grow(tab, "Dot's stem tile")
-    wait(2s)
+    wait(until_computer_moves)
     expect tab.count(css(".last-move")) > 0
     tab.attribute(css("#shadows path"), "d")
   })
@@ -100,7 +103,7 @@ test "at any level and in any round, the computer's move is the same whatever yo
   move = computer.choose(played.seat(:computer), chosen) else panic("no move")
   for other in [held, held.map(drawn => hand.Draw { ..drawn, stem: :crane, leaf: :pair }), []] {
     tab = open_game(with_hand(played, :you, other), level: chosen)
-    wait(1200ms)
+    wait(until_computer_moves)
     expect saved_game(tab).seat(:you).hand == other
     expect saved_game(tab).sill == played.sill.after_move(move)
   }
@@ -111,7 +114,7 @@ test "the computer plays at the level that was chosen" {
   replies = [Level.hasty, Level.wily].map(chosen => {
     tab = open_game(played_until(7, 1), level: chosen)
     grow(tab, "Dot's stem tile")
-    wait(2s)
+    wait(until_computer_moves)
     tab.attribute(css("#shadows path"), "d")
   })
 
@@ -125,9 +128,9 @@ fn with_vera_doomed() -> Game {
 
 test "Wary and Wily each prune a plant that no tile can save" {
   tab = open_game(with_vera_doomed(), level: each(Level.wary, Level.wily))
-  wait(1200ms)
+  wait(until_computer_moves)
   expect tab.is_visible("Vera was pruned.") and tab.is_visible("Computer's cut: spent")
-  wait(2500ms)
+  wait(until_next_round)
   expect tab.is_visible("Round 2 · Afternoon") and tab.count(css(".in-sun [data-pot=vera]")) == 1
 }
 
@@ -136,9 +139,9 @@ test "with its cut spent, the computer has to grow that plant, and loses it" {
     with_cut_spent(with_vera_doomed(), :computer),
     level: each(Level.wary, Level.wily),
   )
-  wait(1200ms)
+  wait(until_computer_moves)
   expect saved_game(tab).seat(:computer).hand.is_empty() and not tab.is_visible("Vera was pruned.")
-  wait(2500ms)
+  wait(until_next_round)
   expect tab.is_visible("You win!") and tab.count(css("#tag-vera.fallen")) == 1
 }
 
@@ -148,7 +151,7 @@ test "you're told when the computer passes, and it keeps its cut" {
   tab = open_game(with_hand(played, :computer, [
     hand.Draw { pot: :vera, stem: :knee, leaf: :pair },
   ]))
-  wait(1200ms)
+  wait(until_computer_moves)
   expect prompt(tab) == ["Lit leaves store sugar", "The computer passed."]
   expect saved_game(tab).seat(:computer).has_cut
 }

@@ -1,7 +1,10 @@
 // Pruning on the page, from picking up the shears to the news.
 import json
 import test_tabs { BrowserTab, css, wait }
-import ./browsing { grow, open_at_noon, open_game, open_saved, prompt_lines, saved_game }
+import ./browsing {
+  grow, open_at_noon, open_game, open_saved, prompt_lines, saved_game, until_computer_moves,
+  until_harvest, until_next_round,
+}
 import ./fixtures {
   game_at, morning_game, plant_with, with_counterweight, with_cut_spent, with_dot_leaning,
   with_no_room,
@@ -33,7 +36,7 @@ test "cutting a doomed plant's top leaf saves it, and spends your cut for good" 
   expect prompt_lines(tab) == ["Dot was pruned."]
   expect tab.texts(css("[data-hand=dot]")) == ["Dot Pruned this round"]
 
-  wait(2500ms)
+  wait(until_next_round)
   tab.reload()
   expect tab.is_visible("Round 3 · Afternoon") and strain(tab) == "Strain 21→ next 27→"
   tab.press("x")
@@ -55,7 +58,7 @@ test "a cut stalk keeps its sugar, and grows on from its new top" {
   expect tab.attribute(css(".in-sun [data-pot=dot] :has(> .bud)"), "transform")
     == "translate(504 -192)"
 
-  wait(2500ms)
+  wait(until_next_round)
   grow(tab, "Dot's stem tile")
   expect saved_game(tab).sill.plants[1].pieces[8].from == fixtures.at(10, 4)
   expect tab.texts(css("[data-hand=dot]")) == ["Dot Grown this round"]
@@ -70,7 +73,7 @@ test "a cut that lets the light onto a rival is previewed as that rival's win" {
     "Lurch would bloom, and the computer would win.",
   ]
   tab.click("Cut")
-  wait(1s)
+  wait(until_harvest)
   expect prompt_lines(tab) == ["Lurch bloomed in round 2, with 40 sugar."]
 }
 
@@ -117,7 +120,7 @@ test "the shears can be picked up, put back, aimed and used from the keyboard" {
 test "a plant that has grown this round can't be pruned, even by its key" {
   tab = open_game(morning_game(with_dot_leaning(0, 0), turn: 2))
   grow(tab, "Dot's stem tile")
-  wait(1200ms)
+  wait(until_computer_moves)
   tab.press("x")
   expect tab.is_enabled("Pip's stem tile") and tab.is_disabled("Grow")
   expect not tab.is_visible("Dot's shears")

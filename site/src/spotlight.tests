@@ -1,6 +1,6 @@
 import random
 import test_tabs { BrowserTab, css, wait }
-import ./browsing { open_at_noon, open_game, open_new_game }
+import ./browsing { open_at_noon, open_game, open_new_game, until_next_round }
 import ./fixtures { at, game_at, with_dot_leaning }
 import ./grid { Cell }
 import ./outlines
@@ -136,7 +136,7 @@ test "a tapped plant that topples isn't picked out in the next game, until you r
   tab = open_game(game_at(:noon, with_dot_leaning(0, 0), turn: 5))
   tab.tap(css("#tag-dot"))
   expect outlined_tags(tab) == [:dot]
-  wait(2500ms)
+  wait(until_next_round)
   expect tab.count(css("#tag-dot.fallen")) == 1
   tab.tap(css("#tag-dot"))
   for button in ["New game", "Play Hasty"] { tab.click(button) }

@@ -1,11 +1,11 @@
 import random
-import ./fixtures { plant_with, self_play, take_turn }
+import ./fixtures { plant_with, seedling_with_sugar, self_play, take_turn }
 import ./game { Game, opening }
 import ./hand { Draw }
 import ./plant { seedling }
 
 test "it shades a leaf that would win you the game" (level: Level) {
-  sill = Sill([seedling(:spike), plant_with(:dot, :left, [], sugar: 38)], :noon)
+  sill = Sill([seedling(:spike), seedling_with_sugar(:dot, 38)], :noon)
   move = choose(
     Seat { sill, hand: [Draw { pot: :spike, stem: :knee, leaf: :pair }], has_cut: true },
     level,

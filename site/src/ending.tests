@@ -1,13 +1,13 @@
 import test_tabs { BrowserTab, css, open_tab, wait }
 import ./browsing { grow, open_with, prompt, until_computer_moves, until_harvest }
-import ./fixtures { plant_with }
+import ./fixtures { plant_with, seedling_with_sugar }
 
 with test_tabs
 
 // Each plant will have three lit leaves at the harvest.
 fn play_last_round(pip_sugar: Int, lurch_sugar: Int) -> BrowserTab {
-  pip = plant_with(:pip, :left, [], sugar: pip_sugar)
-  tab = open_with([pip, plant_with(:lurch, :left, [], sugar: lurch_sugar)], :noon, stem: 2)
+  pip = seedling_with_sugar(:pip, pip_sugar)
+  tab = open_with([pip, seedling_with_sugar(:lurch, lurch_sugar)], :noon, stem: 2)
   grow(tab, "Pip's stem tile")
   wait(until_computer_moves + until_harvest)
   tab

@@ -12,9 +12,16 @@ import ./tiles { Facing, Piece, Roll, Tile }
 
 pub fn at(column: Int, row: Int) -> Cell { Cell { column, row } }
 
+pub fn seedling_with_sugar(pot: Pot, sugar: Int) -> Plant { Plant { ..seedling(pot), sugar } }
+
+// Seedlings with this much sugar. Alone on a sill, each has two lit leaves.
+pub fn seedlings(sugars: [(Pot, Int)]) -> List<Plant> {
+  sugars.map(((pot, sugar)) => seedling_with_sugar(pot, sugar))
+}
+
 // A seedling with each of these tiles added at its tip in turn.
 pub fn plant_with(pot: Pot, facing: Facing, added: [Tile], sugar: Int = 0) -> Plant {
-  var grown = Plant { ..seedling(pot), sugar }
+  var grown = seedling_with_sugar(pot, sugar)
   for tile in added { grown = grown.with_pieces(tile.pieces(grown.tip(), facing)) }
 
   grown
@@ -29,7 +36,7 @@ pub fn with_dot_leaning(dot_sugar: Int, lurch_sugar: Int) -> List<Plant> {
     seedling(:pip),
     plant_with(:dot, :right, [:swoon, :swoon], sugar: dot_sugar),
     seedling(:vera),
-    plant_with(:lurch, :right, [], sugar: lurch_sugar),
+    seedling_with_sugar(:lurch, lurch_sugar),
   ]
 }
 

@@ -1,6 +1,6 @@
 import test_tabs { BrowserTab, css, wait }
 import ./browsing { open_game, prompt_lines, until_next_round }
-import ./fixtures { morning_game, plant_with, with_dot_leaning }
+import ./fixtures { morning_game, plant_with, seedling_with_sugar, with_dot_leaning }
 import ./plant { seedling }
 
 with test_tabs
@@ -101,7 +101,7 @@ test "until you hold the last tile, a bloom isn't certain, so the warnings stay"
   plants = [
     seedling(:pip),
     plant_with(:dot, :right, [:swoon, :swoon, :stub]),
-    plant_with(:lurch, :right, [], sugar: 39),
+    seedling_with_sugar(:lurch, 39),
   ]
   tab = open_game(morning_game(plants))
   expect tab.count(css("#tag-dot .doomed")) == 1

@@ -1,6 +1,6 @@
 import test_tabs { BoundingBox, BrowserTab, css, open_tab, wait }
 import ./browsing { open_with, until_shadows_settle }
-import ./fixtures { plant_with }
+import ./fixtures { plant_with, seedling_with_sugar }
 import ./grid
 import ./plant { seedling }
 
@@ -74,7 +74,7 @@ test "under any sun, a wide banner holds its words, and covers no sun, leaf or t
 
   // Dot reaches the top row, and Lurch is about to bloom.
   tall = plant_with(:dot, :left, [:stub; 10])
-  tab = open_with([tall, plant_with(:lurch, :left, [], sugar: 39)], Sun.all[each(0..5)], leaf: 1)
+  tab = open_with([tall, seedling_with_sugar(:lurch, 39)], Sun.all[each(0..5)], leaf: 1)
   tab.click("Next sun")
   wait(until_shadows_settle)
   expect tab.has_text(css(".peek"), "if nobody blooms first")
@@ -88,7 +88,7 @@ test "the banners for a sun that ends the game hold their words" {
   set_time_limit(120s)
   (sugar, words) = each((0, "As things stand"), (39, "would end the game, if nobody blooms first"))
   doomed = plant_with(:vera, :right, [:swoon, :swoon, :stub])
-  tab = open_with([plant_with(:pip, :left, [], sugar: sugar), doomed], :morning)
+  tab = open_with([seedling_with_sugar(:pip, sugar), doomed], :morning)
   tab.click("Next sun")
   expect tab.has_text(css(".peek"), words)
   expect tab.bounding_box(css(".peek text")).width < tab.bounding_box(css(".peek rect")).width

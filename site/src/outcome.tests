@@ -1,8 +1,7 @@
-import ./plant { Pot, seedling }
+import ./fixtures { seedlings }
+import ./plant { Pot }
 
-fn sill_with(sugars: [(Pot, Int)]) -> Sill {
-  Sill(sugars.map(((pot, sugar)) => Plant { ..seedling(pot), sugar }), :noon)
-}
+fn sill_with(sugars: [(Pot, Int)]) -> Sill { Sill(seedlings(sugars), :noon) }
 
 fn judged(sugars: [(Pot, Int)]) -> Outcome? { judge(sill_with(sugars)) }
 

@@ -3,7 +3,10 @@ import ./browsing {
   grow, open_game, open_with, prompt, saved_game, until_computer_moves, until_harvest,
   until_next_round,
 }
-import ./fixtures { at, morning_game, plant_with, with_cut_spent, with_dot_leaning, with_no_room }
+import ./fixtures {
+  at, morning_game, plant_with, seedling_with_sugar, seedlings, with_cut_spent, with_dot_leaning,
+  with_no_room,
+}
 import ./plant { Plant, Pot, seedling }
 import ./sill { Sill }
 import ./tiles { Piece }
@@ -14,7 +17,7 @@ const you_miss = "You have no tile that fits, so you miss a turn."
 const computer_misses = "The computer has no tile that fits, so it misses a turn."
 
 test "the harvest pays what the tags promised, and a missed turn is explained" {
-  tab = open_with([plant_with(:pip, :left, [], sugar: 5), seedling(:lurch)], :noon, stem: 2)
+  tab = open_with([seedling_with_sugar(:pip, 5), seedling(:lurch)], :noon, stem: 2)
   grow(tab, "Pip's stem tile")
   expect prompt(tab) == ["The computer is choosing…", "Pip inched up."]
   expect tab.count(css(".taken.side-you")) == 1 and tab.count(css(".taken")) == 1
@@ -109,16 +112,11 @@ test "a plant that ends the round shaded draws spindly tiles, and you're told wh
 }
 
 test "you're warned of a rival that's about to bloom, and can see a tile prevent it" {
-  tab = open_with([plant_with(:spike, :left, [], sugar: 38), seedling(:dot)], :noon, stem: 2)
+  tab = open_with([seedling_with_sugar(:spike, 38), seedling(:dot)], :noon, stem: 2)
   expect prompt(tab) == ["Your turn: pick a tile", "Spike can bloom in this light!"]
   expect tab.attribute(css(".tag.ripe"), "id") == "tag-spike"
   tab.click("Dot's stem tile")
   expect tab.count(css(".tag.ripe")) == 0
-}
-
-// Seedlings with this much sugar, each of which has two lit leaves.
-fn seedlings(sugars: [(Pot, Int)]) -> List<Plant> {
-  sugars.map(((pot, sugar)) => plant_with(pot, :left, [], sugar: sugar))
 }
 
 test "when two plants can bloom, you're told who would win, on the second turn or the fourth" {
@@ -246,7 +244,7 @@ test "a race and missed turns show in full on any screen, and move no button" {
 test "the prompt stretches for a very long race and news, until you pick a tile" {
   set_time_limit(120s)
   plants = [
-    plant_with(:pip, :left, [], sugar: 36),
+    seedling_with_sugar(:pip, 36),
     plant_with(:spike, :right, [:swoon, :swoon, :stub]),
     Plant { ..thicket(:bea, :lurch), sugar: 20 },
     seedling(:lurch),

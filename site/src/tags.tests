@@ -1,11 +1,11 @@
 import test_tabs { css }
 import ./browsing { open_game, open_with }
-import ./fixtures { morning_game, plant_with, played_until, with_dot_leaning }
+import ./fixtures { morning_game, plant_with, played_until, seedling_with_sugar, with_dot_leaning }
 
 with test_tabs
 
 test "a tag gives its plant's sugar, light and strain" {
-  plants = [plant_with(:spike, :right, [:knee], sugar: 10), plant_with(:dot, :left, [], sugar: 7)]
+  plants = [plant_with(:spike, :right, [:knee], sugar: 10), seedling_with_sugar(:dot, 7)]
   tab = open_with(plants, :noon)
   expect tab.texts(css("#tag-spike")) == ["Spike rival 10/40 sugar +3 Sunny 3/3 Strain 3→ next 3→"]
   expect tab.texts(css("#tag-dot")) == ["Dot yours 7/40 sugar +1 Shaded 1/2 Strain 0 next 0"]

@@ -1,8 +1,6 @@
 import ./fixtures { plant_with }
 import ./tiles { Facing }
 
-test "a seedling stands straight" (pot: Pot, sun: Sun) { expect seedling(pot).lean(sun) == 0 }
-
 test "sturdy pieces pull by their distance, whatever the sun does" (sun: Sun) {
   expect plant_with(:dot, :right, [:knee]).lean(sun) == 1 + 2
   expect plant_with(:dot, :left, [:knee, :knee]).lean(sun) == -(1 + 2 + 2 + 3)

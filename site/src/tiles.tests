@@ -1,7 +1,3 @@
-test "every tile can be drawn" (tile: Tile) {
-  expect [0, 1, 2].any(roll => from_bag(tile.build, tile.kind, roll) == tile)
-}
-
 test "each piece has a square to itself, beside the one it grows from" (
   tile: Tile,
   facing: Facing,

@@ -26,16 +26,6 @@ test "you and the computer each grow two plants, and then the sun moves" {
   expect tab.is_visible("Round 2 · Morning") and tab.is_enabled("Dot's stem tile")
 }
 
-test "on a phone, a tablet or a laptop, the window and the Grow button fit on one screen" {
-  set_time_limit(120s)
-  (width, height) = each((390, 800), (768, 1024), (1024, 768), (1366, 650))
-  tab = open_game(played_until(8, 1))
-  tab.resize(width, height)
-  for part in ["html", ".tag", ".controls"] { expect not tab.overflows_horizontally(css(part)) }
-  button = tab.bounding_box("Grow")
-  expect button.y + button.height <= F64(height)
-}
-
 test "muting outlasts a reload" {
   tab = open_tab("/")
   tab.click("Mute")

@@ -27,6 +27,21 @@ pub fn plant_with(pot: Pot, facing: Facing, added: [Tile], sugar: Int = 0) -> Pl
   grown
 }
 
+// A plant whose leaves fill every free square that it or its neighbor could grow into.
+pub fn thicket(pot: Pot, neighbor: Pot) -> Plant {
+  var grown = seedling(pot)
+  spread = min(pot.column, 19 - pot.column)
+  for column in (pot.column - spread)..=(pot.column + spread) {
+    for row in 0..6 {
+      cell = at(column, row)
+      if (grown.pieces + seedling(neighbor).pieces).any(piece => piece.at == cell) { continue }
+      grown.pieces.push(Piece { part: :leaf, build: :sturdy, from: at(pot.column, 1), at: cell })
+    }
+  }
+
+  grown
+}
+
 pub fn same_luck(stem: Roll, leaf: Roll) -> Luck { Luck { stems: [stem; 6], leaves: [leaf; 6] } }
 
 // Dot leans by 14. Its knee, facing left, makes that 19 in the morning and 25 at noon, and leaves

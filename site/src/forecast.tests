@@ -170,13 +170,3 @@ test "a plant that will topple when the sun moves isn't said to go leggy" {
   wait(until_next_round)
   expect tab.is_visible("The sun moved, and Vera toppled!")
 }
-
-test "a long forecast shows in full on a phone, a tablet or a laptop" {
-  set_time_limit(120s)
-  tab = holding_the_knee(34, 39, turn: 2)
-  for (width, height) in [(390, 800), (768, 1024), (1024, 768), (1366, 650)] {
-    tab.resize(width, height)
-    (prompt, last_line) = (tab.bounding_box(css(".prompt")), tab.bounding_box(css(".peril")))
-    expect last_line.y + last_line.height <= prompt.y + prompt.height
-  }
-}

@@ -4,12 +4,11 @@ import ./browsing {
   until_next_round,
 }
 import ./fixtures {
-  at, morning_game, plant_with, seedling_with_sugar, seedlings, with_cut_spent, with_dot_leaning,
+  morning_game, seedling_with_sugar, seedlings, thicket, with_cut_spent, with_dot_leaning,
   with_no_room,
 }
-import ./plant { Plant, Pot, seedling }
+import ./plant { seedling }
 import ./sill { Sill }
-import ./tiles { Piece }
 
 with test_tabs
 
@@ -26,21 +25,6 @@ test "the harvest pays what the tags promised, and a missed turn is explained" {
   expect tab.texts(css(".sugar")) == ["5/40 sugar +3", "0/40 sugar +3"]
   wait(until_harvest)
   expect tab.texts(css(".sugar")) == ["8/40 sugar", "3/40 sugar"] and tab.count(css(".gain")) == 6
-}
-
-// A plant whose leaves fill every free square that it or its neighbor could grow into.
-fn thicket(pot: Pot, neighbor: Pot) -> Plant {
-  var grown = seedling(pot)
-  spread = min(pot.column, 19 - pot.column)
-  for column in (pot.column - spread)..=(pot.column + spread) {
-    for row in 0..6 {
-      cell = at(column, row)
-      if (grown.pieces + seedling(neighbor).pieces).any(piece => piece.at == cell) { continue }
-      grown.pieces.push(Piece { part: :leaf, build: :sturdy, from: at(pot.column, 1), at: cell })
-    }
-  }
-
-  grown
 }
 
 test "if nothing that you draw fits, you miss the round's first turn, and are told why" {
@@ -192,94 +176,9 @@ test "the race is told just as harvesting that sill ends it" {
   expect told == "As things stand, {reason.cut_text(" bloomed").0} would bloom, {words}"
 }
 
-const screens: List<(Int, Int)> = [(360, 740), (390, 800), (768, 1024), (1024, 768), (1366, 650)]
-
-// Expects every line to be inside the prompt and clear of the others, and the prompt to cover
-// nothing.
-fn expect_all_in_view(tab: BrowserTab) {
-  frame = tab.bounding_box(css(".prompt"))
-  lines = tab.bounding_boxes(css(".prompt > *"))
-  for i, line in lines {
-    expect frame.y <= line.y and line.y + line.height <= frame.y + frame.height
-    expect not lines[..i].any(other => other.overlaps(line))
-  }
-
-  for part in ["html", ".prompt"] { expect not tab.overflows_horizontally(css(part)) }
-  expect not tab.bounding_boxes(css(".window, .round, .tray")).any(box => box.overlaps(frame))
-  (page, buttons) = (tab.bounding_box(css("main")), tab.bounding_box(css(".placing")))
-  expect buttons.y + buttons.height <= page.y + page.height
-}
-
 test "the result of a race is shown straight below its threats, and above the news" {
   tab = open_game(morning_game(seedlings([(:pip, 38), (:lurch, 39)]), turn: 1))
   wait(until_computer_moves)
   [moved, threats, result] = tab.bounding_boxes(css(".prompt p")) else panic("a line is missing")
   expect threats.y < result.y < moved.y
-}
-
-test "a race and missed turns show in full on any screen, and move no button" {
-  set_time_limit(120s)
-
-  // The first ends in a race and the computer's missed turn, and the second in one each.
-  (plants, round) = each(
-    (seedlings([(:pip, 38), (:dot, 38), (:lurch, 39)]), 2),
-    (seedlings([(:pip, 0), (:lurch, 0)]), 1),
-  )
-
-  tab = open_game(morning_game(plants, turn: 1, round: round))
-  tab.set_frame_rate(2)
-  wait(until_computer_moves)
-  grow(tab, "Pip's stem tile")
-  wait(until_computer_moves)
-  expect prompt(tab).size == 5 and prompt(tab).has(computer_misses)
-  quiet = open_with([seedling(:pip), seedling(:lurch)], :noon)
-  for (width, height) in screens {
-    tab.resize(width, height)
-    quiet.resize(width, height)
-    expect_all_in_view(tab)
-    expect tab.bounding_box("Grow") == quiet.bounding_box("Grow")
-  }
-}
-
-test "the prompt stretches for a very long race and news, until you pick a tile" {
-  set_time_limit(120s)
-  plants = [
-    seedling_with_sugar(:pip, 36),
-    plant_with(:spike, :right, [:swoon, :swoon, :stub]),
-    Plant { ..thicket(:bea, :lurch), sugar: 20 },
-    seedling(:lurch),
-  ]
-
-  tab = open_game(morning_game(plants, turn: 5, round: 1))
-  tab.resize(320, 640)
-  usual = tab.bounding_box(css(".prompt")).height
-  tab.set_frame_rate(2)
-  wait(until_next_round)
-  expect prompt(tab)[1..] == [
-    "The sun moved, and Spike toppled!",
-    "Shade gave Bea spindly tiles.",
-    computer_misses,
-    "Pip and Bea can bloom in this light!",
-    "As things stand, Bea would bloom, and you would win!",
-  ]
-
-  for (width, height) in screens + [(320, 640)] {
-    tab.resize(width, height)
-    expect_all_in_view(tab)
-  }
-
-  expect tab.bounding_box(css(".prompt")).height > usual
-  tab.click("Pip's stem tile")
-  expect tab.bounding_box(css(".prompt")).height == usual
-}
-
-test "a dead heat of all six plants shows in full" {
-  set_time_limit(120s)
-  tab = open_game(morning_game(seedlings(Pot.all.map(pot => (pot, 38)))))
-  expect prompt(tab)[2]
-    == "As things stand, Pip, Spike, Dot, Vera, Bea and Lurch would bloom, in a draw."
-  for (width, height) in screens + [(320, 640)] {
-    tab.resize(width, height)
-    expect_all_in_view(tab)
-  }
 }

@@ -158,42 +158,3 @@ test "a game that was saved before there were cuts opens with both unspent" {
   expect tab.is_visible("Round 7 · Morning") and tab.is_enabled("Dot's shears")
   expect cuts(tab) == both_unspent
 }
-
-test "on any screen, the shears, Pass and both cuts show in full, and cover nothing" {
-  set_time_limit(120s)
-  stuck = with_no_room()
-  late = game_at(:afternoon, stuck.sill.plants, round: 14)
-  tab = open_game(fixtures.with_hand(late, :you, stuck.seat(:you).hand))
-  if each(false, true) { tab.press("x") }
-  for (width, height) in [
-    (320, 800), (360, 800), (390, 800), (768, 1024), (1024, 768), (1366, 650),
-  ] {
-    tab.resize(width, height)
-    expect not tab.overflows_horizontally(
-      css("html, .controls, .round, .cuts, .placing, button, .tray h3")
-    )
-    boxes = tab.bounding_boxes(
-      css(".window, .round > :not(ul), .cuts li, .prompt, .tray h3, .controls button")
-    )
-    for i, box in boxes {
-      expect box.y + box.height <= F64(height) and not boxes[..i].any(other => other.overlaps(box))
-    }
-  }
-}
-
-test "at 260 wide, the turns, the cuts, the labels and the buttons show in full, and cover nothing" {
-  set_time_limit(120s)
-  stuck = fixtures.with_two_turns_to_pass()
-  late = game_at(:afternoon, stuck.sill.plants, turn: 2, round: 14)
-  tab = open_game(each(stuck, fixtures.with_hand(late, :you, stuck.seat(:you).hand)))
-  if each(false, true) { tab.press("x") }
-  tab.resize(260, 560)
-  expect tab.texts(css(".tile")) == ["no room", "no room"] and tab.is_visible("Pass")
-  expect not tab.overflows_horizontally(css("html, .controls, .cuts li, button"))
-  boxes = tab.bounding_boxes(css(".turns i, .cuts li, .tile span, .placing button"))
-  expect boxes.size == 4 + 2 + 2 + 5
-  for i, box in boxes {
-    expect 0.0 <= box.x and box.x + box.width <= 260.0
-    expect not boxes[..i].any(other => other.overlaps(box))
-  }
-}

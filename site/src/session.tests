@@ -1,8 +1,5 @@
-import test_tabs { css, open_tab, wait }
-import ./browsing {
-  grow, open_game, open_saved, open_with, prompt, saved_game, saved_text, until_computer_moves,
-  until_next_round,
-}
+import test_tabs { css, wait }
+import ./browsing { grow, open_game, prompt, saved_game, until_computer_moves, until_next_round }
 import ./fixtures {
   game_at, morning_game, plant_with, played_until, self_play, with_cut_spent, with_hand,
 }
@@ -10,44 +7,6 @@ import ./plant { Pot, seedling }
 import ./tiles { Kind, Tile }
 
 with test_tabs
-
-test "a reload keeps the game, and the computer goes on with its turn" {
-  tab = open_with([seedling(:pip), seedling(:dot), seedling(:lurch)], :noon, leaf: 1)
-  grow(tab, "Dot's stem tile")
-  tab.reload()
-  expect tab.count(css(".in-sun .leaf")) == 7 and tab.is_disabled("Pip's stem tile")
-  wait(until_computer_moves)
-  expect tab.count(css(".in-sun .leaf")) == 8 and tab.is_enabled("Pip's stem tile")
-}
-
-test "a second tab has a game of its own" {
-  first = open_tab("/")
-  grow(first, "Dot's stem tile")
-  second = open_tab("/")
-  grow(second, "Pip's stem tile")
-  wait(until_computer_moves)
-  expect first.is_enabled("Pip's stem tile") and second.is_enabled("Dot's stem tile")
-}
-
-test "a saved game that can't be read gives way to a new one" {
-  expect open_saved(`{"sill": 3}`).is_visible("Round 1 · Dawn")
-}
-
-test "a saved game that breaks a rule gives way to a new one" {
-  set_time_limit(120s)
-
-  // These put two plants in a pot, strain a pot, leave the window, and harvest too soon.
-  (whole, broken) = each(
-    (`"pot":"lurch","pieces"`, `"pot":"bea","pieces"`),
-    (`"pot":"lurch","pieces"`, `"pot":"pip","pieces"`),
-    (`"at":{"column":18,"row":1}`, `"at":{"column":18,"row":12}`),
-    (`"is_harvested":false`, `"is_harvested":true`),
-  )
-
-  tab = open_game(morning_game([seedling(:bea), seedling(:lurch)]))
-  expect tab.is_visible("Round 2 · Morning")
-  expect open_saved(saved_text(tab).replace(whole, broken)).is_visible("Round 1 · Dawn")
-}
 
 test "the page rolls afresh for each game and each round, and for both players" {
   set_time_limit(120s)

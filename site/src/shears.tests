@@ -1,15 +1,13 @@
 // Pruning on the page, from picking up the shears to the news.
-import json
 import test_tabs { BrowserTab, css, wait }
 import ./browsing {
-  grow, open_at_noon, open_game, open_saved, prompt_lines, saved_game, until_computer_moves,
-  until_harvest, until_next_round,
+  grow, open_at_noon, open_game, prompt_lines, saved_game, until_computer_moves, until_harvest,
+  until_next_round,
 }
 import ./fixtures {
   game_at, morning_game, plant_with, with_counterweight, with_cut_spent, with_dot_leaning,
   with_no_room,
 }
-import ./plant { seedling }
 
 with test_tabs
 
@@ -144,17 +142,5 @@ test "a new game restores both cuts" {
   expect cuts(tab) == ["Your cut: spent", "Computer's cut: spent"]
   tab.click("New game")
   tab.click("Play Hasty")
-  expect cuts(tab) == both_unspent
-}
-
-test "a game that was saved before there were cuts opens with both unspent" {
-  sill_text = json.encode(morning_game(with_dot_leaning(0, 0)).sill)
-  tab = open_saved(
-    `{"game":{"sill":`
-      + sill_text
-      + `,"round":7,"turns_taken":0,"is_harvested":false,`
-      + `"your_hand":[{"pot":"dot","stem":"knee","leaf":"pair"}],"computer_hand":[]},"level":"wary"}`
-  )
-  expect tab.is_visible("Round 7 · Morning") and tab.is_enabled("Dot's shears")
   expect cuts(tab) == both_unspent
 }

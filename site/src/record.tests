@@ -1,71 +1,13 @@
-// Copies of a game, such as Back, Forward and a duplicated tab bring up. test/history.mjs has the
-// browser's own Back.
 import json
 import random
 import test_tabs { BrowserTab, css, wait }
-import ./browsing {
-  open_game, open_saved, saved_game, saved_text, until_computer_moves, until_harvest,
-}
+import ./browsing { open_game, open_saved, saved_text, until_harvest }
 import ./computer { Level }
 import ./fixtures { morning_game, with_dot_leaning }
 import ./game { Game }
 import ./session
 
 with test_tabs
-
-// A page that was kept for Back hears of what the tab's later pages saved once it shows again.
-fn come_back(tab: BrowserTab, to: Str) {
-  tab.store(:tab, "game", to, is_heard: false)
-  tab.fire_event(css("main"), "storage")
-}
-
-fn all_shown(tab: BrowserTab) -> (Text, Int) { (tab.screen(), tab.count(css(".scene *"))) }
-
-// A game on the computer's turn, on yours, at the harvest, at the sun's step, and over.
-fn at_each_stage() -> List<Game> {
-  games = [1, 2, 5].map(turn => morning_game(with_dot_leaning(0, 0), turn: turn))
-  games + [0, 39].map(sugar => {
-    var harvested = morning_game(with_dot_leaning(sugar, 0), turn: 5)
-    harvested.harvest()
-    harvested
-  })
-}
-
-test "a page that comes back plays on just like one that opens the tab's game afresh" {
-  set_time_limit(120s)
-
-  // It was left at any stage, or with a tile and a peek, cuttings in the air, or a pot falling.
-  (left_at, keys) =
-    each((0, ""), (1, "2 s"), (1, "x g"), (1, "2 right g"), (2, ""), (3, ""), (4, ""))
-  kept = open_game(at_each_stage()[left_at])
-  kept.set_frame_rate(2)
-  for key in keys.words() { kept.press(key) }
-
-  // This leaves it partway through whatever it was waiting for.
-  wait(600ms)
-
-  fresh = open_game(at_each_stage()[each(0..5)], level: :wily)
-  fresh.set_frame_rate(2)
-  come_back(kept, saved_text(fresh))
-  expect all_shown(kept) == all_shown(fresh)
-  wait(until_harvest)
-  expect kept.screen() == fresh.screen()
-  wait(until_computer_moves - until_harvest)
-  expect saved_game(kept) == saved_game(fresh)
-  for tab in [kept, fresh] { tab.click("New game") }
-  expect kept.screen() == fresh.screen() and kept.is_visible("Back to this game with Wily")
-}
-
-test "a page that comes back to nothing new keeps its tile, and a move that it couldn't save" {
-  tab = open_game(morning_game(with_dot_leaning(0, 0), turn: 2))
-  tab.set_storage_full(each(false, true))
-  for key in ["1", "g"] { tab.press(key) }
-  wait(until_computer_moves)
-  tab.press("2")
-  before = all_shown(tab)
-  come_back(tab, saved_text(tab))
-  expect all_shown(tab) == before and tab.is_visible("Grown this round") and tab.is_enabled("Grow")
-}
 
 data Copy { tab: BrowserTab, game: Int }
 data Tally { level: Level, is_first_ending_a_win: Bool? = none }

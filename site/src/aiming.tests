@@ -1,6 +1,6 @@
 import test_tabs { BrowserTab, css, wait }
-import ./browsing { open_with, prompt_lines, until_shadows_settle }
-import ./fixtures { plant_with }
+import ./browsing { open_game, open_with, prompt_lines, until_shadows_settle }
+import ./fixtures { game_at, plant_with }
 import ./plant { seedling }
 
 with test_tabs
@@ -45,6 +45,18 @@ test "putting a tile back leaves no trace of it" {
   tab.click("Dot's stem tile")
   tab.click(css(".scene"))
   expect tab.count(css(".in-sun .leaf")) == 6 and tab.is_enabled("Dot's stem tile")
+}
+
+test "Previous spot and Next spot are dimmed while you hold a tile that has just one spot" {
+  tab = open_game(game_at(:noon, [seedling(:dot), seedling(:lurch)]))
+  tab.click("Dot's stem tile")
+  expect tab.is_enabled("Previous spot") and tab.is_enabled("Next spot")
+
+  // This is a pair.
+  tab.click("Dot's leaf tile")
+  expect tab.is_disabled("Previous spot")
+    and tab.is_disabled("Next spot")
+    and tab.is_enabled("Grow")
 }
 
 test "a tap only aims" {

@@ -34,6 +34,14 @@ test "muting outlasts a reload" {
   expect tab.is_visible("Mute")
 }
 
+test "muting or unmuting one tab does the same to another" {
+  (first, second) = (open_tab("/"), open_tab("/"))
+  second.click("Mute")
+  expect first.is_visible("Unmute") and not first.is_visible("Mute")
+  first.click("Unmute")
+  expect second.is_visible("Mute") and not second.is_visible("Unmute")
+}
+
 test "a whole game can be played to its end, and the next sun always shows" {
   set_time_limit(120s)
   suns = ["Dawn", "Morning", "Noon", "Afternoon", "Evening"]

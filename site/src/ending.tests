@@ -1,6 +1,9 @@
 import test_tabs { BrowserTab, css, open_tab, wait }
-import ./browsing { grow, open_with, prompt, until_computer_moves, until_harvest }
-import ./fixtures { plant_with, seedling_with_sugar }
+import ./browsing {
+  grow, open_game, open_with, prompt, until_computer_moves, until_harvest, until_next_round,
+}
+import ./fixtures { game_at, plant_with, seedling_with_sugar }
+import ./plant { Plant, Pot, seedling }
 
 with test_tabs
 
@@ -32,12 +35,38 @@ test "a sweeter flower beats yours, equal flowers draw, and neither counts as yo
   expect drawn.count(css(".flower")) == 2 and lost.is_visible("You've won 0 of 2")
 }
 
+// Two swoons stand at noon, and fall in the afternoon.
+fn doomed(pot: Pot) -> Plant { plant_with(pot, :right, [:swoon, :swoon]) }
+
 test "toppling your last pot loses" {
-  leaning = plant_with(:dot, :right, [:swoon, :swoon])
-  tab = open_with([leaning, plant.seedling(:lurch)], :noon, stem: 2)
+  tab = open_with([doomed(:dot), seedling(:lurch)], :noon, stem: 2)
   grow(tab, "Dot's stem tile")
   expect prompt(tab) == ["The computer wins", "All three of your pots are on the floor."]
   expect tab.is_visible("You've won 0 of 1")
+}
+
+fn open_after_noon(plants: [Plant]) -> BrowserTab {
+  tab = open_game(game_at(:noon, plants, turn: 5))
+  wait(until_next_round)
+  tab
+}
+
+test "if the sun topples both last pots, it's a draw, which isn't counted as your win" {
+  tab = open_after_noon([doomed(:dot), doomed(:vera)])
+  expect prompt(tab) == ["It's a draw", "Every pot is on the floor. Fetch the broom."]
+  expect tab.texts(css("[aria-label='Play Hasty'] small")) == ["You've won 0 of 1"]
+}
+
+test "if the sun topples the computer's last pot, you win" {
+  tab = open_after_noon([seedling(:dot), doomed(:vera)])
+  expect prompt(tab) == ["You win!", "All three of the computer's pots are on the floor."]
+}
+
+test "if the sun topples a pot of each player's, and both have another, the game goes on" {
+  tab = open_after_noon([seedling(:pip), doomed(:dot), doomed(:vera), seedling(:lurch)])
+  expect tab.count(css(".fall")) == 2 and tab.count(css(".in-sun .pot")) == 2
+  expect prompt(tab) == ["Your turn: pick a tile", "The sun moved, and Dot and Vera toppled!"]
+  expect tab.is_visible("Round 3 · Afternoon")
 }
 
 test "a new game stops the computer's turn, and keeps its level after a reload" {

@@ -30,3 +30,14 @@ test "while the help is open, keys don't reach the game" {
   tab.press("escape")
   expect not tab.is_visible(role(:dialog, "The rules")) and tab.is_enabled("Grow")
 }
+
+test "? opens the help, which lists every key, and closing it leaves your tile in your hand" {
+  tab = open_tab("/")
+  for key in ["1", "?"] { tab.press(key) }
+  tab.click("Keys")
+  labels = tab.texts(css(".help details dt"))
+  expect labels.size == 16 and labels[0] == "Pip's stem" and labels[15] == "Open this help"
+  tab.click("Got it")
+  expect not tab.is_visible(role(:dialog, "The rules"))
+  expect tab.attribute("Pip's stem tile", "aria-pressed") == "true"
+}

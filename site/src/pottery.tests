@@ -1,5 +1,5 @@
 import test_tabs { BrowserTab, becomes_true, css, wait }
-import ./browsing { grow, open_with, until_computer_moves }
+import ./browsing { grow, open_with, prompt_lines, until_computer_moves }
 import ./fixtures { plant_with }
 import ./plant { seedling }
 
@@ -25,6 +25,16 @@ test "a pot that's overloaded falls at once, and leaves shards" {
   wait(3s)
   expect tab.count(css(".fall")) == 0 and tab.count(css(".in-sun .shards")) == 4
   expect tab.texts(css("[data-hand=dot]")) == ["Dot Toppled"]
+}
+
+test "a pot that's overloaded on the left tips over to the left" {
+  plants = [seedling(:pip), plant_with(:dot, :left, [:swoon, :swoon]), seedling(:lurch)]
+  tab = open_with(plants, :noon, stem: 2)
+  tab.click("Dot's stem tile")
+  expect prompt_lines(tab).has("Strain: ←31 now, ←25 next (limit 24)")
+  tab.click("Grow")
+  expect tab.count(css(".fall.leftward")) == 1 and tab.texts(css(".crash")) == ["CRASH!"]
+  expect tab.count(css("#tag-dot.fallen")) == 1
 }
 
 test "a doomed pot tilts and trembles through the harvest, and falls when the sun moves" {

@@ -1,12 +1,13 @@
 import test_tabs { BrowserTab, css, wait }
 import ./browsing {
-  grow, open_game, open_with, prompt, saved_game, until_computer_moves, until_harvest,
+  grow, open_game, open_with, prompt, prompt_lines, saved_game, until_computer_moves, until_harvest,
   until_next_round,
 }
 import ./fixtures {
-  morning_game, seedling_with_sugar, seedlings, thicket, with_cut_spent, with_dot_leaning,
-  with_no_room,
+  game_at, morning_game, seedling_with_sugar, seedlings, thicket, with_cut_spent, with_dot_leaning,
+  with_hand, with_no_room,
 }
+import ./hand { Draw }
 import ./plant { seedling }
 import ./sill { Sill }
 
@@ -25,6 +26,18 @@ test "the harvest pays what the tags promised, and a missed turn is explained" {
   expect tab.texts(css(".sugar")) == ["5/40 sugar +3", "0/40 sugar +3"]
   wait(until_harvest)
   expect tab.texts(css(".sugar")) == ["8/40 sugar", "3/40 sugar"] and tab.count(css(".gain")) == 6
+}
+
+test "the news has a verb for each sort of tile" {
+  (held, button, told) = each(
+    (Draw { pot: :dot, stem: :knee, leaf: :pair }, "Dot's leaf tile", "Dot filled out."),
+    (Draw { pot: :dot, stem: :bolt, leaf: :reach }, "Dot's stem tile", "Dot shot up."),
+    (Draw { pot: :dot, stem: :bolt, leaf: :reach }, "Dot's leaf tile", "Dot lunged out."),
+  )
+
+  tab = open_game(with_hand(game_at(:noon, [seedling(:dot), seedling(:lurch)]), :you, [held]))
+  grow(tab, button)
+  expect prompt_lines(tab) == [told]
 }
 
 test "if nothing that you draw fits, you miss the round's first turn, and are told why" {

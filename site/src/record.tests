@@ -1,7 +1,7 @@
 import json
 import random
 import test_tabs { BrowserTab, css, wait }
-import ./browsing { open_game, open_saved, saved_text, until_harvest }
+import ./browsing { grow, open_game, open_saved, saved_text, until_harvest }
 import ./computer { Level }
 import ./fixtures { morning_game, with_dot_leaning }
 import ./game { Game }
@@ -21,6 +21,10 @@ fn play_last_turn(tab: BrowserTab, is_win: Bool) {
   tab.press("2")
   if not is_win { tab.press("right") }
   tab.press("g")
+}
+
+fn record_in_dialog(tab: BrowserTab, level: Level) -> Text {
+  tab.texts(css("dialog [aria-label='Play {level.label}'] small")).join("")
 }
 
 // In a test with parameters, two pages can be given the same random numbers, and so the same id.
@@ -54,8 +58,7 @@ test "however a game is copied, it counts once in the record, by its first endin
     results =
       games.filter(game => game.level == level).filter_map(game => game.is_first_ending_a_win)
     told = "You've won {results.count(is_win => is_win)} of {results.size}"
-    expect first.texts(css("dialog [aria-label='Play {level.label}'] small")).join("")
-      == (if results.is_empty() { "" } else { told })
+    expect record_in_dialog(first, level) == (if results.is_empty() { "" } else { told })
   }
 }
 
@@ -84,4 +87,15 @@ test "a new game in the same tab counts as another, and adds to a record from be
   play_last_turn(tab, true)
   wait(until_harvest)
   expect tab.is_visible("You've won 5 of 7")
+}
+
+test "a game that you abandon isn't counted, against its opponent or the next" {
+  tab = open_last_turn(:hasty)
+  play_last_turn(tab, true)
+  wait(until_harvest)
+  expect tab.is_visible("You've won 1 of 1")
+  tab.click("Play Hasty")
+  grow(tab, "Dot's stem tile")
+  for button in ["New game", "Play Wary", "New game"] { tab.click(button) }
+  expect Level.all.map(level => record_in_dialog(tab, level)) == ["You've won 1 of 1", "", ""]
 }

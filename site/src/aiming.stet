@@ -22,13 +22,6 @@ live shows_next_sun = @is_peeking and not @prospect.is_last_sun()
 pub live shown = Preview(session.board, @aim, @shows_next_sun)
 pub live starved = @shown.sill.starved_leaves()
 
-// One plant is picked out at a time, since two would be as hard to tell apart as ever.
-pub live picked_out: Pot? = if spotlight.chosen is some(pot) and session.board.has(pot) {
-  pot
-} else {
-  @aim?.pot
-}
-
 // A sill on which a player has no pots left is never harvested.
 pub live shows_last_fall = outcome.judge(@shown.sill)?.cause == :no_pots_left
 
@@ -51,7 +44,7 @@ pub fn is_holding(pot: Pot, tool: Tool) -> Bool { @aim?.pot == pot and @aim?.too
 // Picks a tool up, or puts it back if it's held already.
 pub fn toggle(pot: Pot, tool: Tool) {
   if not session.is_your_turn or (tool == :shears and not session.has_cut(:you)) { return }
-  spotlight.clear()
+  spotlight.hear_tool_toggled()
   @aim = if is_holding(pot, tool) { none } else { spots.suggested(session.board, pot, tool) }
 }
 

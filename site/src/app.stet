@@ -33,7 +33,14 @@ claim before Game.step_sun(_, luck) { hand.roll_luck returned luck }
 var is_restarting = false
 
 view Page() {
-  <main class="light" on.keydown={keyboard.press(event)} on.mousedown={spotlight.press_elsewhere()}>
+  <main
+    class="light"
+    on.keydown={
+      spotlight.hear_key(event)
+      keyboard.press(event)
+    }
+    on.mousedown={spotlight.hear_press_elsewhere()}
+  >
     <Header/>
     <div class="window"><Scene/><Tags/></div>
     <div class="controls">

@@ -4,7 +4,6 @@ import ./aiming
 import ./help
 import ./plant { Pot }
 import ./session
-import ./spotlight
 import ./tiles { Kind }
 
 pub type Shortcut = pick(Pot, Kind) | prune(Pot) | step(Int) | grow | pass | peek | cancel | help
@@ -33,7 +32,6 @@ pub live commands: List<Command<Shortcut>> = [
 var listener = shortcuts.Listener()
 
 pub fn press(event: KeyEvent) {
-  spotlight.press_key(is_tab: shortcuts.keys_of(event) is some("tab" | "shift+tab"))
   shortcut = @listener.press(event, @commands) else return
 
   // A key that's held down counts as one press, but an arrow goes on stepping.

@@ -5,6 +5,7 @@ import ./light
 import ./outlines
 import ./plant { Plant }
 import ./session
+import ./spotlight
 import ./sun { Sun }
 import ./tiles { Piece }
 
@@ -37,7 +38,7 @@ pub view Halo(pieces: [Piece]) {
 // A rim around one whole plant. It goes behind every leaf, so it hides the light on none.
 pub view PickedOut() {
   for plant in aiming.shown.sill.plants + aiming.shown.toppling {
-    if plant.pot == aiming.picked_out {
+    if plant.pot == spotlight.picked_out {
       <g class="picked-out"><Silhouette pieces={plant.pieces} starved={aiming.starved}/></g>
     }
   }

@@ -1,6 +1,13 @@
-// What pointing in the window does to the tile that you're holding.
+// Which sort of pointer is in use, and what it does in the window to the move that you're aiming.
 
 pub type Pointer = mouse | pen | finger
+
+// Only a pointer event can be asked this. A click or a mousedown doesn't always say what made it,
+// so ask the pointerdown that comes before it.
+pub fn of(event: PointerEvent) -> Pointer {
+  if event.touch { :finger } else if event.pen { :pen } else { :mouse }
+}
+
 pub type Gesture = move | click
 pub type Response = aim | grow | nothing
 

@@ -38,10 +38,6 @@ fn aim_with(event: PointerEvent) {
   aiming.point_at(F64(view_left) + event.x * scale, F64(view_top) + event.y * scale)
 }
 
-fn pointer_of(event: PointerEvent) -> Pointer {
-  if event.touch { :finger } else if event.pen { :pen } else { :mouse }
-}
-
 fn respond(used: Pointer, gesture: Gesture, event: PointerEvent) {
   match pointer.response(used, gesture) {
     :aim => aim_with(event)
@@ -52,16 +48,15 @@ fn respond(used: Pointer, gesture: Gesture, event: PointerEvent) {
 
 // The pointer is one way to aim. The buttons and the keys do all that it does.
 pub view Scene() {
-  // Not every browser's click says which pointer made it.
-  var pressed = Pointer.mouse
+  var last_pressed = Pointer.mouse
 
   <div
     role="presentation"
     class.aiming={aiming.aim is not none}
     class.cutting={aiming.is_cutting}
-    on.pointerdown={@pressed = pointer_of(event)}
-    on.pointermove={respond(pointer_of(event), :move, event)}
-    on.click={respond(@pressed, :click, event)}
+    on.pointerdown={@last_pressed = pointer.of(event)}
+    on.pointermove={respond(pointer.of(event), :move, event)}
+    on.click={respond(@last_pressed, :click, event)}
   >
     <svg
       class="scene"

@@ -5,45 +5,25 @@ import ./outcome { flower_price }
 import ./plant { Plant, Pot, strain_limit }
 import ./session
 import ./sill { Sill }
-import ./spotlight { Crossing }
+import ./spotlight
 import ./strain { Strain, with_arrow }
 
 // Once the round's sugar is stored, or the game is over, there's no more to come from this sun.
 live is_harvest_to_come = session.stage is :turn(_) | :harvest and not aiming.shows_last_fall
 
-fn crossing(pot: Pot, event: PointerEvent) -> Crossing {
-  Crossing { pot, x: event.client_x, y: event.client_y }
-}
-
 pub view Tags() {
-  // A tap sends a mousedown too, which doesn't say what made it.
-  var is_mouse = true
-
-  fn press(pot: Pot, event: PointerEvent) {
-    if not session.board.has(pot) { return }
-    spotlight.press(pot, is_mouse: @is_mouse)
-    event.stop_propagation()
-  }
-
   sill = aiming.shown.sill
 
   <ul class="tags" aria-label="The pots">
     for pot in Pot.all {
-      <li
+      <spotlight.Tag
+        pot={pot}
         class="tag side-{pot.side.name}"
         class.ripe={
           sill.plant(pot) is some(found) and outcome.is_ripe(found, sill) and @is_harvest_to_come
         }
         class.fallen={not session.board.has(pot)}
-        class.picked={aiming.picked_out == pot}
         id="tag-{pot.name}"
-        tabindex={if session.board.has(pot) { some(0) } else { none }}
-        on.pointerenter={spotlight.point_at(crossing(pot, event))}
-        on.pointerleave={spotlight.point_away(crossing(pot, event))}
-        on.pointerdown={@is_mouse = not (event.touch or event.pen)}
-        on.mousedown={press(pot, event)}
-        on.focus={spotlight.focus(pot)}
-        on.blur={spotlight.blur()}
       >
         <h3>
           "{pot.label} "
@@ -59,7 +39,7 @@ pub view Tags() {
         } else {
           <p>"Toppled"</p>
         }
-      </li>
+      </spotlight.Tag>
     }
   </ul>
 }

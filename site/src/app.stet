@@ -7,7 +7,6 @@ import ./forecast { PlacingButtons }
 import ./game { Game }
 import ./hand
 import ./help { Help, Reminders }
-import ./history
 import ./keyboard
 import ./prompt { Prompt, RoundLine }
 import ./scene { Scene }
@@ -86,7 +85,7 @@ view NewGame(on.close) {
       <h2>"Clear the sill, and play against…"</h2>
       <Opponents on.start={on.close()}/>
       <button autofocus on.click={on.close()}>
-        "Back to this game with {session.level.label}"
+        "Back to this game with {session.current.level.label}"
       </button>
     </div>
   </dialog.Dialog>

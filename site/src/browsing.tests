@@ -32,7 +32,7 @@ pub fn open_at_noon(sugar: Int = 0) -> BrowserTab {
 }
 
 pub fn open_game(saved: Game, level: Level = :hasty) -> BrowserTab {
-  open_saved(json.encode(session.Saved { game: saved, level }))
+  open_saved(json.encode(session.Session { game: saved, level }))
 }
 
 // The page is muted, since sound would take the test out of the quick simulated browser.
@@ -48,7 +48,7 @@ pub fn saved_text(tab: BrowserTab) -> Text {
   tab.stored(:tab, "game") else panic("no game was saved")
 }
 
-pub fn saved_game(tab: BrowserTab) -> Game { json.decode<session.Saved>(saved_text(tab)).game }
+pub fn saved_game(tab: BrowserTab) -> Game { json.decode<session.Session>(saved_text(tab)).game }
 
 // The prompt's heading, if it has one, and then its lines.
 pub fn prompt(tab: BrowserTab) -> List<Text> { tab.texts(css(".prompt > *")) }

@@ -81,8 +81,8 @@ test "a new game in the same tab counts as another, and adds to a record from be
 
   // The new game is moved on to its last turn.
   tab.click("Play Hasty")
-  begun = json.decode<session.Saved>(saved_text(tab))
-  tab.store(:tab, "game", json.encode(session.Saved { ..begun, game: last_turn() }))
+  begun = json.decode<session.Session>(saved_text(tab))
+  tab.store(:tab, "game", json.encode(session.Session { ..begun, game: last_turn() }))
   tab.reload()
   play_last_turn(tab, true)
   wait(until_harvest)

@@ -2,7 +2,6 @@
 import json { Json }
 import page
 import random
-import storage
 import ./aiming
 import ./computer { Level }
 import ./game { Game }
@@ -11,6 +10,7 @@ import ./news
 import ./plant { Plant, Pot, Side }
 import ./prospect { Prospect }
 import ./record { GameId }
+import ./saving
 import ./sill { Move }
 import ./sound
 import ./sun { Sun }
@@ -24,15 +24,11 @@ const falling_time = 2600ms
 pub data Fall { plant: Plant, sun: Sun }
 pub data Cuttings { key pot: Pot, pieces: List<Piece> }
 
-// A game that's new, or was saved before there were ids, gets one as it's taken up.
-pub data Saved is Json { game: Game, level: Level = :hasty, id: GameId? = none }
+// A game, with its opponent. It's saved just as it is. One that's new, or was saved before there
+// were ids, gets an id as it's taken up.
+pub data Session is Json { game: Game, level: Level = :hasty, id: GameId? = none }
 
-// Each tab keeps a game of its own, so two tabs never both move for the computer.
-live saved = storage.slot<Saved?>("game", none, area: :tab, on.outside_change: catch_up())
-
-var current = @saved.value?.game else new_game()
-pub var level = @saved.value?.level else Level.hasty
-var id = @saved.value?.id else page.uuid()
+pub var current = with_id(saving.load() else new_session(:hasty))
 
 // The plants and cuttings that have just left the sill, and are still on their way down.
 pub var falls = List<Fall>()
@@ -42,44 +38,42 @@ pub var cuttings = List<Cuttings>()
 pub var latest = List<Text>()
 pub var last_move: Move? = none
 
-pub live your_seat = @current.seat(:you)
-pub live board = @current.sill
-pub live round = @current.round
-pub live turns_taken = @current.turns_taken
-pub live turn_order = List.filled_by(game.turns_per_round, turn => @current.side_at(turn))
-pub live stage = @current.stage()
+pub live your_seat = @current.game.seat(:you)
+pub live board = @current.game.sill
+pub live round = @current.game.round
+pub live turns_taken = @current.game.turns_taken
+pub live turn_order = List.filled_by(game.turns_per_round, turn => @current.game.side_at(turn))
+pub live stage = @current.game.stage()
 pub live is_your_turn = @stage == :turn(:you)
 pub live may_pass = @is_your_turn and @your_seat.may_pass()
 
-pub fn has_cut(side: Side) -> Bool { @current.spent_cut(side) is none }
+pub fn has_cut(side: Side) -> Bool { @current.game.spent_cut(side) is none }
 
 pub fn was_just_pruned(pot: Pot) -> Bool {
-  @current.spent_cut(pot.side) == game.SpentCut { pot, round: @round }
+  @current.game.spent_cut(pot.side) == game.SpentCut { pot, round: @round }
 }
 
-pub fn prospect_with(aim: Move?) -> Prospect { Prospect(@current, aim) }
+pub fn prospect_with(aim: Move?) -> Prospect { Prospect(@current.game, aim) }
 
-pub fn is_last_round_with(aim: Move) -> Bool { prospect.is_last_round(@current, aim) }
+pub fn is_last_round_with(aim: Move) -> Bool { prospect.is_last_round(@current.game, aim) }
 
 fn fresh_luck() -> Luck {
   var rng = random.new(Random.below(1 << 48))
   hand.roll_luck(edit rng)
 }
 
-fn new_game() -> Game { Game(game.opening(), fresh_luck()) }
-
-pub fn start(opponent: Level) { take_up(Saved { game: new_game(), level: opponent }) }
-
-// Back and Forward can bring this page back as it was left, after another has played on in its tab.
-fn catch_up() {
-  if @saved.value is some(newer) { take_up(newer) }
+fn new_session(level: Level) -> Session {
+  Session { game: Game(game.opening(), fresh_luck()), level }
 }
 
-fn take_up(other: Saved) {
+fn with_id(take found: Session) -> Session { Session { ..found, id: found.id else page.uuid() } }
+
+pub fn start(opponent: Level) { take_up(new_session(opponent)) }
+
+// Goes over to another game, or to a later state of this one, and leaves no trace of the last.
+pub fn take_up(other: Session) {
   aiming.cancel()
-  @current = other.game
-  @level = other.level
-  @id = other.id else page.uuid()
+  @current = with_id(other)
   @falls.clear()
   @cuttings.clear()
   @latest.clear()
@@ -92,8 +86,8 @@ pub fn play(move: Move) {
 }
 
 fn play_as(side: Side, move: Move) {
-  before = @current
-  if not @current.play(side, move) { panic("only legal moves are offered") }
+  before = @current.game
+  if not @current.game.play(side, move) { panic("only legal moves are offered") }
   drop_missing(before.sill.plants_with(move))
   sound.growth(move.pieces())
   if move.is_cut() {
@@ -108,8 +102,8 @@ fn play_as(side: Side, move: Move) {
 pub fn pass() { pass_as(:you) }
 
 fn pass_as(side: Side) {
-  turn = @current.turns_taken
-  if not @current.pass(side) { panic("a pass is only offered when it's legal") }
+  turn = @current.game.turns_taken
+  if not @current.game.pass(side) { panic("a pass is only offered when it's legal") }
   @last_move = none
   report_turn(side, turn, news.of_pass(side))
 }
@@ -121,7 +115,7 @@ fn report_turn(side: Side, turn: Int, line: Str) {
 }
 
 fn harvest() {
-  @current.harvest()
+  @current.game.harvest()
   sound.sugar()
   if @stage is :over(_) { sound.bloom() }
   record_if_over()
@@ -129,7 +123,7 @@ fn harvest() {
 
 fn step_sun() {
   before = @board
-  @current.step_sun(fresh_luck())
+  @current.game.step_sun(fresh_luck())
   drop_missing(before.plants)
   @last_move = none
   @latest = news.of_sun_step(before, @your_seat)
@@ -138,12 +132,14 @@ fn step_sun() {
 }
 
 fn record_if_over() {
-  if @stage is :over(ending) { record.add(@id, @level, ending.winner == :you) }
+  :over(ending) = @stage else return
+  id = @current.id else panic("a game gets an id as it's taken up")
+  record.add(id, @current.level, ending.winner == :you)
 }
 
 // The rules skip a blocked turn at once, so it takes a word to explain where it went.
 fn report_missed_turns(expected_turn: Int) {
-  for side in @current.sides_skipped(expected_turn) { @latest.push(news.of_missed_turn(side)) }
+  for side in @current.game.sides_skipped(expected_turn) { @latest.push(news.of_missed_turn(side)) }
 }
 
 fn drop_missing(plants: [Plant]) {
@@ -168,14 +164,8 @@ action drop_cuttings(dropped: Cuttings) {
   @cuttings.retain(other => other != dropped)
 }
 
-task save {
-  restart on @current, @id
-
-  @saved.set(Saved { game: @current, level: @level, id: @id })
-}
-
 task move_on {
-  restart on @current, @id
+  restart on @current
 
   match @stage {
     :turn(:computer) => {
@@ -195,7 +185,7 @@ task move_on {
 }
 
 fn play_for_computer() {
-  match computer.choose(@current.seat(:computer), @level) {
+  match computer.choose(@current.game.seat(:computer), @current.level) {
     some(move) => play_as(:computer, move)
     none => pass_as(:computer)
   }

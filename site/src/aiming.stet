@@ -4,6 +4,7 @@ import ./plant { Plant, Pot }
 import ./preview { Preview }
 import ./session
 import ./sill { Move, Tool }
+import ./sound
 import ./spotlight
 import ./spots { Spot }
 import ./strain { Strain }
@@ -68,7 +69,8 @@ pub fn step(by: Int) {
 pub fn commit() {
   move = @aim else return
   cancel()
-  session.play(move)
+  sound.wake()
+  session.play(:you, move)
 }
 
 // If the computer misses its turn, Pass is there again at once, under a double click's second half.
@@ -77,6 +79,6 @@ pub action pass() {
 
   if not session.may_pass { return }
   cancel()
-  session.pass()
+  session.pass(:you)
   await sleep(pause_after_pass)
 }

@@ -4,7 +4,7 @@ import ./grid { Cell }
 import ./light
 import ./outlines
 import ./plant { Plant }
-import ./session
+import ./recap
 import ./spotlight
 import ./sun { Sun }
 import ./tiles { Piece }
@@ -46,7 +46,7 @@ pub view PickedOut() {
 
 // The computer's tile glows for a moment, so that you can find it.
 pub view LastMove() {
-  move = session.last_move else return
+  move = recap.last_move else return
 
   if move.pot.side == :computer {
     <g class="last-move" key={move.pot.name}><Halo pieces={move.pieces()}/></g>

@@ -4,10 +4,11 @@ import ./aiming
 import ./ending
 import ./forecast { BloomLine, Forecast }
 import ./game { Stage }
+import ./news
 import ./outcome { flower_price }
 import ./plant { Side }
+import ./recap
 import ./session
-import ./news
 
 table heading(stage: Stage) -> Str {
   :turn(:you)           => "Your turn: pick a tile"
@@ -40,13 +41,13 @@ pub view Prompt() {
       <h2>
         {if session.may_pass { "No tile fits: prune or pass" } else { heading(session.stage) }}
       </h2>
-      for i, line in session.latest key i { <p>{line}</p> }
+      for i, line in recap.lines key i { <p>{line}</p> }
       if not @ripe.is_empty() and session.is_your_turn {
         <p class="ripe">"{news.names(@ripe)} can bloom in this light!"</p>
         if @ripe.size > 1 and aiming.prospect is :possible_bloom(bloom) {
           <BloomLine bloom={bloom} is_in_doubt={true}/>
         }
-      } else if session.latest.is_empty() {
+      } else if recap.lines.is_empty() {
         <p>
           "Each sunlit leaf stores one sugar a round. The first plant to store {flower_price} "
           "blooms and wins. The orange pots are yours."

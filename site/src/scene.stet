@@ -1,5 +1,6 @@
 // Draws the window, and all that stands in it.
 import ./aiming
+import ./debris
 import ./flower { Flower }
 import ./foliage { Bud, Leaves, Stems }
 import ./marks
@@ -107,8 +108,8 @@ view Foreground() {
   <marks.Spots/>
   if aiming.is_peeking { <marks.PeekLabel sun={aiming.shown.sill.sun}/> }
   for plant in outcome.flowers(session.board) { <Flower plant={plant}/> }
-  for fall in session.falls key fall.plant.pot { <Fall plant={fall.plant} sun={fall.sun}/> }
-  for dropped in session.cuttings { <marks.Dropping pieces={dropped.pieces}/> }
+  for fall in debris.falls key fall.plant.pot { <Fall plant={fall.plant} sun={fall.sun}/> }
+  for dropped in debris.cuttings { <marks.Dropping pieces={dropped.pieces}/> }
 }
 
 // The leaves go on top, so that no stem or bud hides the light on one. They also keep still
@@ -119,7 +120,7 @@ view Plants(sill: Sill) {
   <marks.Halo pieces={aiming.shown.added}/>
   for pot in Pot.all {
     if not session.board.has(pot) {
-      <Shards pot={pot} is_fresh={session.falls.any(fall => fall.plant.pot == pot)}/>
+      <Shards pot={pot} is_fresh={debris.falls.any(fall => fall.plant.pot == pot)}/>
     }
   }
   for plant in sill.plants {

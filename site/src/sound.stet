@@ -24,13 +24,18 @@ pub fn snip() {
   for i, pitch in [2600.0, 1900.0] { tone(pitch, delay: 0.07 * F64(i), length: 0.06, bend: 0.5) }
 }
 
-pub fn sugar() {
+pub fn harvest(has_bloomed: Bool) {
+  sugar()
+  if has_bloomed { bloom() }
+}
+
+fn sugar() {
   for i in 0..4 {
     tone(pentatonic(10 + i), delay: 0.08 * F64(i), loudness: 0.04)
   }
 }
 
-pub fn bloom() {
+fn bloom() {
   for i, step in [0, 2, 3, 5, 7, 8, 10] {
     tone(pentatonic(step), delay: 0.4 + 0.1 * F64(i), length: 1.4)
   }

@@ -8,6 +8,7 @@ import ./game { Game }
 import ./hand
 import ./help { Help, Reminders }
 import ./keyboard
+import ./pace
 import ./prompt { Prompt, RoundLine }
 import ./scene { Scene }
 import ./session
@@ -30,6 +31,13 @@ claim before Game.new(_, luck) { hand.roll_luck returned luck }
 claim before Game.step_sun(_, luck) { hand.roll_luck returned luck }
 
 var is_restarting = false
+
+// Any change to the game drops the step that was waiting, and begins the wait for the next.
+task keep_pace {
+  restart on session.current
+
+  await pace.take_next_step()
+}
 
 view Page() {
   <main

@@ -1,4 +1,5 @@
-// The game that's being played, and the pace at which it moves on by itself.
+// The game that's being played. Every change to it is made here, and is then passed on to the
+// modules that show it, sound it and count it.
 import json { Json }
 import page
 import random
@@ -14,10 +15,6 @@ import ./record { GameId }
 import ./saving
 import ./sill { Move }
 import ./sound
-
-const thinking_time = 1100ms
-const settling_time = 900ms
-const harvest_time = 1500ms
 
 // A game, with its opponent. It's saved just as it is. One that's new, or was saved before there
 // were ids, gets an id as it's taken up.
@@ -80,13 +77,13 @@ pub fn pass(side: Side) {
   recap.tell_pass(before, @current.game)
 }
 
-fn harvest() {
+pub fn harvest() {
   @current.game.harvest()
   sound.harvest(has_bloomed: @stage is :over(_))
   record_if_over()
 }
 
-fn step_sun() {
+pub fn step_sun() {
   before = @current.game
   @current.game.step_sun(fresh_luck())
   debris.show_sun_step(before.sill, @board)
@@ -98,31 +95,4 @@ fn record_if_over() {
   :over(ending) = @stage else return
   id = @current.id else panic("a game gets an id as it's taken up")
   record.add(id, @current.level, ending.winner == :you)
-}
-
-task move_on {
-  restart on @current
-
-  match @stage {
-    :turn(:computer) => {
-      await sleep(thinking_time)
-      play_for_computer()
-    }
-    :harvest => {
-      await sleep(settling_time)
-      harvest()
-    }
-    :sun_step => {
-      await sleep(harvest_time)
-      step_sun()
-    }
-    :turn(:you) | :over(_) => {}
-  }
-}
-
-fn play_for_computer() {
-  match computer.choose(@current.game.seat(:computer), @current.level) {
-    some(move) => play(:computer, move)
-    none => pass(:computer)
-  }
 }

@@ -42,9 +42,18 @@ pub fn strain_in_window(plant: Plant) -> Strain {
 
 pub fn is_holding(pot: Pot, tool: Tool) -> Bool { @aim?.pot == pot and @aim?.tool() == tool }
 
-// Picks a tool up, or puts it back if it's held already.
+fn is_on_offer(pot: Pot, tool: Tool) -> Bool {
+  session.is_your_turn and session.your_seat.has_tool(pot, tool)
+}
+
+pub fn may_pick_up(pot: Pot, tool: Tool) -> Bool {
+  is_on_offer(pot, tool) and spots.has_any(session.board, pot, tool)
+}
+
+// Picks a tool up, or puts it back if it's held already. A key can ask for one that's on offer but
+// has no spot, and that leaves you holding nothing.
 pub fn toggle(pot: Pot, tool: Tool) {
-  if not session.is_your_turn or (tool == :shears and not session.has_cut(:you)) { return }
+  if not is_on_offer(pot, tool) { return }
   spotlight.hear_tool_toggled()
   @aim = if is_holding(pot, tool) { none } else { spots.suggested(session.board, pot, tool) }
 }

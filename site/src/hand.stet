@@ -3,12 +3,16 @@ import json { Json }
 import random
 import ./plant { Plant, Pot, Side }
 import ./sill { Move, Sill, Tool }
-import ./tiles { Roll, Tile }
+import ./tiles { Kind, Roll, Tile }
 
 // The two tiles that a plant has earned for this round, of which it can grow one.
 pub data Draw { key pot: Pot, stem: Tile, leaf: Tile }
 
 Draw is Json
+
+pub fn Draw.tile(self, kind: Kind) -> Tile {
+  if kind == :stem { @stem } else { @leaf }
+}
 
 // Which tile each pot takes from the bag of stems and from the bag of leaves.
 pub data Luck { stems: [Roll; 6], leaves: [Roll; 6] }
@@ -74,6 +78,13 @@ fn draw_for(plant: Plant, sill: Sill, luck: Luck) -> Draw {
 pub data Seat { sill: Sill, hand: List<Draw>, has_cut: Bool }
 
 // A plant has tiles in the hand until it has grown, or been pruned, this round.
+pub fn Seat.drawn_for(self, pot: Pot) -> Draw? { @hand.first_where(drawn => drawn.pot == pot) }
+
+// Whether the player has this tile or the shears for this plant, even if there's no spot for it.
+pub fn Seat.has_tool(self, pot: Pot, tool: Tool) -> Bool {
+  @hand.any(drawn => drawn.pot == pot and @offers(drawn, tool))
+}
+
 pub fn Seat.allows(self, move: Move) -> Bool {
   spec is_held = any drawn in @hand {
     drawn.pot == move.pot
@@ -82,7 +93,7 @@ pub fn Seat.allows(self, move: Move) -> Bool {
 
   claim result == (is_held and @sill.allows(move))
 
-  @hand.any(drawn => drawn.pot == move.pot and @offers(drawn, move.tool())) and @sill.allows(move)
+  @has_tool(move.pot, move.tool()) and @sill.allows(move)
 }
 
 fn Seat.offers(self, drawn: Draw, tool: Tool) -> Bool {

@@ -1,4 +1,4 @@
-// The keyboard shortcuts. Those for the tiles are laid out as the tiles are.
+// The keyboard shortcuts. Those for the tiles and the shears have a column for each plant.
 import widgets/shortcuts { Command }
 import ./aiming
 import ./help
@@ -6,20 +6,20 @@ import ./plant { Pot }
 import ./session
 import ./tiles { Kind }
 
-pub type Shortcut = pick(Pot, Kind) | prune(Pot) | step(Int) | grow | pass | peek | cancel | help
+pub type Shortcut = tile(Pot, Kind) | shears(Pot) | step(Int) | grow | pass | peek | cancel | help
 
 // As a constant, this would block app.stet's claims, since the prover can't check a shortcut's
 // spelling.
 pub live commands: List<Command<Shortcut>> = [
-  Command { id: :pick(:pip, :stem), label: "Pip's stem", keys: "1" },
-  Command { id: :pick(:dot, :stem), label: "Dot's stem", keys: "2" },
-  Command { id: :pick(:bea, :stem), label: "Bea's stem", keys: "3" },
-  Command { id: :pick(:pip, :leaf), label: "Pip's leaf", keys: "q" },
-  Command { id: :pick(:dot, :leaf), label: "Dot's leaf", keys: "w" },
-  Command { id: :pick(:bea, :leaf), label: "Bea's leaf", keys: "e" },
-  Command { id: :prune(:pip), label: "Pip's shears", keys: "z" },
-  Command { id: :prune(:dot), label: "Dot's shears", keys: "x" },
-  Command { id: :prune(:bea), label: "Bea's shears", keys: "c" },
+  Command { id: :tile(:pip, :stem), label: "Pip's stem", keys: "1" },
+  Command { id: :tile(:dot, :stem), label: "Dot's stem", keys: "2" },
+  Command { id: :tile(:bea, :stem), label: "Bea's stem", keys: "3" },
+  Command { id: :tile(:pip, :leaf), label: "Pip's leaf", keys: "q" },
+  Command { id: :tile(:dot, :leaf), label: "Dot's leaf", keys: "w" },
+  Command { id: :tile(:bea, :leaf), label: "Bea's leaf", keys: "e" },
+  Command { id: :shears(:pip), label: "Pip's shears", keys: "z" },
+  Command { id: :shears(:dot), label: "Dot's shears", keys: "x" },
+  Command { id: :shears(:bea), label: "Bea's shears", keys: "c" },
   Command { id: :step(-1), label: "Previous spot", keys: "left" },
   Command { id: :step(1), label: "Next spot", keys: "right" },
   Command { id: :grow, label: "Grow the tile, or cut", keys: "g" },
@@ -37,8 +37,10 @@ pub fn press(event: KeyEvent) {
   // A key that's held down counts as one press, but an arrow goes on stepping.
   if event.repeat and shortcut is not :step(_) { return }
   match shortcut {
-    :pick(pot, kind) => pick(pot, kind)
-    :prune(pot) => prune(pot)
+    :tile(pot, kind) => if session.your_seat.drawn_for(pot) is some(drawn) {
+      aiming.toggle(pot, :tile(drawn.tile(kind)))
+    }
+    :shears(pot) => aiming.toggle(pot, :shears)
     :step(by) => aiming.step(by)
     :grow => aiming.commit()
     :pass => aiming.pass()
@@ -46,13 +48,4 @@ pub fn press(event: KeyEvent) {
     :cancel => aiming.cancel()
     :help => help.open()
   }
-}
-
-fn pick(pot: Pot, kind: Kind) {
-  drawn = session.your_seat.hand.first_where(drawn => drawn.pot == pot) else return
-  aiming.toggle(pot, :tile(if kind == :stem { drawn.stem } else { drawn.leaf }))
-}
-
-fn prune(pot: Pot) {
-  if session.your_seat.hand.any(drawn => drawn.pot == pot) { aiming.toggle(pot, :shears) }
 }

@@ -1,5 +1,6 @@
 import test_tabs { css, open_tab, role }
 import ./browsing { open_with }
+import ./fixtures { plant_with }
 import ./plant { seedling }
 
 with test_tabs
@@ -19,6 +20,16 @@ test "the keys do nothing for a fallen pot, or on the computer's turn" {
   for key in ["1", "left", "g", "2", "g", "3", "g", "s"] { tab.press(key) }
   expect tab.count(css(".in-sun .leaf")) == 7
   expect tab.attribute("Next sun", "aria-pressed") == "false"
+}
+
+test "a key for a tool with no spot empties your hand, and one for a tool that you lack does nothing" {
+  // Pip's pair has no room, Pip has nothing to cut, and Bea has fallen.
+  (key, is_still_held) = each(("q", false), ("z", false), ("e", true), ("c", true))
+  tab = open_with([seedling(:pip), plant_with(:spike, :left, [:knee])], :dawn, stem: 2)
+  tab.press("1")
+  expect tab.is_enabled("Grow")
+  tab.press(key)
+  expect tab.is_enabled("Grow") == is_still_held
 }
 
 test "while the help is open, keys don't reach the game" {

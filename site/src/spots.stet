@@ -10,6 +10,11 @@ fn moves_with(sill: Sill, pot: Pot, tool: Tool) -> List<Move> {
   if tool is :tile(held) { sill.moves(pot, held) } else { sill.cuts(pot) }
 }
 
+// A tile may have no room, and a seedling has nothing to cut.
+pub fn has_any(sill: Sill, pot: Pot, tool: Tool) -> Bool {
+  not moves_with(sill, pot, tool).is_empty()
+}
+
 // A tile that's the same either way round is only listed once.
 pub fn for_tool(sill: Sill, pot: Pot, tool: Tool) -> List<Spot> {
   claim every spot in result { moves_with(sill, pot, tool).has(spot.move) }

@@ -5,6 +5,7 @@ import ./foliage { Leaves, Stems }
 import ./grid { Cell }
 import ./plant { Pot }
 import ./session
+import ./spots
 import ./tiles { Tile }
 
 pub view Tray() {
@@ -20,7 +21,7 @@ view Column(pot: Pot) {
     if not session.board.has(pot) {
       <h3>{pot.label}</h3>
       <p class="gap">"Toppled"</p>
-    } else if session.your_seat.hand.first_where(drawn => drawn.pot == pot) is some(drawn) {
+    } else if session.your_seat.drawn_for(pot) is some(drawn) {
       <h3>"{pot.label} " <small class={drawn.stem.build.name}>{drawn.stem.build.name}</small></h3>
       <ShearsButton pot={pot}/>
       <TileButton pot={pot} tile={drawn.stem}/>
@@ -39,7 +40,7 @@ view ShearsButton(pot: Pot) {
     class="plain shears"
     aria-label="{pot.label}'s shears"
     aria-pressed={aiming.is_holding(pot, :shears)}
-    disabled={not session.is_your_turn or not session.your_seat.cuts().any(cut => cut.pot == pot)}
+    disabled={not aiming.may_pick_up(pot, :shears)}
     on.click={aiming.toggle(pot, :shears)}
   >
     <Icon name={icons.scissors}/>
@@ -47,13 +48,13 @@ view ShearsButton(pot: Pot) {
 }
 
 view TileButton(pot: Pot, tile: Tile) {
-  live fits = not session.board.moves(pot, tile).is_empty()
+  live fits = spots.has_any(session.board, pot, :tile(tile))
 
   <button
     class="plain tile {tile.build.name}"
     aria-label="{pot.label}'s {tile.kind.name} tile"
     aria-pressed={aiming.is_holding(pot, :tile(tile))}
-    disabled={not session.is_your_turn or not @fits}
+    disabled={not aiming.may_pick_up(pot, :tile(tile))}
     on.click={aiming.toggle(pot, :tile(tile))}
   >
     <TilePicture key={session.round} tile={tile}/>

@@ -3,7 +3,6 @@ import widgets/dialog
 import widgets/tooltips
 import ./computer { Level }
 import ./ending { Opponents }
-import ./forecast { PlacingButtons }
 import ./game { Game }
 import ./hand
 import ./help { Help, Reminders }
@@ -16,6 +15,7 @@ import ./sound
 import ./spotlight
 import ./tags { Tags }
 import ./tray { Tray }
+import ./turn_buttons { TurnButtons }
 
 // Every move or pass that's made for the computer is what it chooses from its own seat alone.
 claim before Game.play(position, side, move) {
@@ -58,7 +58,7 @@ view Page() {
         <Opponents/>
       } else {
         <Tray/>
-        <PlacingButtons/>
+        <TurnButtons/>
         <Reminders/>
       }
     </div>
@@ -71,17 +71,19 @@ view Page() {
 view Header() {
   <header>
     <h1>"Leggy " <span>"on the Windowsill"</span></h1>
-    <Tool label={if sound.is_on { "Mute" } else { "Unmute" }} on.press={sound.toggle()}>
+    <HeaderButton label={if sound.is_on { "Mute" } else { "Unmute" }} on.press={sound.toggle()}>
       <Icon name={if sound.is_on { icons.volume_2 } else { icons.volume_x }}/>
-    </Tool>
-    <Tool label="New game" on.press={@is_restarting = true}><Icon name={icons.rotate_ccw}/></Tool>
-    <Tool label="How to play" on.press={help.open()}>
+    </HeaderButton>
+    <HeaderButton label="New game" on.press={@is_restarting = true}>
+      <Icon name={icons.rotate_ccw}/>
+    </HeaderButton>
+    <HeaderButton label="How to play" on.press={help.open()}>
       <Icon name={icons.circle_question_mark}/>
-    </Tool>
+    </HeaderButton>
   </header>
 }
 
-view Tool(label: Str, on.press, children: view()) {
+view HeaderButton(label: Str, on.press, children: view()) {
   <button class="ghost icon" aria-label={label} data-tip={label} on.click={on.press()}>
     children()
   </button>

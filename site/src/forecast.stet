@@ -1,5 +1,4 @@
-// Says in words what the tile or the cut that you're aiming would do, and has the buttons for it.
-import icons { Icon }
+// Says in words what the tile or the cut that you're aiming would do.
 import ./aiming
 import ./news
 import ./plant { Side, strain_limit }
@@ -33,8 +32,8 @@ pub view BloomLine(bloom: Bloom, is_in_doubt: Bool) {
 }
 
 pub view Forecast(move: Move) {
-  grower = session.board.plant(move.pot) else return
-  pull = aiming.strain_on(move.applied_to(grower))
+  standing = session.board.plant(move.pot) else return
+  pull = aiming.strain_on(move.applied_to(standing))
   next_strain = if pull.next is some(next) { ", {with_arrow(next)} next" } else { "" }
   effects = preview.effects(session.board, move)
   sugar = if aiming.prospect == :over {
@@ -64,40 +63,4 @@ pub view Forecast(move: Move) {
       <p class="leggy">"{news.names(smothered)} would be shaded, and go leggy."</p>
     }
   }
-}
-
-pub view PlacingButtons() {
-  <div class="placing">
-    // It keeps clear of where Grow was, so that a double click on that can't pass the next turn.
-    if session.may_pass {
-      <button id="pass" disabled={aiming.pass.running} on.click={aiming.pass()}>"Pass"</button>
-    }
-    <button
-      class="icon"
-      aria-label="Previous spot"
-      disabled={aiming.options.size < 2}
-      on.click={aiming.step(-1)}
-    >
-      <Icon name={icons.chevron_left}/>
-    </button>
-    <button
-      class="icon"
-      aria-label="Next spot"
-      disabled={aiming.options.size < 2}
-      on.click={aiming.step(1)}
-    >
-      <Icon name={icons.chevron_right}/>
-    </button>
-    <button id="grow" class="primary" disabled={aiming.aim is none} on.click={aiming.commit()}>
-      if aiming.is_cutting { "Cut" } else { "Grow" }
-    </button>
-    <button
-      aria-pressed={aiming.is_peeking}
-      disabled={not session.is_your_turn}
-      on.click={aiming.toggle_peek()}
-    >
-      <Icon name={icons.eye}/>
-      "Next sun"
-    </button>
-  </div>
 }

@@ -62,7 +62,7 @@ pub fn Game.stage(self) -> Stage {
   if @is_harvested { :sun_step } else { :harvest }
 }
 
-// The last tile of a round can't be answered, so the players take it in turns to go first.
+// The last move of a round can't be answered, so the players take it in turns to go first.
 pub fn Game.side_at(self, turn: Int) -> Side {
   // You go first in the odd rounds, and the turns alternate.
   spec first = if @round % 2 == 1 { Side.you } else { Side.computer }
@@ -71,7 +71,7 @@ pub fn Game.side_at(self, turn: Int) -> Side {
   if (@round + turn) % 2 == 1 { :you } else { :computer }
 }
 
-// Nobody gets more of a round's turns than the other, or its last tile twice running.
+// Nobody gets more of a round's turns than the other, or its last move twice running.
 pub proof fn turns_are_shared(game: Game, next: Game, side: Side) {
   require 1 <= game.round <= Int.max_value() - 4 and next.round == game.round + 1
   claim [0, 1, 2, 3].count(turn => game.side_at(turn) == side) == 2
@@ -240,7 +240,7 @@ pub fn Game.harvest(edit self) {
   claim @sill == old @sill.after_harvest()
   claim @round == old @round and @has_cuts_of(old self)
 
-  // Once the tiles are all grown, the prospect comes true.
+  // Once the turns are all taken, the prospect comes true.
   claim match Prospect(old self, none) {
     :next_sun => @stage() == :sun_step
     :certain_bloom(bloom) => @stage() == :over(Outcome { cause: :bloom, winner: bloom.winner })

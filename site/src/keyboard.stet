@@ -6,7 +6,7 @@ import ./plant { Pot }
 import ./session
 import ./tiles { Kind }
 
-pub type Shortcut = tile(Pot, Kind) | shears(Pot) | step(Int) | grow | pass | peek | cancel | help
+pub type Shortcut = tile(Pot, Kind) | shears(Pot) | step(Int) | commit | pass | peek | cancel | help
 
 // As a constant, this would block app.stet's claims, since the prover can't check a shortcut's
 // spelling.
@@ -22,7 +22,7 @@ pub live commands: List<Command<Shortcut>> = [
   Command { id: :shears(:bea), label: "Bea's shears", keys: "c" },
   Command { id: :step(-1), label: "Previous spot", keys: "left" },
   Command { id: :step(1), label: "Next spot", keys: "right" },
-  Command { id: :grow, label: "Grow the tile, or cut", keys: "g" },
+  Command { id: :commit, label: "Grow the tile, or cut", keys: "g" },
   Command { id: :pass, label: "Pass, if no tile fits", keys: "p" },
   Command { id: :peek, label: "Peek at the next sun", keys: "s" },
   Command { id: :cancel, label: "Put the tile or shears back", keys: "escape" },
@@ -42,7 +42,7 @@ pub fn press(event: KeyEvent) {
     }
     :shears(pot) => aiming.toggle(pot, :shears)
     :step(by) => aiming.step(by)
-    :grow => aiming.commit()
+    :commit => aiming.commit()
     :pass => aiming.pass()
     :peek => aiming.toggle_peek()
     :cancel => aiming.cancel()

@@ -39,16 +39,19 @@ fn expect_apart(boxes: [BoundingBox], screen: Screen) {
 fn expect_all_in_full(tab: BrowserTab, screen: Screen) {
   tab.resize(screen.width, screen.height)
   expect not tab.overflows_horizontally(
-    css("html, .tag, .controls, .round, .cuts, .cuts li, .prompt, .tray h3, .placing, button")
+    css("html, .tag, .controls, .round, .cuts, .cuts li, .prompt, .tray h3, .turn-buttons, button")
   )
 
   parts = tab.bounding_boxes(
     css(".window, .round > :not(ul), .cuts li, .prompt, .tray h3, .controls button")
   )
   expect_apart(parts, screen)
-  expect_apart(tab.bounding_boxes(css(".window, .round, .prompt, .tray, .placing")), screen)
-  expect_apart(tab.bounding_boxes(css(".turns i, .cuts li, .tile span, .placing button")), screen)
-  expect bottom(tab.bounding_box(css(".placing"))) <= bottom(tab.bounding_box(css("main")))
+  expect_apart(tab.bounding_boxes(css(".window, .round, .prompt, .tray, .turn-buttons")), screen)
+  expect_apart(
+    tab.bounding_boxes(css(".turns i, .cuts li, .tile span, .turn-buttons button")),
+    screen,
+  )
+  expect bottom(tab.bounding_box(css(".turn-buttons"))) <= bottom(tab.bounding_box(css("main")))
 
   (frame, lines) = (tab.bounding_box(css(".prompt")), tab.bounding_boxes(css(".prompt > *")))
   expect_apart(lines, screen)
@@ -78,7 +81,7 @@ test "the shears, Pass, both cuts and tiles with no room show in full, and fit o
   for screen in Screen.all {
     expect_all_in_full(tab, screen)
     expect screen.may_scroll or not needs_scrolling(tab, screen)
-    expect tab.bounding_boxes(css(".turns i, .cuts li, .tile span, .placing button")).size
+    expect tab.bounding_boxes(css(".turns i, .cuts li, .tile span, .turn-buttons button")).size
       == 4 + 2 + 2 + 5
   }
 }

@@ -9,22 +9,24 @@ pub fn of(event: PointerEvent) -> Pointer {
 }
 
 pub type Gesture = move | click
-pub type Response = aim | grow | nothing
+
+// To commit is to grow the tile, or to make the cut.
+pub type Response = aim | commit | nothing
 
 pub table response(pointer: Pointer, gesture: Gesture) -> Response {
   :mouse          | :move  => :aim
-  :mouse          | :click => :grow
+  :mouse          | :click => :commit
   :pen or :finger | :move  => :nothing
   :pen or :finger | :click => :aim
 }
 
-// A tile grows where you aimed it. So a pointer that has to cross the window to press Grow can't
-// aim as it moves, and one that grows by a click has to have shown a preview as it moved.
+// A move is made where you aimed it. So a pointer that has to cross the window to press Grow or Cut
+// can't aim as it moves, and one that commits by a click has to have shown a preview as it moved.
 claim every pointer: Pointer {
-  (response(pointer, :move) == :aim) == (response(pointer, :click) == :grow)
+  (response(pointer, :move) == :aim) == (response(pointer, :click) == :commit)
 }
 
-// Moving never grows a tile, and a click is never ignored.
+// Moving never commits, and a click is never ignored.
 claim every pointer: Pointer {
-  response(pointer, :move) != :grow and response(pointer, :click) != :nothing
+  response(pointer, :move) != :commit and response(pointer, :click) != :nothing
 }

@@ -76,9 +76,9 @@ fn bloom_and_result(tab: BrowserTab, verb: Str) -> (List<Pot>, List<Bool>)? {
   (flowers, ["you win", "computer win", "a draw"].map(end => words.contains(end)))
 }
 
-// Reads what the page foretells, grows the tile, and reads what happened. It uses none of the
+// Reads what the page foretells, makes the move, and reads what happened. It uses none of the
 // rules.
-fn expect_preview_to_come_true(tab: BrowserTab, grower: Pot) {
+fn expect_preview_to_come_true(tab: BrowserTab, moved: Pot) {
   standing = tagged(tab, ":not(.fallen)")
   bloom = bloom_and_result(tab, "would bloom")
   (in_words, on_tags) = (named_with(tab, "topple"), warned_pots(tab))
@@ -92,7 +92,7 @@ fn expect_preview_to_come_true(tab: BrowserTab, grower: Pot) {
   fell = tagged(tab, ".fallen").filter(pot => standing.has(pot))
   expect on_tags == fell and on_peeked_tags == fell
   expect in_window == fell.size and in_peeked_window == fell.size
-  expect in_words == fell.filter(pot => pot == grower)
+  expect in_words == fell.filter(pot => pot == moved)
   expect bloom == bloom_and_result(tab, "bloomed")
   if tab.count(css(".result")) > 0 { expect tab.count(css(".doomed, .trembling")) == 0 }
 }

@@ -28,7 +28,7 @@
   }
 }
 
-/* If it still doesn't fit, the buttons give way until you pick a tile. */
+/* If it still doesn't fit, the buttons give way until you aim a move. */
 .news {
   height: auto;
   min-height: var(--usual-height);

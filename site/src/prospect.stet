@@ -7,8 +7,8 @@ import ./sill { Move }
 // A bloom with no winner is a draw.
 pub data Bloom { flowers: List<Plant>, winner: Side? }
 
-// A possible bloom is one that a tile still to come could prevent. `over` needs no harvest: the
-// game has ended, or would as soon as the tile toppled its player's last pot.
+// A possible bloom is one that a move still to come could prevent. `over` needs no harvest: the
+// game has ended, or would as soon as the move toppled its player's last pot.
 pub type Prospect = next_sun | possible_bloom(Bloom) | certain_bloom(Bloom) | over
 
 // `aim` is the tile or the cut that's being tried, if there is one.
@@ -43,7 +43,7 @@ pub fn Prospect.new(game: Game, aim: Move?) -> Prospect {
   if turns_taken < turns_per_round { :possible_bloom(bloom) } else { :certain_bloom(bloom) }
 }
 
-// Until a tile is picked, a plant can bloom in this light exactly if there's a result to tell.
+// Until a move is aimed, a plant can bloom in this light exactly if there's a result to tell.
 // That's never certain, and has no flower that wasn't named as a threat.
 pub proof fn a_race_has_a_result(game: Game) {
   require game.stage() is :turn(_)

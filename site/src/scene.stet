@@ -42,7 +42,7 @@ fn aim_with(event: PointerEvent) {
 fn respond(used: Pointer, gesture: Gesture, event: PointerEvent) {
   match pointer.response(used, gesture) {
     :aim => aim_with(event)
-    :grow => aiming.commit()
+    :commit => aiming.commit()
     :nothing => {}
   }
 }

@@ -80,10 +80,10 @@ test "under every sun, the leaves that score are those that the drawn sunlight t
 }
 
 // The marks in the window have to show just how one picture differs from the other.
-fn expect_losses(tab: BrowserTab, without_tile: [Seen], with_tile: [Seen]) {
-  expect positions(tab, ".scene", ".loss") == with_tile.flat_map(seen => {
+fn expect_losses(tab: BrowserTab, without_move: [Seen], with_move: [Seen]) {
+  expect positions(tab, ".scene", ".loss") == with_move.flat_map(seen => {
     seen.leaves.filter(
-      leaf => without_tile[Int(seen.pot)].touched.has(leaf) and not seen.touched.has(leaf)
+      leaf => without_move[Int(seen.pot)].touched.has(leaf) and not seen.touched.has(leaf)
     )
   })
 }
@@ -109,10 +109,10 @@ fn expect_topplings(tab: BrowserTab, standing: [Seen], shown: [Seen]) {
   }
 }
 
-fn expect_sugar_changes(tab: BrowserTab, without_tile: [Seen], with_tile: [Seen]) {
+fn expect_sugar_changes(tab: BrowserTab, without_move: [Seen], with_move: [Seen]) {
   var changes = List<Text>()
-  for i, seen in with_tile {
-    change = seen.touched.size - without_tile[i].touched.size
+  for i, seen in with_move {
+    change = seen.touched.size - without_move[i].touched.size
     if change > 0 { changes.push("{seen.pot.label} +{change}") }
     if change < 0 { changes.push("{seen.pot.label} −{-change}") }
   }
@@ -134,7 +134,7 @@ fn toggle_peek(tab: BrowserTab) {
   wait(until_shadows_settle)
 }
 
-// Checks the window with and without the tile, under this sun and the next.
+// Checks the window with and without the move, under this sun and the next.
 fn expect_true_previews(played: Game, move: Move) {
   tab = open_game(played)
   plain = checked_light(tab)
@@ -143,19 +143,19 @@ fn expect_true_previews(played: Game, move: Move) {
   expect_topplings(tab, plain, peeked)
 
   aim(tab, played.sill, move)
-  peeked_with_tile = checked_light(tab)
-  expect_losses(tab, peeked, peeked_with_tile)
-  expect_topplings(tab, plain, peeked_with_tile)
+  peeked_with_move = checked_light(tab)
+  expect_losses(tab, peeked, peeked_with_move)
+  expect_topplings(tab, plain, peeked_with_move)
 
   toggle_peek(tab)
-  with_tile = checked_light(tab)
-  expect_losses(tab, plain, with_tile)
-  expect_topplings(tab, plain, with_tile)
-  expect_sugar_changes(tab, plain, with_tile)
+  with_move = checked_light(tab)
+  expect_losses(tab, plain, with_move)
+  expect_topplings(tab, plain, with_move)
+  expect_sugar_changes(tab, plain, with_move)
 
-  // A warning of the grower's own fall takes this line's place.
-  lasting = peeked_with_tile.filter(seen => not seen.leaves.is_empty()).map(seen => seen.pot)
-  leggy = lasting.filter(pot => plain[Int(pot)].is_sunny() and not with_tile[Int(pot)].is_sunny())
+  // A warning of the moved plant's own fall takes this line's place.
+  lasting = peeked_with_move.filter(seen => not seen.leaves.is_empty()).map(seen => seen.pot)
+  leggy = lasting.filter(pot => plain[Int(pot)].is_sunny() and not with_move[Int(pot)].is_sunny())
   expect Pot.all.filter(pot => tab.texts(css(".leggy")).any(line => line.contains(pot.label)))
     == (if lasting.has(move.pot) { leggy } else { [] })
 }

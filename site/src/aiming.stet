@@ -1,7 +1,7 @@
 // The tile or the shears that you've picked up and not yet committed to.
-import ./outcome
 import ./plant { Plant, Pot }
 import ./preview { Preview }
+import ./prospect { Prospect }
 import ./session
 import ./sill { Move, Tool }
 import ./sound
@@ -15,16 +15,14 @@ pub var aim: Move? = none
 pub var is_peeking = false
 
 pub live is_cutting = @aim is some(move) and move.is_cut()
-pub live prospect = session.prospect_with(@aim)
+pub live prospect = Prospect(session.current.game, @aim)
 
 // A peek doesn't go on to a sun that will never come.
-live shows_next_sun = @is_peeking and not @prospect.is_last_sun()
+live shows_next_sun = @is_peeking and not @prospect.ends_before_sun_moves()
 
 pub live shown = Preview(session.board, @aim, @shows_next_sun)
 pub live starved = @shown.sill.starved_leaves()
-
-// A sill on which a player has no pots left is never harvested.
-pub live shows_last_fall = outcome.judge(@shown.sill)?.cause == :no_pots_left
+pub live awaits_harvest = prospect.awaits_harvest(@shown.sill, session.stage)
 
 pub live options: List<Spot> = match @aim {
   some(move) => spots.for_tool(session.board, move.pot, move.tool())
@@ -33,7 +31,7 @@ pub live options: List<Spot> = match @aim {
 
 // Every warning of a fall comes from here, so they're all about the same step of the sun.
 pub fn strain_on(plant: Plant) -> Strain {
-  Strain(plant, session.board.sun, @prospect.is_last_sun())
+  Strain(plant, session.board.sun, @prospect.ends_before_sun_moves())
 }
 
 pub fn strain_in_window(plant: Plant) -> Strain {

@@ -36,14 +36,14 @@ pub view Forecast(move: Move) {
   pull = aiming.strain_on(move.applied_to(standing))
   next_strain = if pull.next is some(next) { ", {with_arrow(next)} next" } else { "" }
   effects = preview.effects(session.board, move)
-  sugar = if aiming.prospect == :over {
+  sugar = if aiming.prospect.ends_before_harvest() {
     "none. You would lose first."
   } else {
     sugar_changes(effects)
   }
 
   smothered = effects.filter(effect => effect.is_smothered).map(effect => effect.pot)
-  is_in_doubt = aiming.prospect is :possible_bloom(_)
+  is_in_doubt = aiming.prospect.is_in_doubt()
 
   <p><b>"Sugar this round: "</b>{sugar}</p>
   <p><b>"Strain: "</b>"{with_arrow(pull.now)} now{next_strain} (limit {strain_limit})"</p>
@@ -59,7 +59,8 @@ pub view Forecast(move: Move) {
       "{move.pot.label} would topple when the sun moves"
       if is_in_doubt { ", if nobody blooms first." } else { "!" }
     </p>
-    :steady | :trembling => if not smothered.is_empty() and not session.is_last_round_with(move) {
+    :steady | :trembling => if not smothered.is_empty()
+        and not prospect.ends_before_next_round(session.current.game, move) {
       <p class="leggy">"{news.names(smothered)} would be shaded, and go leggy."</p>
     }
   }

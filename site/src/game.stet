@@ -249,7 +249,7 @@ pub fn Game.harvest(edit self) {
   }
 
   // So the warnings of a fall are off exactly if the sun won't move.
-  claim Prospect(old self, none).is_last_sun() == (@stage() != :sun_step)
+  claim Prospect(old self, none).ends_before_sun_moves() == (@stage() != :sun_step)
 
   @sill = @sill.after_harvest()
   @is_harvested = true
@@ -267,7 +267,7 @@ pub fn Game.step_sun(edit self, luck: Luck) {
 
   // No pot falls without having been warned of.
   claim every plant in old @sill.plants {
-    pull = Strain(plant, old @sill.sun, Prospect(old self, none).is_last_sun())
+    pull = Strain(plant, old @sill.sun, Prospect(old self, none).ends_before_sun_moves())
     @sill.has(plant.pot) or pull.danger() == :doomed
   }
 

@@ -125,8 +125,8 @@ pub view Spots() {
 // It lies along the sill's edge, since a sun or a leaf can be almost anywhere above that.
 pub view PeekLabel(sun: Sun) {
   (words, width) = match aiming.prospect {
-    :next_sun if aiming.shows_last_fall => ("As things stand, the next sun ends the game", 560)
-    :possible_bloom(_) if aiming.shows_last_fall =>
+    :next_sun if not aiming.awaits_harvest => ("As things stand, the next sun ends the game", 560)
+    :possible_bloom(_) if not aiming.awaits_harvest =>
       ("The next sun would end the game, if nobody blooms first", 700)
     :next_sun => ("A peek at next round: {sun.name}", 380)
     :possible_bloom(_) => ("A peek at next round: {sun.name}, if nobody blooms first", 640)

@@ -46,7 +46,7 @@ view Face(pull: Strain) {
 
 // The plant tips over the edge of its pot's base, and drops off the sill.
 pub view Fall(plant: Plant, sun: Sun) {
-  pull = Strain(plant, sun, is_last_sun: false)
+  pull = Strain(plant, sun, ends_before_sun_moves: false)
   pivot_x = plant.pot.soil().x() + (if pull.now < 0 { -half_base } else { half_base })
 
   <g class="side-{plant.pot.side.name}" transform="translate({pivot_x} {base_y})">

@@ -1,8 +1,10 @@
-// Whether the game would end before the sun next moves.
-import ./game { Game, turns_per_round }
+// Whether the game is about to end. After a round's turns come the harvest, the sun's step and the
+// next round, and the page promises nothing of one that won't come. So each question here is named
+// for the first of those that an ending would cut off.
+import ./game { Game, Stage, turns_per_round }
 import ./outcome
 import ./plant { Plant, Side }
-import ./sill { Move }
+import ./sill { Move, Sill }
 
 // A bloom with no winner is a draw.
 pub data Bloom { flowers: List<Plant>, winner: Side? }
@@ -13,7 +15,7 @@ pub type Prospect = next_sun | possible_bloom(Bloom) | certain_bloom(Bloom) | ov
 
 // `aim` is the tile or the cut that's being tried, if there is one.
 pub fn Prospect.new(game: Game, aim: Move?) -> Prospect {
-  claim if game.stage() is :over(_) and aim is none { result.is_last_sun() }
+  claim if game.stage() is :over(_) and aim is none { result.ends_before_sun_moves() }
 
   // A bloom is never called certain while another turn is to come.
   claim if result is :certain_bloom(_) {
@@ -43,6 +45,36 @@ pub fn Prospect.new(game: Game, aim: Move?) -> Prospect {
   if turns_taken < turns_per_round { :possible_bloom(bloom) } else { :certain_bloom(bloom) }
 }
 
+// A player's last pot falls at once, or the game is over already.
+pub fn Prospect.ends_before_harvest(self) -> Bool { self == :over }
+
+// That, or the harvest is sure to bring a bloom.
+pub fn Prospect.ends_before_sun_moves(self) -> Bool { self is :certain_bloom(_) | :over }
+
+// Either of those, or this is the round's last move, and the sun's step will topple a last pot.
+pub fn ends_before_next_round(game: Game, aim: Move) -> Bool {
+  Prospect(game, aim).ends_before_sun_moves()
+    or (game.turns_taken + 1 == turns_per_round
+      and outcome.judge(game.sill.after_move(aim).under_next_sun()) is not none)
+}
+
+// The harvest would bring a bloom as things stand, but a move is still to come. So the sun may or
+// may not move, and what the page says of either has to carry that condition.
+pub fn Prospect.is_in_doubt(self) -> Bool { self is :possible_bloom(_) }
+
+// Whether the sill that's shown has a harvest still to come. This asks about the picture and not
+// the round, so in a peek it's about the next round's harvest, which only a last pot's fall stops.
+pub fn awaits_harvest(shown: Sill, stage: Stage) -> Bool {
+  stage is :turn(_) | :harvest and outcome.judge(shown)?.cause != :no_pots_left
+}
+
+pub fn Prospect.bloom(self) -> Bloom? {
+  match self {
+    :possible_bloom(bloom) | :certain_bloom(bloom) => bloom
+    :next_sun | :over => none
+  }
+}
+
 // Until a move is aimed, a plant can bloom in this light exactly if there's a result to tell.
 // That's never certain, and has no flower that wasn't named as a threat.
 pub proof fn a_race_has_a_result(game: Game) {
@@ -60,21 +92,5 @@ pub proof fn a_race_has_a_result(game: Game) {
         plant.pot == flower.pot and outcome.is_ripe(plant, game.sill)
       }
     }
-  }
-}
-
-// Whether the game is sure to end in this round, either under this sun or by its step.
-pub fn is_last_round(game: Game, aim: Move) -> Bool {
-  Prospect(game, aim).is_last_sun()
-    or (game.turns_taken + 1 == turns_per_round
-      and outcome.judge(game.sill.after_move(aim).under_next_sun()) is not none)
-}
-
-pub fn Prospect.is_last_sun(self) -> Bool { self is :certain_bloom(_) | :over }
-
-pub fn Prospect.bloom(self) -> Bloom? {
-  match self {
-    :possible_bloom(bloom) | :certain_bloom(bloom) => bloom
-    :next_sun | :over => none
   }
 }

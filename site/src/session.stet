@@ -9,7 +9,6 @@ import ./debris
 import ./game { Game }
 import ./hand { Luck }
 import ./plant { Pot, Side }
-import ./prospect { Prospect }
 import ./recap
 import ./record { GameId }
 import ./saving
@@ -36,10 +35,6 @@ pub fn has_cut(side: Side) -> Bool { @current.game.spent_cut(side) is none }
 pub fn was_just_pruned(pot: Pot) -> Bool {
   @current.game.spent_cut(pot.side) == game.SpentCut { pot, round: @round }
 }
-
-pub fn prospect_with(aim: Move?) -> Prospect { Prospect(@current.game, aim) }
-
-pub fn is_last_round_with(aim: Move) -> Bool { prospect.is_last_round(@current.game, aim) }
 
 fn fresh_luck() -> Luck {
   var rng = random.new(Random.below(1 << 48))

@@ -12,21 +12,21 @@ pub type Danger = steady | trembling | doomed | toppling
 // ends has no `next`, and nothing to fear.
 pub data Strain { now: Int, next: Int? }
 
-pub fn Strain.new(plant: Plant, sun: Sun, is_last_sun: Bool) -> Strain {
+pub fn Strain.new(plant: Plant, sun: Sun, ends_before_sun_moves: Bool) -> Strain {
   // The figures are the plant's own lean, in size and in direction.
   claim result.now == plant.lean(sun)
   claim match result.next {
     some(next) => next == plant.lean(sun.next())
-    none => is_last_sun and plant.can_stand(sun)
+    none => ends_before_sun_moves and plant.can_stand(sun)
   }
 
   // The warnings agree with the rule that topples pots.
   claim (result.danger() == :toppling) == not plant.can_stand(sun)
   claim (result.danger() == :doomed)
-    == (plant.can_stand(sun) and not is_last_sun and not plant.can_stand(sun.next()))
-  claim if is_last_sun and plant.can_stand(sun) { result.danger() == :steady }
+    == (plant.can_stand(sun) and not ends_before_sun_moves and not plant.can_stand(sun.next()))
+  claim if ends_before_sun_moves and plant.can_stand(sun) { result.danger() == :steady }
 
-  is_safe = is_last_sun and plant.can_stand(sun)
+  is_safe = ends_before_sun_moves and plant.can_stand(sun)
   Strain { now: plant.lean(sun), next: if is_safe { none } else { plant.lean(sun.next()) } }
 }
 

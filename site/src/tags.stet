@@ -8,9 +8,6 @@ import ./sill { Sill }
 import ./spotlight
 import ./strain { Strain, with_arrow }
 
-// Once the round's sugar is stored, or the game is over, there's no more to come from this sun.
-live is_harvest_to_come = session.stage is :turn(_) | :harvest and not aiming.shows_last_fall
-
 pub view Tags() {
   sill = aiming.shown.sill
 
@@ -20,7 +17,7 @@ pub view Tags() {
         pot={pot}
         class="tag side-{pot.side.name}"
         class.ripe={
-          sill.plant(pot) is some(found) and outcome.is_ripe(found, sill) and @is_harvest_to_come
+          sill.plant(pot) is some(found) and outcome.is_ripe(found, sill) and aiming.awaits_harvest
         }
         class.fallen={not session.board.has(pot)}
         id="tag-{pot.name}"
@@ -47,7 +44,7 @@ pub view Tags() {
 fn percent_of_flower(sugar: Int) -> Int { min(100, sugar * 100 / flower_price) }
 
 view Sugar(plant: Plant, sill: Sill) {
-  coming = if @is_harvest_to_come { sill.lit_count(plant) } else { 0 }
+  coming = if aiming.awaits_harvest { sill.lit_count(plant) } else { 0 }
   is_sunny = sill.earned_build(plant) == :sturdy
 
   <p class="sugar">
@@ -70,10 +67,10 @@ view Sugar(plant: Plant, sill: Sill) {
 }
 
 view Toppling(pull: Strain) {
-  is_in_doubt = pull.danger() == :doomed and aiming.prospect is :possible_bloom(_)
+  may_be_spared = pull.danger() == :doomed and aiming.prospect.is_in_doubt()
 
   <p class="fate toppling">
-    if is_in_doubt { "Topples if nobody blooms first" } else { "Topples!" }
+    if may_be_spared { "Topples if nobody blooms first" } else { "Topples!" }
   </p>
   <Gauge pull={pull}/>
 }

@@ -29,10 +29,7 @@ pub live options: List<Spot> = match @aim {
   none => []
 }
 
-// Every warning of a fall comes from here, so they're all about the same step of the sun.
-pub fn strain_on(plant: Plant) -> Strain {
-  Strain(plant, session.board.sun, @prospect.ends_before_sun_moves())
-}
+pub fn strain_on(plant: Plant) -> Strain { @prospect.strain_on(plant, session.board.sun) }
 
 pub fn strain_in_window(plant: Plant) -> Strain {
   if @shows_next_sun { strain_on(plant).in_peek() } else { strain_on(plant) }

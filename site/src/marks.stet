@@ -1,5 +1,6 @@
 // Draws the marks that explain the light, and those that belong to a preview.
 import ./aiming
+import ./forecast { Peek }
 import ./grid { Cell }
 import ./light
 import ./outlines
@@ -122,19 +123,23 @@ pub view Spots() {
   }
 }
 
+// SVG can't size a box to its text, so each of these is a little wider than that peek's longest
+// words, in the type that marks.css gives them. marks.tests measures that they fit.
+table banner_width(peek: Peek) -> Int {
+  :next_round          => 380
+  :next_round_in_doubt => 640
+  :last_fall           => 560
+  :last_fall_in_doubt  => 700
+  :no_next_round       => 520
+}
+
 // It lies along the sill's edge, since a sun or a leaf can be almost anywhere above that.
 pub view PeekLabel(sun: Sun) {
-  (words, width) = match aiming.prospect {
-    :next_sun if not aiming.awaits_harvest => ("As things stand, the next sun ends the game", 560)
-    :possible_bloom(_) if not aiming.awaits_harvest =>
-      ("The next sun would end the game, if nobody blooms first", 700)
-    :next_sun => ("A peek at next round: {sun.name}", 380)
-    :possible_bloom(_) => ("A peek at next round: {sun.name}, if nobody blooms first", 640)
-    :certain_bloom(_) | :over => ("No next round: the game would end first", 520)
-  }
+  peek = forecast.of_peek(aiming.prospect, aiming.awaits_harvest)
+  width = banner_width(peek)
 
   <g class="peek" transform="translate(480 105)">
     <rect x={-width / 2} y="-15" width={width} height="30" rx="15"/>
-    <text y="7">{words}</text>
+    <text y="7">{peek.words(sun)}</text>
   </g>
 }

@@ -1,6 +1,6 @@
 import test_tabs { BoundingBox, BrowserTab, css, open_tab, wait }
-import ./browsing { open_with, until_shadows_settle }
-import ./fixtures { plant_with, seedling_with_sugar }
+import ./browsing { open_game, open_with, until_shadows_settle }
+import ./fixtures { game_at, plant_with, seedling_with_sugar, seedlings }
 import ./grid
 import ./plant { seedling }
 
@@ -91,5 +91,18 @@ test "the banners for a sun that ends the game hold their words" {
   tab = open_with([seedling_with_sugar(:pip, sugar), doomed], :morning)
   tab.click("Next sun")
   expect tab.has_text(css(".peek"), words)
+  expect tab.bounding_box(css(".peek text")).width < tab.bounding_box(css(".peek rect")).width
+}
+
+test "the banners for a plain peek and for no next round hold their words" {
+  set_time_limit(120s)
+
+  // Afternoon is the longest of the suns' names.
+  (sugar, words) =
+    each((0, "A peek at next round: afternoon"), (39, "No next round: the game would end first"))
+  tab = open_game(game_at(:noon, seedlings([(:dot, sugar), (:lurch, 0)])))
+  tab.click("Dot's stem tile")
+  tab.click("Next sun")
+  expect tab.texts(css(".peek")) == [words]
   expect tab.bounding_box(css(".peek text")).width < tab.bounding_box(css(".peek rect")).width
 }

@@ -14,7 +14,7 @@
 }
 
 /* A race or a lot of news is set closer, and short sentences share a row. */
-.news:has(.ripe + :global(.bloom), p:nth-of-type(4)) {
+.news:has(.ripe + .bloom, p:nth-of-type(4)) {
   flex-flow: row wrap;
   align-content: start;
   column-gap: 0.3em;
@@ -22,7 +22,7 @@
 
   h2,
   .ripe,
-  :global(.bloom) {
+  .bloom {
     width: 100%;
     margin: 0;
   }
@@ -47,6 +47,21 @@ p { margin: 0 }
 .ripe {
   order: -1;
   color: #b04a00;
+  font-weight: 700;
+}
+
+.leggy { color: var(--shadow) }
+
+/* It goes ahead of the news, or in a preview, takes the place of the prompt's heading. */
+.bloom {
+  order: -1;
+  font-weight: 700;
+}
+
+.bloom.won { color: #1d6b14 }
+
+.peril {
+  color: var(--alarm);
   font-weight: 700;
 }
 

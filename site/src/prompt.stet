@@ -2,7 +2,7 @@
 import icons { Icon }
 import ./aiming
 import ./ending
-import ./forecast { BloomLine, Forecast }
+import ./forecast { Line }
 import ./game { Stage }
 import ./news
 import ./outcome { flower_price }
@@ -33,7 +33,9 @@ pub view Prompt() {
           </span>
         </h2>
       }
-      <Forecast move={move}/>
+      for i, line in forecast.of_move(session.current.game, move, aiming.prospect) key i {
+        <ForecastLine line={line}/>
+      }
     } else if session.stage is :over(over) {
       <h2 class="result">{heading(session.stage)}</h2>
       <p>{ending.reason(over)}</p>
@@ -44,8 +46,8 @@ pub view Prompt() {
       for i, line in recap.lines key i { <p>{line}</p> }
       if not @ripe.is_empty() and session.is_your_turn {
         <p class="ripe">"{news.names(@ripe)} can bloom in this light!"</p>
-        if @ripe.size > 1 and aiming.prospect is :possible_bloom(bloom) {
-          <BloomLine bloom={bloom} is_in_doubt={true}/>
+        if @ripe.size > 1 and forecast.of_bloom(aiming.prospect) is some(line) {
+          <ForecastLine line={line}/>
         }
       } else if recap.lines.is_empty() {
         <p>
@@ -55,6 +57,15 @@ pub view Prompt() {
       }
     }
   </div>
+}
+
+view ForecastLine(line: Line) {
+  match line {
+    :figure(label, words) => <p><b>{label}</b>{words}</p>
+    :peril(words) => <p class="peril">{words}</p>
+    :bloom(words, is_your_win) => <p class="bloom" class.won={is_your_win}>{words}</p>
+    :leggy(words) => <p class="leggy">{words}</p>
+  }
 }
 
 // The round, a dot for each of its turns in its player's color, and who still has their cut.

@@ -5,6 +5,8 @@ import ./game { Game, Stage, turns_per_round }
 import ./outcome
 import ./plant { Plant, Side }
 import ./sill { Move, Sill }
+import ./strain { Strain }
+import ./sun { Sun }
 
 // A bloom with no winner is a draw.
 pub data Bloom { flowers: List<Plant>, winner: Side? }
@@ -66,6 +68,11 @@ pub fn Prospect.is_in_doubt(self) -> Bool { self is :possible_bloom(_) }
 // the round, so in a peek it's about the next round's harvest, which only a last pot's fall stops.
 pub fn awaits_harvest(shown: Sill, stage: Stage) -> Bool {
   stage is :turn(_) | :harvest and outcome.judge(shown)?.cause != :no_pots_left
+}
+
+// Every warning of a fall comes from here, so they all agree on whether the sun will move.
+pub fn Prospect.strain_on(self, plant: Plant, sun: Sun) -> Strain {
+  Strain(plant, sun, @ends_before_sun_moves())
 }
 
 pub fn Prospect.bloom(self) -> Bloom? {

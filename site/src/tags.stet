@@ -1,6 +1,7 @@
 // The tag under each pot, with its sugar, its light and its strain.
 import icons { Icon }
 import ./aiming
+import ./forecast
 import ./outcome { flower_price }
 import ./plant { Plant, Pot, strain_limit }
 import ./session
@@ -67,11 +68,7 @@ view Sugar(plant: Plant, sill: Sill) {
 }
 
 view Toppling(pull: Strain) {
-  may_be_spared = pull.danger() == :doomed and aiming.prospect.is_in_doubt()
-
-  <p class="fate toppling">
-    if may_be_spared { "Topples if nobody blooms first" } else { "Topples!" }
-  </p>
+  <p class="fate toppling">{forecast.of_toppling(pull, aiming.prospect)}</p>
   <Gauge pull={pull}/>
 }
 

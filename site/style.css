@@ -2,13 +2,24 @@
 
 @palette { color: #2747b8; gray: warm }
 
+/* A color that two rules share has its name here. */
 :root {
   --ink: #17205a;
   --soft-ink: #555a82;
   --wall: #faf1d8;
   --paper: #fffdf5;
+  --paper-edge: #e4d8b4;
+  --faded-edge: #cfc3a0;
   --sunlight: #ffd93b;
+  --pale-sunlight: #ffe680;
+  --blaze: #f77f0e;
+  --sun-track: #c97a08;
   --shadow: #3358d4;
+  --pale-shadow: #d9e3ff;
+  --your-color: #c4410f;
+  --rival-color: #7c2470;
+  --sugar: #8a5600;
+  --caution: #b04a00;
   --alarm: #c9182b;
   --spotlight: #ff5cb8;
   --radius: 10px;
@@ -34,6 +45,17 @@ dialog {
   dialog button { white-space: normal }
 }
 
+/* The yellow button of a tile, the shears or an opponent. */
+.raised {
+  display: grid;
+  gap: 0;
+  border: 2px solid var(--ink);
+  border-radius: var(--radius);
+  background: var(--pale-sunlight);
+  box-shadow: 3px 3px 0 var(--shadow);
+  color: var(--ink);
+}
+
 /* The scene is painted twice, once in each of these two sets of colors. */
 :root {
   --glass: var(--sunlight);
@@ -42,7 +64,7 @@ dialog {
 }
 
 .side-you {
-  --accent: #c4410f;
+  --accent: var(--your-color);
   --leaf: #4cb81e;
   --vein: #c9f07a;
   --stem: #2f8f22;
@@ -51,12 +73,12 @@ dialog {
 }
 
 .side-computer {
-  --accent: #7c2470;
+  --accent: var(--rival-color);
   --leaf: #14753a;
   --vein: #58b07c;
-  --stem: #7c2470;
-  --clay: #fffdf5;
-  --rim: #7c2470;
+  --stem: var(--rival-color);
+  --clay: var(--paper);
+  --rim: var(--rival-color);
 }
 
 .in-shade {

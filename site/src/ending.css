@@ -4,15 +4,8 @@
 }
 
 button {
-  display: grid;
   grid-template-columns: 1fr auto;
-  gap: 0;
   padding: 0.5rem 0.8rem;
-  border: 2px solid var(--ink);
-  border-radius: var(--radius);
-  background: #ffe680;
-  box-shadow: 3px 3px 0 var(--shadow);
-  color: var(--ink);
   text-align: start;
 }
 

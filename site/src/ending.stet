@@ -39,7 +39,7 @@ pub view Opponents(on.start) {
   <div class="opponents">
     for level in Level.all {
       score = record.against(level)
-      <button class="plain" aria-label="Play {level.label}" on.click={start(level)}>
+      <button class="plain raised" aria-label="Play {level.label}" on.click={start(level)}>
         <b>{level.label}</b>
         <small>
           if score.played > 0 { "You've won {score.won} of {score.played}" }

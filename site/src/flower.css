@@ -7,7 +7,7 @@
   stroke-linejoin: round;
 }
 
-.back { fill: #f77f0e }
+.back { fill: var(--blaze) }
 .front { fill: #ffbe14 }
 .disc { fill: #46220f }
 .seed { fill: #d9932e }

@@ -38,10 +38,10 @@ figure {
   margin: 0.5rem 0 0;
   padding: 0.4rem 0.7rem 0.2rem;
   border-radius: var(--radius);
-  background: #ffe680;
+  background: var(--pale-sunlight);
 }
 
-figure.spindly { background: #d9e3ff }
+figure.spindly { background: var(--pale-shadow) }
 
 figcaption {
   grid-column: 1 / -1;

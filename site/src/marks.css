@@ -69,7 +69,7 @@ text {
 
 .spot {
   fill: var(--paper);
-  stroke: #c4410f;
+  stroke: var(--your-color);
   stroke-width: 3.5;
 }
 
@@ -79,7 +79,7 @@ text {
 }
 
 .gain {
-  stroke: #8a5600;
+  stroke: var(--sugar);
   stroke-width: 4;
   paint-order: stroke;
   font-size: 22px;

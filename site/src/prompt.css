@@ -1,16 +1,22 @@
-/* Its height is fixed, so that the buttons under it stay put. */
+/* It keeps its usual height, so that the buttons under it stay put, and stretches only for words
+   that wouldn't otherwise fit. */
 .prompt {
   display: flex;
   flex-direction: column;
-  height: var(--usual-height);
+  min-height: var(--usual-height);
   padding: 0.55rem 0.75rem;
   overflow: auto;
   border-radius: var(--radius);
   background: var(--paper);
-  box-shadow: 0 1px 0 1px #e4d8b4;
+  box-shadow: 0 1px 0 1px var(--paper-edge);
   font-size: 0.88rem;
   line-height: 1.45;
   --usual-height: 10.1rem;
+}
+
+/* A forecast changes as you aim, so it never stretches the box on a screen where it should fit. */
+@media (width >= 20rem) {
+  .prompt:not(.news) { height: var(--usual-height) }
 }
 
 /* A race or a lot of news is set closer, and short sentences share a row. */
@@ -28,12 +34,6 @@
   }
 }
 
-/* If it still doesn't fit, the buttons give way until you aim a move. */
-.news {
-  height: auto;
-  min-height: var(--usual-height);
-}
-
 h2 {
   order: -2;
   margin: 0 0 0.25rem;
@@ -46,7 +46,7 @@ p { margin: 0 }
 /* A threat matters more than the news, so it goes first. */
 .ripe {
   order: -1;
-  color: #b04a00;
+  color: var(--caution);
   font-weight: 700;
 }
 
@@ -141,11 +141,9 @@ p { margin: 0 }
   }
 }
 
-/* Here a forecast can be longer still, so it may stretch the box too. */
+/* Here a forecast can be longer still. */
 @media (width < 20rem) {
   .prompt {
-    height: auto;
-    min-height: var(--usual-height);
     overflow-wrap: anywhere;
     --usual-height: 9.2rem;
   }

@@ -2,26 +2,26 @@
 .rooftops { fill: var(--rooftops) }
 .ledge { fill: var(--ledge) }
 .rays { fill: rgb(255 255 255 / 0.17) }
-.stop { fill: #c97a08 }
+.stop { fill: var(--sun-track) }
 
 .track {
   fill: none;
-  stroke: #c97a08;
+  stroke: var(--sun-track);
   stroke-width: 2.5;
   stroke-dasharray: 0 10;
   stroke-linecap: round;
 }
 
-.sun path { fill: #f77f0e }
+.sun path { fill: var(--blaze) }
 
 .sun circle {
   fill: var(--paper);
-  stroke: #f77f0e;
+  stroke: var(--blaze);
   stroke-width: 5;
 }
 
 .next-sun circle {
-  fill: #ffe680;
+  fill: var(--pale-sunlight);
   stroke: #9a5200;
   stroke-width: 2.5;
   stroke-dasharray: 6 5;

@@ -20,7 +20,7 @@
   border-top: 4px solid var(--accent);
   border-radius: 0 0 8px 8px;
   background: var(--paper);
-  box-shadow: 0 1px 0 1px #e4d8b4;
+  box-shadow: 0 1px 0 1px var(--paper-edge);
   font-size: 0.75rem;
   font-variant-numeric: tabular-nums;
   line-height: 1.25;
@@ -39,7 +39,7 @@
 
 .tag.fallen {
   align-content: start;
-  border-color: #cfc3a0;
+  border-color: var(--faded-edge);
   background: none;
   color: var(--soft-ink);
 }
@@ -60,7 +60,7 @@ h3 {
 
 h3 small { font: 0.7rem var(--font-sans) }
 .sugar b { font-size: 0.95rem }
-.coming, .exposure { color: #8a5600 }
+.coming, .exposure { color: var(--sugar) }
 .exposure.shaded { color: var(--shadow) }
 
 .fate {
@@ -92,15 +92,18 @@ h3 small { font: 0.7rem var(--font-sans) }
 .to-come { background: var(--sunlight) }
 
 .level {
+  --safe: #d5ecc0;
+  --near-limit: #ffd0a0;
+  --over-limit: #f0626f;
   background: linear-gradient(
     to right,
-    #f0626f 10%,
-    #ffd0a0 0 24%,
-    #d5ecc0 0 49.3%,
+    var(--over-limit) 10%,
+    var(--near-limit) 0 24%,
+    var(--safe) 0 49.3%,
     #7fa862 0 50.7%,
-    #d5ecc0 0 76%,
-    #ffd0a0 0 90%,
-    #f0626f 0
+    var(--safe) 0 76%,
+    var(--near-limit) 0 90%,
+    var(--over-limit) 0
   );
 }
 
@@ -116,7 +119,7 @@ h3 small { font: 0.7rem var(--font-sans) }
 }
 
 .bubble.now { background: var(--ink) }
-.strain.trembling b { color: #b04a00 }
+.strain.trembling b { color: var(--caution) }
 
 .doomed,
 .toppling {

@@ -28,14 +28,7 @@ h3 small {
 h3 small.spindly { color: var(--shadow) }
 
 button {
-  display: grid;
-  gap: 0;
   padding: 0.2rem;
-  border: 2px solid var(--ink);
-  border-radius: var(--radius);
-  background: #ffe680;
-  box-shadow: 3px 3px 0 var(--shadow);
-  color: var(--ink);
   font-size: 0.75rem;
   text-align: center;
   transition: translate 0.12s, box-shadow 0.12s, opacity 0.2s;
@@ -53,7 +46,7 @@ button {
   grid-template: minmax(0, 1fr) auto / minmax(0, 1fr);
 }
 
-.tile:where(.spindly) { background: #d9e3ff }
+.tile:where(.spindly) { background: var(--pale-shadow) }
 
 button:enabled:hover,
 button[aria-pressed="true"] {
@@ -89,7 +82,7 @@ svg {
   place-items: center;
   margin: 0;
   padding: 0.5rem;
-  border: 2px dashed #cfc3a0;
+  border: 2px dashed var(--faded-edge);
   border-radius: var(--radius);
   color: var(--soft-ink);
   font-size: 0.85rem;

@@ -37,7 +37,7 @@ view Column(pot: Pot) {
 
 view ShearsButton(pot: Pot) {
   <button
-    class="plain shears"
+    class="plain raised shears"
     aria-label="{pot.label}'s shears"
     aria-pressed={aiming.is_holding(pot, :shears)}
     disabled={not aiming.may_pick_up(pot, :shears)}
@@ -51,7 +51,7 @@ view TileButton(pot: Pot, tile: Tile) {
   live fits = spots.has_any(session.board, pot, :tile(tile))
 
   <button
-    class="plain tile {tile.build.name}"
+    class="plain raised tile {tile.build.name}"
     aria-label="{pot.label}'s {tile.kind.name} tile"
     aria-pressed={aiming.is_holding(pot, :tile(tile))}
     disabled={not aiming.may_pick_up(pot, :tile(tile))}

@@ -16,7 +16,7 @@ button[aria-pressed="true"] {
 }
 
 #grow { flex: 1 }
-#pass { background: #ffe680 }
+#pass { background: var(--pale-sunlight) }
 
 /* Five buttons have to share the row. */
 .turn-buttons:has(#pass) button {

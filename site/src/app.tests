@@ -1,5 +1,5 @@
 import test_tabs { css, open_tab, wait }
-import ./browsing { grow, open_game, until_computer_moves, until_next_round }
+import ./browsing { grow, open_game, open_with, prompt, until_computer_moves, until_next_round }
 import ./fixtures { played_until }
 
 with test_tabs
@@ -9,6 +9,13 @@ test "the page opens on six sunlit seedlings at dawn, and shows where the sun go
   expect tab.count(css(".in-sun .pot")) == 6 and tab.count(css(".sparkle")) == 12
   expect tab.attribute(css(".sun"), "transform") == "translate(80.0 -586.0)"
   expect tab.attribute(css(".next-sun"), "transform") == "translate(280.0 -598.0)"
+}
+
+test "README.md's first move goes as it says, whichever stem tile Dot has drawn" {
+  tab = open_with(game.opening().plants, :dawn, stem: each(0, 1, 2))
+  expect prompt(tab)[0] == "Your turn: pick a tile"
+  for key in ["2", "g"] { tab.press(key) }
+  expect prompt(tab) == ["The computer is choosing…", "Dot inched up."]
 }
 
 test "you and the computer each grow two plants, and then the sun moves" {

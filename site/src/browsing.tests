@@ -11,7 +11,7 @@ import ./sun { Sun }
 import ./tiles { Roll }
 
 // Each of these is a little longer than the page takes. They're written out, and not taken from
-// the page's own constants, so that a change of pace is noticed.
+// the page's own constants, so that a slower pace is noticed.
 pub const until_computer_moves = 1200ms
 pub const until_shadows_settle = 800ms
 

@@ -1,6 +1,6 @@
 // Whether the game is about to end. After a round's turns come the harvest, the sun's step and the
-// next round, and the page promises nothing of one that won't come. So each question here is named
-// for the first of those that an ending would cut off.
+// next round, and the page promises nothing of one that won't come. So each `ends_before` is named
+// for the step that won't, and is true whenever one for an earlier step is.
 import ./game { Game, Stage, turns_per_round }
 import ./outcome
 import ./plant { Plant, Side }

@@ -40,13 +40,17 @@ for (const [route, source] of [["licenses", ""], ["licenses", sendNoMessages], [
     await tab.expect(".round b", "Round 2 · Morning")
     await tab.expect(...cutSpent)
     await tab.expect(".in-sun .leaf", ...leaves)
-    await grow(tab, "bea")
-    await tab.expect("[data-hand=bea] .gap", "Grown this round")
-    const bea = await tab.read(".in-sun [data-leaves=bea] .leaf")
+
+    // About one deal in a hundred leaves Bea no room.
+    await tab.expect(...yourTurn)
+    const pot = (await tab.read("[data-hand=bea] .tile:enabled")).length > 0 ? "bea" : "dot"
+    await grow(tab, pot)
+    await tab.expect(`[data-hand=${pot}] .gap`, "Grown this round")
+    const grown = await tab.read(`.in-sun [data-leaves=${pot}] .leaf`)
 
     await tab.go(2)
     await tab.reload()
-    await tab.expect(".in-sun [data-leaves=bea] .leaf", ...bea)
+    await tab.expect(`.in-sun [data-leaves=${pot}] .leaf`, ...grown)
     await tab.expect(...cutSpent)
   })
 }
